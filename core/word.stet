@@ -1,0 +1,28 @@
+// What a field of a working object holds, in 64 bits. The lowest bits say which of three it is.
+//
+//   ...1   an integer, in bits 1 to 31
+//   ..00   the address of a working object
+//   ..10   a sealed object: its offset in its image, with that image's slot in the upper half
+
+// These are the integers that fit in an image's 32-bit field beside its tag.
+pub type Small = Int where -(1 << 30) <= it < 1 << 30
+
+pub data Word { bits: u64 }
+
+pub fn Word.of_int(n: Small) -> Word {
+  claim result.is_int() and result.int() == n and result.bits < 1 << 32
+
+  Word { bits: u64((u32.wrap(n) <<% 1) | 1) }
+}
+
+pub fn Word.of_working(address: Size) -> Word {
+  claim if address % 8 == 0 { result.is_working() and result.address() == address }
+
+  Word { bits: u64(address) }
+}
+
+pub fn Word.is_int(self) -> Bool { (@bits & 1) == 1 }
+pub fn Word.is_working(self) -> Bool { (@bits & 3) == 0 }
+
+pub fn Word.int(self) -> Small { Int(i32.wrap(@bits)) >> 1 }
+pub fn Word.address(self) -> Size { Int(@bits) }
