@@ -1,3 +1,6 @@
+import sim
+import tasks
+
 test "an integer is kept exactly" (n: Small) { expect Value.of_int(n).to_int() == n }
 
 type Sample { kind: u8, numbers: List<Small>, bytes: List<u8> }
@@ -21,4 +24,74 @@ test "setting a field changes only that field" {
   session.set_field(pair, 1, pair)
   expect session.field(pair, 0) == leaf and session.field(pair, 1) == pair
   expect session.bytes(pair) == "pair".bytes
+}
+
+test "a collection keeps what the roots reach, with its sharing and cycles, and nothing else" {
+  var session = Session()
+  _ = session.allocate(9, bytes: "scratch")
+  leaf = session.allocate(1, bytes: "leaf")
+  knot = session.allocate(2, [leaf, leaf, Value.of_int(-7), leaf])
+  session.set_field(knot, 3, knot)
+  root = session.root(knot)
+
+  expect session.collect() == Collection { objects_kept: 2, bytes_kept: 56, bytes_freed: 16 }
+  moved = session.get(root)
+  expect session.field(moved, 0) == session.field(moved, 1)
+  expect session.bytes(session.field(moved, 0)) == "leaf".bytes
+  expect session.field(moved, 2) == Value.of_int(-7) and session.field(moved, 3) == moved
+
+  session.release(root)
+  expect session.collect().objects_kept == 0 and session.working_bytes() == 0
+}
+
+test "a released root's place is reused without disturbing the others" {
+  var session = Session()
+  first = session.root(session.allocate(1))
+  second = session.root(session.allocate(2))
+  session.release(first)
+  third = session.root(session.allocate(3))
+  session.set(second, session.allocate(4))
+  expect session.collect().objects_kept == 2 and session.roots.size == 2
+  expect session.kind(session.get(second)) == 4 and session.kind(session.get(third)) == 3
+}
+
+type Misuse = read | store | allocate | root | set_root | read_integer | read_past_end
+
+fn commit(misuse: Misuse) {
+  var session = Session()
+  expired = session.allocate(1, [Value.of_int(1)])
+  session.collect()
+
+  // This has the address that the expired object had.
+  fresh = session.allocate(2, [Value.of_int(2)], "bytes")
+  match misuse {
+    :read => _ = session.field(expired, 0)
+    :store => session.set_field(fresh, 0, expired)
+    :allocate => _ = session.allocate(3, [expired])
+    :root => _ = session.root(expired)
+    :set_root => session.set(session.root(fresh), expired)
+    :read_integer => _ = session.kind(Value.of_int(0))
+    :read_past_end => _ = session.field(fresh, 1)
+  }
+}
+
+test "a misuse panics instead of reaching some other object" {
+  sim.allow_panics(1)
+  misuse = each(Misuse.all)
+  expect tasks.isolated(() => commit(misuse)) fails tasks.StopReport { .. }
+}
+
+test "collecting whenever it's due keeps the heap small" {
+  var session = Session()
+  root = session.root(Value.of_int(0))
+  var collections = 0
+  for _ in 0..300 {
+    session.set(root, session.allocate(1, bytes: List.filled(1 << 16, u8(0))))
+    if session.is_collection_due() {
+      session.collect()
+      collections += 1
+    }
+  }
+
+  expect collections == 4 and session.working_bytes() < first_collection_size
 }

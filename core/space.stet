@@ -10,6 +10,7 @@ pub type FieldCount = Int where 0 <= it <= max_fields
 pub type ByteCount = Int where 0 <= it <= max_bytes
 
 // From the lowest bit: a 1, the kind (8 bits), the number of fields (27) and of bytes (28).
+// While a collection runs, an object that has moved has its new address here, which is even.
 pub type Header { bits: u64 }
 
 pub fn Header.new(kind: u8, field_count: FieldCount, byte_count: ByteCount) -> Header {
@@ -26,9 +27,10 @@ pub fn Header.byte_count(self) -> ByteCount { Int(@bits >> 36) }
 // Returns the number of bytes that the whole object takes.
 pub fn Header.size(self) -> Size { 8 + 8 * @field_count() + ((@byte_count() + 7) & ~7) }
 
-pub type Space { memory: List<u8> }
+// A collection copies into `spare`. It's kept from one to the next, since fresh pages are slow.
+pub type Space { memory: List<u8>, spare: List<u8> }
 
-pub fn Space.new() -> Space { Space { memory: [] } }
+pub fn Space.new() -> Space { Space { memory: [], spare: [] } }
 
 pub fn Space.size(self) -> Size { @memory.size }
 
@@ -72,4 +74,43 @@ pub fn Space.bytes(self, address: Size) -> [u8] {
   header = @header(address)
   start = address + 8 + 8 * header.field_count()
   @memory[start..start + header.byte_count()]
+}
+
+// Copies what the roots reach into the spare memory, which then becomes the heap, and updates the
+// roots. This is Cheney's algorithm, so it needs no stack. Returns the number of objects kept.
+pub fn Space.collect(edit self, edit roots: [Word]) -> Size {
+  for edit root in roots {
+    if root.is_working() { root = evacuate(edit @memory, edit @spare, root.address()) }
+  }
+
+  var scan = 0, kept = 0
+  while scan < @spare.size {
+    header = Header { bits: @spare.load_le64(scan) }
+    for index in 0..header.field_count() {
+      at = scan + 8 + 8 * index
+      word = Word { bits: @spare.load_le64(at) }
+      if word.is_working() {
+        moved = evacuate(edit @memory, edit @spare, word.address())
+        @spare.store_le64(at, moved.bits)
+      }
+    }
+
+    scan += header.size()
+    kept += 1
+  }
+
+  swap(edit @memory, edit @spare)
+  @spare.clear()
+  kept
+}
+
+// Moves an object unless it has moved already, and returns where it is now.
+inline fn evacuate(edit from: [u8], edit to: List<u8>, address: Size) -> Word {
+  bits = from.load_le64(address)
+  if (bits & 1) == 0 { return Word { bits } }
+
+  moved = Word.of_working(to.size)
+  to.extend(from[address..address + Header { bits }.size()])
+  from.store_le64(address, moved.bits)
+  moved
 }
