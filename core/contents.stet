@@ -1,0 +1,131 @@
+// An image's bytes, which are read where they lie.
+import cursor
+import ./format { Digest, Field, Import, Link }
+
+pub type LoadError = not_an_image | unknown_version(u8) | damaged
+
+pub LoadError is Shown {
+  fn text(self) -> Text {
+    match self {
+      :not_an_image => "this isn't a heap image"
+      :unknown_version(n) => "this heap image has format {n}, and only {format.version} is known"
+      :damaged => "this heap image is damaged"
+    }
+  }
+}
+
+pub type Contents {
+  pub readonly bytes: List<u8>,
+  pub readonly name: Text,
+  pub readonly digest: Digest,
+  pub readonly imports: List<Import>,
+  pub readonly object_count: Size,
+  pub readonly links_start: u32,
+  exports_start: u32,
+  names_start: u32,
+}
+
+// Where an object's parts are.
+pub data Shape { kind: u8, fields_start: Size, field_count: u32, byte_count: u32 }
+
+// Checks the digest, and reads the header and the list of imports. It decodes no object.
+pub fn Contents.load(take bytes: List<u8>) -> Contents fails LoadError {
+  claim never panics
+  claim if succeeds { result.bytes == old bytes }
+
+  if not bytes.starts_with(format.magic) { fail :not_an_image }
+  version = bytes.get(7) else fail :damaged
+  if version != format.version { fail :unknown_version(version) }
+
+  body_size = bytes.size - format.digest_size
+  if body_size < format.objects_start { fail :damaged }
+  digest = format.digest_of(bytes[..body_size])
+  if bytes[body_size..] != digest[..] { fail :damaged }
+
+  object_count = bytes.load_le32(8)
+  links_start = bytes.load_le32(12)
+  exports_start = bytes.load_le32(16)
+  names_start = bytes.load_le32(20)
+  manifest_start = bytes.load_le32(24)
+  if not format.objects_start <= links_start <= exports_start <= names_start <= manifest_start {
+    fail :damaged
+  }
+
+  manifest = bytes[..body_size].slice(manifest_start, body_size) else fail :damaged
+  (name, imports) = read_manifest(manifest) catch cursor.Error(_) { fail :damaged }
+  Contents { bytes, name, digest, imports, object_count, links_start, exports_start, names_start }
+}
+
+fn read_manifest(manifest: [u8]) -> (Text, List<Import>) {
+  var reader = cursor.new(manifest), imports = List<Import>()
+  name = read_name(edit reader)
+  while not reader.is_at_end() {
+    var imported = Import { name: read_name(edit reader), digest: [0; format.digest_size] }
+    imported.digest.copy_from(reader.bytes(format.digest_size))
+    imports.push(imported)
+  }
+
+  (name, imports)
+}
+
+fn read_name(edit reader: cursor.Cursor) -> Text {
+  reader.length_prefixed().utf8() else fail LoadError.damaged
+}
+
+pub inline fn Contents.shape(self, offset: u32) -> Shape {
+  header = @bytes.load_le32(offset)
+  kind = u8.wrap(header)
+  if (header & format.long_flag) == 0 {
+    field_count = (header >> 9) & format.max_short_fields
+    return Shape { kind, fields_start: Int(offset) + 4, field_count, byte_count: header >> 20 }
+  }
+
+  Shape {
+    kind,
+    fields_start: Int(offset) + 12,
+    field_count: @bytes.load_le32(Int(offset) + 4),
+    byte_count: @bytes.load_le32(Int(offset) + 8),
+  }
+}
+
+pub inline fn Contents.field(self, shape: Shape, index: Int) -> Field {
+  require 0 <= index < shape.field_count
+
+  Field { bits: @bytes.load_le32(shape.fields_start + 4 * index) }
+}
+
+pub fn Contents.object_bytes(self, shape: Shape) -> [u8] {
+  start = shape.fields_start + 4 * Int(shape.field_count)
+  @bytes[start..start + shape.byte_count]
+}
+
+pub fn Contents.link_count(self) -> Size { (@exports_start - @links_start) / format.link_size }
+
+pub fn Contents.link(self, index: Size) -> Link {
+  require index < @link_count()
+
+  at = @links_start + format.link_size * index
+  Link { from: @bytes.load_le32(at), offset: @bytes.load_le32(at + 4) }
+}
+
+pub fn Contents.export_count(self) -> Size { (@names_start - @exports_start) / format.export_size }
+
+pub fn Contents.export_field(self, index: Size) -> Field {
+  Field { bits: @bytes.load_le32(@exports_start + format.export_size * index) }
+}
+
+pub fn Contents.export_name(self, index: Size) -> [u8] {
+  at = @exports_start + format.export_size * index
+  start = if index == 0 { @names_start } else { @bytes.load_le32(at - 4) }
+  @bytes[start..@bytes.load_le32(at + 4)]
+}
+
+pub fn Contents.find_export(self, name: Str) -> Field? {
+  var low = 0, high = @export_count()
+  while low < high {
+    middle = (low + high) / 2
+    if @export_name(middle).less(name) { low = middle + 1 } else { high = middle }
+  }
+
+  if low < @export_count() and @export_name(low) == name.bytes { @export_field(low) } else { none }
+}
