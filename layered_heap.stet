@@ -2,8 +2,12 @@
 
 pub module
 
+import ./core/contents { Contents }
+import ./core/format
+import ./core/sealing { NamedWord }
 import ./core/space { Space }
 import ./core/word { Word }
+import ./core/writer
 
 // An integer that a field can hold directly, from -2^30 to 2^30 - 1. Keep larger ones in bytes.
 pub type Small = word.Small
@@ -11,6 +15,9 @@ pub type Small = word.Small
 // The most fields, and the most bytes, that one object can have.
 pub const max_fields = space.max_fields
 pub const max_bytes = space.max_bytes
+
+// The most bytes that an image can have, which is one less than 4 GiB.
+pub const max_image_size = format.max_image_size
 
 // A heap that's smaller than this isn't worth collecting.
 const first_collection_size = 4 << 20
@@ -40,6 +47,39 @@ pub unique type Root { index: Size }
 
 // What one collection did.
 pub data Collection { objects_kept: Size, bytes_kept: Size, bytes_freed: Size }
+
+// A module's exports and all that they reach, in a form that never changes. Copies of an Image
+// share its bytes.
+pub type Image { contents: Frozen<Contents> }
+
+pub type LoadError = contents.LoadError
+
+// Takes over bytes that came from `Image.bytes`. It hashes them, on all cores, and refuses them if
+// they've changed. It doesn't decode, copy or relocate any object.
+pub fn Image.load(take bytes: List<u8>) -> Image fails LoadError {
+  Image { contents: Frozen.of(Contents.load(bytes)) }
+}
+
+// Returns the whole image, ready to be saved.
+pub fn Image.bytes(self) -> [u8] { @contents.bytes }
+
+pub fn Image.name(self) -> Str { @contents.name }
+
+// Returns the hash that identifies this version of the module.
+pub fn Image.digest(self) -> [u8; 32] { @contents.digest }
+
+pub fn Image.object_count(self) -> Size { @contents.object_count }
+
+pub type SealError = too_large(max_size: Size) | cyclic
+
+pub SealError is Shown {
+  fn text(self) -> Text {
+    match self {
+      :too_large(max_size) => "the image would be larger than max_size, which is {max_size} bytes"
+      :cyclic => "the exports reach a cycle"
+    }
+  }
+}
 
 // A working heap. Each object has a kind, which is yours to define, some fields and some bytes.
 pub type Session {
@@ -123,6 +163,33 @@ pub fn Session.collect(edit self) -> ignorable Collection {
   @era += 1
   @next_collection_size = max(2 * bytes_kept, first_collection_size)
   Collection { objects_kept, bytes_kept, bytes_freed: size_before - bytes_kept }
+}
+
+// Copies what the exports reach into a new image, and stores equal objects once. The session is
+// left as it was.
+pub fn Session.seal(
+  self,
+  name: Str,
+  exports: Map<Text, Value>,
+  max_size: Size = max_image_size,
+) -> Image fails SealError {
+  require max_size <= max_image_size
+
+  var words = List<NamedWord>()
+  for export_name, value in exports {
+    @check_live(value)
+    words.push(NamedWord { name: export_name, word: value.word })
+  }
+
+  words.sort_by(entry => entry.name)
+  bytes = sealing.seal(@space, name, words, max_size) catch e {
+    match e {
+      writer.TooLarge(_) => fail :too_large(max_size)
+      sealing.Cyclic(_) => fail :cyclic
+    }
+  }
+
+  Image.load(bytes) catch e { panic("a new image has to load, but {e}") }
 }
 
 fn Session.check_live(self, value: Value) {

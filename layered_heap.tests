@@ -55,7 +55,7 @@ test "a released root's place is reused without disturbing the others" {
   expect session.kind(session.get(second)) == 4 and session.kind(session.get(third)) == 3
 }
 
-type Misuse = read | store | allocate | root | set_root | read_integer | read_past_end
+type Misuse = read | store | allocate | root | set_root | seal | read_integer | read_past_end
 
 fn commit(misuse: Misuse) {
   var session = Session()
@@ -70,6 +70,7 @@ fn commit(misuse: Misuse) {
     :allocate => _ = session.allocate(3, [expired])
     :root => _ = session.root(expired)
     :set_root => session.set(session.root(fresh), expired)
+    :seal => _ = session.seal("M", Map.of_pairs([("it", expired)]))
     :read_integer => _ = session.kind(Value.of_int(0))
     :read_past_end => _ = session.field(fresh, 1)
   }

@@ -1,13 +1,14 @@
 // Writes an image's bytes: first the objects, one at a time, and then its tables.
 import cursor
 import ./format { Field, Import, Link }
+import ./twins { Twins }
 
 pub data Export { name: Str, field: Field }
 
 // The image would have more than `max_size` bytes.
 pub data TooLarge { max_size: Size }
 
-pub type Writer { out: List<u8>, object_count: Size, max_size: Size }
+pub type Writer { out: List<u8>, object_count: Size, max_size: Size, twins: Twins = Twins() }
   where max_size <= format.max_image_size
 
 pub fn Writer.new(max_size: Size) -> Writer {
@@ -22,6 +23,15 @@ pub fn Writer.add(edit self, kind: u8, fields: [Field], bytes: [u8]) -> Size fai
   @put_object(kind, fields, bytes)
   @keep_object()
   offset
+}
+
+// Returns the offset of an equal object that this method added earlier, or else adds this one.
+pub fn Writer.add_once(edit self, kind: u8, fields: [Field], bytes: [u8]) -> Size fails TooLarge {
+  offset = @out.size
+  @put_object(kind, fields, bytes)
+  found = @twins.find_or_add(@out, u32(offset))
+  if found == offset { @keep_object() } else { @out.truncate(offset) }
+  found
 }
 
 fn Writer.put_object(edit self, kind: u8, fields: [Field], bytes: [u8]) {
