@@ -21,8 +21,20 @@ pub fn Word.of_working(address: Size) -> Word {
   Word { bits: u64(address) }
 }
 
+pub fn Word.of_sealed(slot: u32, offset: u32) -> Word {
+  claim not result.is_working()
+  claim if offset % 4 == 0 {
+    result.is_sealed() and result.slot() == slot and result.offset() == offset
+  }
+
+  Word { bits: (u64(slot) << 32) | u64(offset) | 2 }
+}
+
 pub fn Word.is_int(self) -> Bool { (@bits & 1) == 1 }
 pub fn Word.is_working(self) -> Bool { (@bits & 3) == 0 }
+pub fn Word.is_sealed(self) -> Bool { (@bits & 3) == 2 }
 
 pub fn Word.int(self) -> Small { Int(i32.wrap(@bits)) >> 1 }
 pub fn Word.address(self) -> Size { Int(@bits) }
+pub fn Word.slot(self) -> u32 { u32(@bits >> 32) }
+pub fn Word.offset(self) -> u32 { u32.wrap(@bits) & ~3 }
