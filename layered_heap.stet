@@ -2,6 +2,7 @@
 
 pub module
 
+import ./core/attachments { Attachments }
 import ./core/contents { Contents }
 import ./core/format
 import ./core/sealing { NamedWord }
@@ -42,6 +43,9 @@ pub fn Value.to_int(self) -> Small? {
   if @word.is_int() { @word.int() } else { none }
 }
 
+// Says whether this refers to an object in an image, which can't be changed.
+pub fn Value.is_sealed(self) -> Bool { @word.is_sealed() }
+
 // Keeps a value alive until it's passed to `release`. If it's dropped instead, the value stays.
 pub unique type Root { index: Size }
 
@@ -70,20 +74,39 @@ pub fn Image.digest(self) -> [u8; 32] { @contents.digest }
 
 pub fn Image.object_count(self) -> Size { @contents.object_count }
 
-pub type SealError = too_large(max_size: Size) | cyclic
+// Returns the names of the images that this one points into.
+pub fn Image.imports(self) -> List<Text> { @contents.imports.map(imported => imported.name) }
+
+// Returns the names of the exports, in byte order.
+pub fn Image.export_names(self) -> List<Text> {
+  List.filled_by(@contents.export_count(), index => {
+    @contents.export_name(index).utf8() else panic("an export's name isn't UTF-8")
+  })
+}
+
+// An image that a session has attached.
+pub unique type Module { slot: u32 }
+
+pub type AttachError = attachments.AttachError
+
+pub type SealError = too_large(max_size: Size) | imports_itself(module: Text) | cyclic
 
 pub SealError is Shown {
   fn text(self) -> Text {
     match self {
       :too_large(max_size) => "the image would be larger than max_size, which is {max_size} bytes"
+      :imports_itself(module) => "{module} would depend on an image that has its own name"
       :cyclic => "the exports reach a cycle"
     }
   }
 }
 
-// A working heap. Each object has a kind, which is yours to define, some fields and some bytes.
+// A working heap, and the images that are attached to it.
+//
+// Each object has a kind, which is yours to define, some fields and some bytes.
 pub type Session {
   space: Space,
+  attached: Attachments = Attachments(),
   roots: List<Word> = [],
   vacant_roots: List<Size> = [],
   // This counts the collections. A reference to a working object is good for one era.
@@ -102,27 +125,51 @@ pub fn Session.allocate(edit self, kind: u8, fields: [Value] = [], bytes: [u8] =
   Value { word: Word.of_working(address), era: @era }
 }
 
-pub fn Session.kind(self, object: Value) -> u8 { @space.header(@address_of(object)).kind() }
+pub fn Session.kind(self, object: Value) -> u8 {
+  word = @object_word(object)
+  if word.is_working() { return @space.header(word.address()).kind() }
+  @attached.at(word.slot()).contents.shape(word.offset()).kind
+}
 
 pub fn Session.field_count(self, object: Value) -> Size {
-  @space.header(@address_of(object)).field_count()
+  word = @object_word(object)
+  if word.is_working() { return @space.header(word.address()).field_count() }
+  @attached.at(word.slot()).contents.shape(word.offset()).field_count
 }
 
 // It panics if the object has no such field.
 pub fn Session.field(self, object: Value, index: Int) -> Value {
-  @value_of(@space.field(@address_of(object), index))
+  claim if object.is_sealed() { not result.word.is_working() }
+
+  word = @object_word(object)
+  if word.is_working() { return @value_of(@space.field(word.address(), index)) }
+  image = @attached.at(word.slot())
+  field = image.contents.field(image.contents.shape(word.offset()), index)
+  @value_of(image.resolve(word.slot(), field))
 }
 
 // Returns the object's bytes in place, without copying them.
-pub fn Session.bytes(self, object: Value) -> [u8] { @space.bytes(@address_of(object)) }
+pub fn Session.bytes(self, object: Value) -> [u8] {
+  word = @object_word(object)
+  if word.is_working() { return @space.bytes(word.address()) }
+  image = @attached.at(word.slot())
+  image.contents.object_bytes(image.contents.shape(word.offset()))
+}
 
+// Changes a working object. It panics if the object is sealed, or has no such field.
 pub fn Session.set_field(edit self, object: Value, index: Int, value: Value) {
+  claim identical(@attached, old @attached)
+
+  word = @object_word(object)
+  if not word.is_working() { panic("a sealed object can't be changed") }
   @check_live(value)
-  @space.set_field(@address_of(object), index, value.word)
+  @space.set_field(word.address(), index, value.word)
 }
 
 // Returns false for a reference that has expired.
-pub fn Session.is_live(self, value: Value) -> Bool { value.word.is_int() or value.era == @era }
+pub fn Session.is_live(self, value: Value) -> Bool {
+  not value.word.is_working() or value.era == @era
+}
 
 pub fn Session.root(edit self, value: Value) -> Root {
   @check_live(value)
@@ -165,7 +212,8 @@ pub fn Session.collect(edit self) -> ignorable Collection {
   Collection { objects_kept, bytes_kept, bytes_freed: size_before - bytes_kept }
 }
 
-// Copies what the exports reach into a new image, and stores equal objects once. The session is
+// Copies what the exports reach into a new image, and stores equal objects once. A sealed object
+// isn't copied: the image gets a link to it, and imports the image that it's in. The session is
 // left as it was.
 pub fn Session.seal(
   self,
@@ -182,14 +230,35 @@ pub fn Session.seal(
   }
 
   words.sort_by(entry => entry.name)
-  bytes = sealing.seal(@space, name, words, max_size) catch e {
+  bytes = sealing.seal(@space, @attached, name, words, max_size) catch e {
     match e {
       writer.TooLarge(_) => fail :too_large(max_size)
+      sealing.ImportsItself(_) => fail :imports_itself(name)
       sealing.Cyclic(_) => fail :cyclic
     }
   }
 
   Image.load(bytes) catch e { panic("a new image has to load, but {e}") }
+}
+
+// Makes an image's exports available. Its imports have to be attached already, exactly as they were
+// when it was sealed. The time that this takes depends only on how many imports it has.
+pub fn Session.attach(edit self, image: Image) -> Module fails AttachError {
+  claim succeeds == (old @attached).can_attach(image.contents)
+  claim if fails { identical(self, old self) } else { @version_of(image.name()) == image.digest() }
+
+  Module { slot: @attached.attach(image.contents) }
+}
+
+// Returns the digest of the attached image that has this name.
+pub fn Session.version_of(self, name: Str) -> [u8; 32]? { @attached.version_of(name) }
+
+// Finds an export, by a binary search.
+pub fn Session.lookup(self, module: Module, name: Str) -> Value? {
+  claim if result is some(value) { not value.word.is_working() }
+
+  image = @attached.at(module.slot)
+  @value_of(image.resolve(module.slot, try image.contents.find_export(name)))
 }
 
 fn Session.check_live(self, value: Value) {
@@ -199,11 +268,11 @@ fn Session.check_live(self, value: Value) {
 }
 
 fn Session.value_of(self, word: Word) -> Value {
-  Value { word, era: if word.is_int() { 0 } else { @era } }
+  Value { word, era: if word.is_working() { @era } else { 0 } }
 }
 
-fn Session.address_of(self, object: Value) -> Size {
+fn Session.object_word(self, object: Value) -> Word {
+  if object.word.is_int() { panic("this value is an integer, and not an object") }
   @check_live(object)
-  if not object.word.is_working() { panic("this value is an integer, and not an object") }
-  object.word.address()
+  object.word
 }

@@ -55,7 +55,17 @@ test "a released root's place is reused without disturbing the others" {
   expect session.kind(session.get(second)) == 4 and session.kind(session.get(third)) == 3
 }
 
-type Misuse = read | store | allocate | root | set_root | seal | read_integer | read_past_end
+type Misuse =
+  | read
+  | store
+  | allocate
+  | root
+  | set_root
+  | seal
+  | read_integer
+  | read_past_end
+  | read_past_sealed_end
+  | change_sealed
 
 fn commit(misuse: Misuse) {
   var session = Session()
@@ -64,6 +74,8 @@ fn commit(misuse: Misuse) {
 
   // This has the address that the expired object had.
   fresh = session.allocate(2, [Value.of_int(2)], "bytes")
+  module = session.attach(session.seal("Base", Map.of_pairs([("it", fresh)])))
+  in_image = session.lookup(module, "it") else return
   match misuse {
     :read => _ = session.field(expired, 0)
     :store => session.set_field(fresh, 0, expired)
@@ -73,6 +85,8 @@ fn commit(misuse: Misuse) {
     :seal => _ = session.seal("M", Map.of_pairs([("it", expired)]))
     :read_integer => _ = session.kind(Value.of_int(0))
     :read_past_end => _ = session.field(fresh, 1)
+    :read_past_sealed_end => _ = session.field(in_image, 1)
+    :change_sealed => session.set_field(in_image, 0, fresh)
   }
 }
 

@@ -68,6 +68,19 @@ pub spec fn Attachments.can_attach(self, image: Contents) -> Bool {
     and (@version_of(image.name) is none or @version_of(image.name) == image.digest)
 }
 
+// Says whether the image with this name is in one of these slots, or among all that they import.
+pub fn Attachments.depends_on(self, slots: [u32], name: Str) -> Bool {
+  target = @slot_by_name.get(name) else return false
+  var seen = Set.of(slots), waiting = copy slots
+  while waiting.pop() is some(slot) {
+    for imported in @at(slot).import_slots {
+      if seen.add(imported) { waiting.push(imported) }
+    }
+  }
+
+  seen.has(target)
+}
+
 // Returns what a field of the image in this slot refers to. Whatever bytes the image has, that's
 // never a working object.
 pub inline fn Attachment.resolve(self, slot: u32, field: Field) -> Word {

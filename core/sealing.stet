@@ -1,6 +1,8 @@
 // Copies what some exports reach into an image. Equal objects are stored once, and their order
 // comes from the exports' names and the fields alone. No address affects the bytes.
-import ./format { Field }
+import ./attachments { Attachments }
+import ./format { Field, Import }
+import ./links { Links }
 import ./space { Space }
 import ./word { Word }
 import ./writer { Export, Writer }
@@ -9,12 +11,30 @@ pub data NamedWord { name: Str, word: Word }
 
 pub data Cyclic {}
 
+// The image would depend on another of the same name, so no session could ever attach it.
+pub data ImportsItself {}
+
 // The exports have to be in order of their names.
-pub fn seal(space: Space, name: Str, exports: [NamedWord], max_size: Size) -> List<u8> {
-  var out = Writer(max_size)
-  fields = copy_acyclic(space, exports.map(entry => entry.word), edit out) else fail Cyclic {}
+pub fn seal(
+  space: Space,
+  attached: Attachments,
+  name: Str,
+  exports: [NamedWord],
+  max_size: Size,
+) -> List<u8> {
+  var out = Writer(max_size), links = Links()
+  roots = exports.map(entry => entry.word)
+  fields = copy_acyclic(space, roots, edit links, edit out) else fail Cyclic {}
+
+  slots = links.import_slots()
+  if attached.depends_on(slots, name) { fail ImportsItself {} }
+  imports = slots.map(slot => {
+    imported = attached.at(slot).contents
+    Import { name: imported.name, digest: imported.digest }
+  })
+
   named = List.filled_by(exports.size, at => Export { name: exports[at].name, field: fields[at] })
-  out.finish(name, [], [], named)
+  out.finish(name, imports, links.table, named)
 }
 
 // Besides these, an object's mark can be its offset in the image.
@@ -26,18 +46,26 @@ type Frame { address: Size, next: Size }
 
 // Writes each object after its children, and returns the roots as fields, or none if it meets a
 // cycle. The stack is a list, since a term can be millions of objects deep.
-fn copy_acyclic(space: Space, roots: [Word], edit out: Writer) -> List<Field>? {
+fn copy_acyclic(space: Space, roots: [Word], edit links: Links, edit out: Writer) -> List<Field>? {
   var marks = List.filled(space.size() / 8, unseen), frames = List<Frame>()
 
   // This has the roots that are done, and then the fields so far of each unfinished object.
   var fields = List<Field>()
   for root in roots {
     if not root.is_working() {
-      fields.push(Field { bits: u32(root.bits) })
+      fields.push(links.field_for(root))
     } else if marks[root.address() / 8] != unseen {
       fields.push(Field.of_local(marks[root.address() / 8]))
     } else {
-      if not copy_term(space, root.address(), edit marks, edit frames, edit fields, edit out) {
+      if not copy_term(
+        space,
+        root.address(),
+        edit marks,
+        edit frames,
+        edit fields,
+        edit links,
+        edit out,
+      ) {
         return none
       }
     }
@@ -54,6 +82,7 @@ fn copy_term(
   edit marks: [u32],
   edit frames: List<Frame>,
   edit fields: List<Field>,
+  edit links: Links,
   edit out: Writer,
 ) -> Bool {
   var address = start, next = 0
@@ -64,7 +93,7 @@ fn copy_term(
       word = space.field(address, next)
       next += 1
       if not word.is_working() {
-        fields.push(Field { bits: u32(word.bits) })
+        fields.push(links.field_for(word))
         continue
       }
 

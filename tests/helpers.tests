@@ -1,4 +1,4 @@
-import layered_heap { Image, Session, Value }
+import layered_heap { Image, Module, Session, Value }
 
 // Seals a module whose one export is named "it".
 pub fn seal_one(session: Session, name: Str, value: Value) -> Image {
@@ -10,4 +10,21 @@ pub fn chain(edit session: Session, length: Size, end: Value) -> Value {
   var head = end
   for _ in 0..length { head = session.allocate(1, [head]) }
   head
+}
+
+pub fn export_of(session: Session, module: Module) -> Value {
+  session.lookup(module, "it") else panic("the module has no export named it")
+}
+
+// Seals, in a session of its own, an object that holds `text` and the export of each of the last
+// `used` images. The images before those are only attached.
+pub fn layer(name: Str, text: Str, below: [Image] = [], used: Size = 1) -> Image {
+  var session = Session(), exports = List<Value>()
+  for image in below {
+    module = session.attach(image)
+    exports.push(export_of(session, module))
+  }
+
+  top = session.allocate(2, exports.last_items(used), text)
+  seal_one(session, name, top)
 }
