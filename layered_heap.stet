@@ -26,8 +26,9 @@ const first_collection_size = 4 << 20
 // A small integer, or a reference to an object. `==` says whether two references are to the same
 // object. Use a reference only with the session that it came from.
 //
-// A collection moves the working objects, so references to them expire. Using one then panics, and
-// never reads some other object. To keep an object across a collection, give it a Root.
+// A collection moves the working objects, so references to them expire. To keep one across a
+// collection, give it a Root. A reference to a sealed object lasts until its image is detached.
+// Using an expired reference panics, and never reads some other object.
 pub type Value { word: Word, era: Int }
 
 pub Value is Equal
@@ -49,8 +50,13 @@ pub fn Value.is_sealed(self) -> Bool { @word.is_sealed() }
 // Keeps a value alive until it's passed to `release`. If it's dropped instead, the value stays.
 pub unique type Root { index: Size }
 
-// What one collection did.
-pub data Collection { objects_kept: Size, bytes_kept: Size, bytes_freed: Size }
+// What one collection did. The numbers are of the working heap, and `detached` has images' names.
+pub data Collection {
+  objects_kept: Size,
+  bytes_kept: Size,
+  bytes_freed: Size,
+  detached: List<Text>,
+}
 
 // A module's exports and all that they reach, in a form that never changes. Copies of an Image
 // share its bytes.
@@ -84,7 +90,7 @@ pub fn Image.export_names(self) -> List<Text> {
   })
 }
 
-// An image that a session has attached.
+// Keeps an image attached until it's passed to `close`. If it's dropped instead, the image stays.
 pub unique type Module { slot: u32 }
 
 pub type AttachError = attachments.AttachError
@@ -109,7 +115,8 @@ pub type Session {
   attached: Attachments = Attachments(),
   roots: List<Word> = [],
   vacant_roots: List<Size> = [],
-  // This counts the collections. A reference to a working object is good for one era.
+  // This counts the collections. A reference to a working object has the era that it was made in.
+  // One to a sealed object has its attachment's serial number instead.
   era: Int = 0,
   next_collection_size: Size = first_collection_size,
 }
@@ -168,7 +175,8 @@ pub fn Session.set_field(edit self, object: Value, index: Int, value: Value) {
 
 // Returns false for a reference that has expired.
 pub fn Session.is_live(self, value: Value) -> Bool {
-  not value.word.is_working() or value.era == @era
+  if value.word.is_working() { return value.era == @era }
+  value.word.is_int() or @attached.has(value.word.slot(), value.era)
 }
 
 pub fn Session.root(edit self, value: Value) -> Root {
@@ -202,14 +210,18 @@ pub fn Session.working_bytes(self) -> Size { @space.size() }
 // collecting costs a constant amount for each byte allocated.
 pub fn Session.is_collection_due(self) -> Bool { @space.size() >= @next_collection_size }
 
-// Frees the working objects that no root reaches.
+// Frees the working objects that no root reaches, and detaches the images that nothing needs. An
+// image is needed if a Module holds it, if a root or a surviving working object points into it, or
+// if an image that's needed imports it. No sealed object is visited.
 pub fn Session.collect(edit self) -> ignorable Collection {
   size_before = @space.size()
-  objects_kept = @space.collect(edit @roots)
+  var is_pointed_into = List.filled(@attached.slot_count(), false)
+  objects_kept = @space.collect(edit @roots, edit is_pointed_into)
+  detached = @attached.detach_unneeded(is_pointed_into)
   bytes_kept = @space.size()
   @era += 1
   @next_collection_size = max(2 * bytes_kept, first_collection_size)
-  Collection { objects_kept, bytes_kept, bytes_freed: size_before - bytes_kept }
+  Collection { objects_kept, bytes_kept, bytes_freed: size_before - bytes_kept, detached }
 }
 
 // Copies what the exports reach into a new image, and stores equal objects once. A sealed object
@@ -250,6 +262,12 @@ pub fn Session.attach(edit self, image: Image) -> Module fails AttachError {
   Module { slot: @attached.attach(image.contents) }
 }
 
+// Gives up a hold on an image. The next collection detaches it, unless something else needs it.
+pub fn Session.close(edit self, take module: Module) { @attached.let_go(module.slot) }
+
+// Returns the names of the attached images, in byte order.
+pub fn Session.attached_names(self) -> List<Text> { @attached.names() }
+
 // Returns the digest of the attached image that has this name.
 pub fn Session.version_of(self, name: Str) -> [u8; 32]? { @attached.version_of(name) }
 
@@ -268,7 +286,8 @@ fn Session.check_live(self, value: Value) {
 }
 
 fn Session.value_of(self, word: Word) -> Value {
-  Value { word, era: if word.is_working() { @era } else { 0 } }
+  if word.is_working() { return Value { word, era: @era } }
+  Value { word, era: if word.is_int() { 0 } else { @attached.at(word.slot()).serial } }
 }
 
 fn Session.object_word(self, object: Value) -> Word {

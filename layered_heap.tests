@@ -34,7 +34,8 @@ test "a collection keeps what the roots reach, with its sharing and cycles, and 
   session.set_field(knot, 3, knot)
   root = session.root(knot)
 
-  expect session.collect() == Collection { objects_kept: 2, bytes_kept: 56, bytes_freed: 16 }
+  report = session.collect()
+  expect report == Collection { objects_kept: 2, bytes_kept: 56, bytes_freed: 16, detached: [] }
   moved = session.get(root)
   expect session.field(moved, 0) == session.field(moved, 1)
   expect session.bytes(session.field(moved, 0)) == "leaf".bytes
@@ -66,6 +67,7 @@ type Misuse =
   | read_past_end
   | read_past_sealed_end
   | change_sealed
+  | read_detached
 
 fn commit(misuse: Misuse) {
   var session = Session()
@@ -87,6 +89,13 @@ fn commit(misuse: Misuse) {
     :read_past_end => _ = session.field(fresh, 1)
     :read_past_sealed_end => _ = session.field(in_image, 1)
     :change_sealed => session.set_field(in_image, 0, fresh)
+    :read_detached => {
+      other = session.seal("Other", Map.of_pairs([("it", fresh)]))
+      session.close(module)
+      session.collect()
+      _ = session.attach(other)
+      _ = session.kind(in_image)
+    }
   }
 }
 

@@ -23,9 +23,18 @@ pub type Attachment {
   pub readonly contents: Frozen<Contents>,
   // The slot of each of its imports.
   pub readonly import_slots: List<u32>,
+  // No other attachment has had this number, though others may have had its slot.
+  pub readonly serial: Int,
+  // This counts its holds, and the attached images that import it.
+  users: Size,
 }
 
-pub type Attachments { slots: List<Attachment?> = [], slot_by_name: Map<Text, u32> = Map() }
+pub type Attachments {
+  slots: List<Attachment?> = [],
+  vacant: List<u32> = [],
+  slot_by_name: Map<Text, u32> = Map(),
+  next_serial: Int = 0,
+}
 
 pub fn Attachments.new() -> Attachments { Attachments {} }
 
@@ -33,12 +42,21 @@ pub fn Attachments.at(self, slot: u32) -> edit Attachment {
   @slots[slot] else panic("an image was detached while something still pointed into it")
 }
 
+pub fn Attachments.slot_count(self) -> Size { @slots.size }
+
+pub fn Attachments.names(self) -> List<Text> { @slot_by_name.keys().sorted() }
+
+pub fn Attachments.has(self, slot: u32, serial: Int) -> Bool {
+  @slots[slot] is some(attachment) and attachment.serial == serial
+}
+
 // Returns the digest of the attached image that has this name.
 pub fn Attachments.version_of(self, name: Str) -> Digest? {
   @at(try @slot_by_name.get(name)).contents.digest
 }
 
-// Returns the image's slot. If it's attached already, that's the slot that it has.
+// Returns the image's slot, and holds it there until `let_go` is called. An image that's attached
+// already just gets another hold.
 pub fn Attachments.attach(edit self, image: Frozen<Contents>) -> u32 fails AttachError {
   claim succeeds == (old self).can_attach(image)
   claim if fails { identical(self, old self) } else { @version_of(image.name) == image.digest }
@@ -54,18 +72,55 @@ pub fn Attachments.attach(edit self, image: Frozen<Contents>) -> u32 fails Attac
 
   if @slot_by_name.get(image.name) is some(slot) {
     if @at(slot).contents.digest != image.digest { fail :name_taken(image.name) }
+    @at(slot).users += 1
     return slot
   }
 
-  slot = u32(@slots.size)
-  @slots.push(Attachment { contents: image, import_slots })
+  for imported in import_slots { @at(imported).users += 1 }
+  slot = @vacant.pop() else { @add_slot() }
+  @slots[slot] = Attachment { contents: image, import_slots, serial: @next_serial, users: 1 }
   @slot_by_name[image.name] = slot
+  @next_serial += 1
   slot
+}
+
+fn Attachments.add_slot(edit self) -> u32 {
+  @slots.push(none)
+  u32(@slots.size - 1)
 }
 
 pub spec fn Attachments.can_attach(self, image: Contents) -> Bool {
   (every needed in image.imports { @version_of(needed.name) == needed.digest })
     and (@version_of(image.name) is none or @version_of(image.name) == image.digest)
+}
+
+pub fn Attachments.let_go(edit self, slot: u32) { @at(slot).users -= 1 }
+
+// Detaches each image that has no hold, isn't pointed into and isn't imported by one that stays.
+// Returns their names, in byte order.
+pub fn Attachments.detach_unneeded(edit self, is_pointed_into: [Bool]) -> List<Text> {
+  require is_pointed_into.size == @slots.size
+
+  var unneeded = List<u32>(), names = List<Text>()
+  for slot, entry in @slots {
+    if entry is some(attachment) and attachment.users == 0 and not is_pointed_into[slot] {
+      unneeded.push(u32(slot))
+    }
+  }
+
+  // An image is attached after its imports, so they form no cycle, and counting is enough.
+  while unneeded.pop() is some(slot) {
+    attachment = @slots[slot].take() else panic("an image was detached twice")
+    _ = @slot_by_name.swap_remove(attachment.contents.name)
+    @vacant.push(slot)
+    names.push(attachment.contents.name)
+    for imported in attachment.import_slots {
+      @let_go(imported)
+      if @at(imported).users == 0 and not is_pointed_into[imported] { unneeded.push(imported) }
+    }
+  }
+
+  names.sorted()
 }
 
 // Says whether the image with this name is in one of these slots, or among all that they import.

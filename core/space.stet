@@ -78,9 +78,16 @@ pub fn Space.bytes(self, address: Size) -> [u8] {
 
 // Copies what the roots reach into the spare memory, which then becomes the heap, and updates the
 // roots. This is Cheney's algorithm, so it needs no stack. Returns the number of objects kept.
-pub fn Space.collect(edit self, edit roots: [Word]) -> Size {
+//
+// It stops at a sealed object, and only notes that image's slot in `is_pointed_into`. It isn't
+// given the images, so it couldn't trace one.
+pub fn Space.collect(edit self, edit roots: [Word], edit is_pointed_into: [Bool]) -> Size {
   for edit root in roots {
-    if root.is_working() { root = evacuate(edit @memory, edit @spare, root.address()) }
+    if root.is_working() {
+      root = evacuate(edit @memory, edit @spare, root.address())
+    } else if root.is_sealed() {
+      is_pointed_into[root.slot()] = true
+    }
   }
 
   var scan = 0, kept = 0
@@ -92,6 +99,8 @@ pub fn Space.collect(edit self, edit roots: [Word]) -> Size {
       if word.is_working() {
         moved = evacuate(edit @memory, edit @spare, word.address())
         @spare.store_le64(at, moved.bits)
+      } else if word.is_sealed() {
+        is_pointed_into[word.slot()] = true
       }
     }
 
