@@ -19,3 +19,12 @@ counts follow the header.
 
 A **field** is `2n + 1` for the signed integer n, the offset of an object in this image, or `4i + 2`
 for link number i.
+
+## One image for equal exports
+No two objects in an image are equal, and their order is fixed. Start from the exports, in order of
+their names, and take each object's fields from first to last.
+
+- If the exports reach no cycle, the walk is depth first, and an object comes after its children.
+- Otherwise it's breadth first, and the objects are in the order that they're first met.
+
+Links and imports are numbered in the order that the same walk first meets them.

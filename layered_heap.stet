@@ -95,14 +95,13 @@ pub unique type Module { slot: u32 }
 
 pub type AttachError = attachments.AttachError
 
-pub type SealError = too_large(max_size: Size) | imports_itself(module: Text) | cyclic
+pub type SealError = too_large(max_size: Size) | imports_itself(module: Text)
 
 pub SealError is Shown {
   fn text(self) -> Text {
     match self {
       :too_large(max_size) => "the image would be larger than max_size, which is {max_size} bytes"
       :imports_itself(module) => "{module} would depend on an image that has its own name"
-      :cyclic => "the exports reach a cycle"
     }
   }
 }
@@ -246,7 +245,6 @@ pub fn Session.seal(
     match e {
       writer.TooLarge(_) => fail :too_large(max_size)
       sealing.ImportsItself(_) => fail :imports_itself(name)
-      sealing.Cyclic(_) => fail :cyclic
     }
   }
 

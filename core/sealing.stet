@@ -1,6 +1,7 @@
 // Copies what some exports reach into an image. Equal objects are stored once, and their order
 // comes from the exports' names and the fields alone. No address affects the bytes.
 import ./attachments { Attachments }
+import ./cycles
 import ./format { Field, Import }
 import ./links { Links }
 import ./space { Space }
@@ -8,8 +9,6 @@ import ./word { Word }
 import ./writer { Export, Writer }
 
 pub data NamedWord { name: Str, word: Word }
-
-pub data Cyclic {}
 
 // The image would depend on another of the same name, so no session could ever attach it.
 pub data ImportsItself {}
@@ -24,7 +23,10 @@ pub fn seal(
 ) -> List<u8> {
   var out = Writer(max_size), links = Links()
   roots = exports.map(entry => entry.word)
-  fields = copy_acyclic(space, roots, edit links, edit out) else fail Cyclic {}
+  fields = copy_acyclic(space, roots, edit links, edit out) else {
+    (out, links) = (Writer(max_size), Links())
+    cycles.copy_all(space, roots, edit links, edit out)
+  }
 
   slots = links.import_slots()
   if attached.depends_on(slots, name) { fail ImportsItself {} }

@@ -8,8 +8,12 @@ pub data Export { name: Str, field: Field }
 // The image would have more than `max_size` bytes.
 pub data TooLarge { max_size: Size }
 
-pub type Writer { out: List<u8>, object_count: Size, max_size: Size, twins: Twins = Twins() }
-  where max_size <= format.max_image_size
+pub type Writer {
+  out: List<u8>,
+  object_count: Size,
+  pub readonly max_size: Size,
+  twins: Twins = Twins(),
+} where max_size <= format.max_image_size
 
 pub fn Writer.new(max_size: Size) -> Writer {
   require max_size <= format.max_image_size
