@@ -1,0 +1,111 @@
+import layered_heap { Image, Session, Small, Value }
+import random { Rng }
+import ./helpers { chain, export_of, seal_one }
+import ./plain { Library, Node, Slot }
+
+// A library's export is its second object, and points to its first.
+const inner_offset = 28
+const outer_offset = 36
+
+fn library(name: Str) -> Image {
+  var session = Session()
+  top = chain(edit session, 2, Value.of_int(0))
+  seal_one(session, name, top)
+}
+
+// There are few choices, so that many nodes turn out to be equal.
+fn random_slot(edit rng: Rng, node_count: Size) -> Slot {
+  if node_count > 0 and rng.chance(0.75) { return :node(rng.below(node_count)) }
+  if rng.chance(0.5) { return :int([0, -1, (1 << 30) - 1][rng.below(3)]) }
+  :linked(rng.below(3), [inner_offset, outer_offset][rng.below(2)])
+}
+
+fn random_graph(edit rng: Rng, may_have_cycles: Bool) -> List<Node> {
+  count = rng.between(1, 14)
+  List.filled_by(count, at => {
+    targets = if may_have_cycles and rng.chance(0.5) { count } else { at }
+    Node {
+      kind: if rng.chance(0.2) { 255 } else { 0 },
+      slots: List.filled_by(rng.below(4), _ => random_slot(edit rng, targets)),
+      bytes: if rng.chance(0.2) { List.filled(rng.below(10), u8(rng.below(2))) } else { [] },
+    }
+  })
+}
+
+// Builds up to three copies of each node, in any order and among garbage, and points each field to
+// any copy of its target. It attaches the libraries in any order too.
+fn build_and_seal(edit rng: Rng, nodes: [Node], exports: [(Text, Slot)], images: [Image]) -> Image {
+  var session = Session(), outers = List.filled(images.size, Value.of_int(0))
+  for at in shuffled(edit rng, List.filled_by(images.size, at => at)) {
+    module = session.attach(images[at])
+    outers[at] = export_of(session, module)
+  }
+
+  var copies = List.filled(nodes.size, List<Value>())
+  for at in shuffled(
+    edit rng,
+    List.filled_by(nodes.size, at => [at].repeat(1 + rng.below(3))).flatten(),
+  ) {
+    _ = chain(edit session, rng.below(3), outers[0])
+    node = nodes[at]
+    copies[at].push(session.allocate(node.kind, node.slots.map(_ => Value.of_int(9)), node.bytes))
+  }
+
+  for at, node in nodes {
+    for object in copies[at] {
+      for index, slot in node.slots {
+        value = value_for(edit rng, session, slot, copies, outers)
+        session.set_field(object, index, value)
+      }
+    }
+  }
+
+  values = exports.map(entry => value_for(edit rng, session, entry.1, copies, outers))
+  roots = values.map(value => session.root(value))
+  if rng.chance(0.5) { session.collect() }
+  var named = Map<Text, Value>()
+  for at in shuffled(edit rng, List.filled_by(exports.size, at => at)) {
+    named[exports[at].0] = session.get(roots[at])
+  }
+
+  session.seal("Module", named)
+}
+
+fn shuffled(edit rng: Rng, take items: List<Int>) -> List<Int> {
+  rng.shuffle(edit items)
+  items
+}
+
+fn value_for(
+  edit rng: Rng,
+  session: Session,
+  slot: Slot,
+  copies: [List<Value>],
+  outers: [Value],
+) -> Value {
+  match slot {
+    :int(n) => Value.of_int(Small(n))
+    :node(at) => copies[at][rng.below(copies[at].size)]
+    :linked(at, offset) => if offset == outer_offset {
+      outers[at]
+    } else {
+      session.field(outers[at], 0)
+    }
+  }
+}
+
+test "however a graph is built, its image is the plain sealer's" (
+  seed: u64,
+  may_have_cycles: Bool,
+) {
+  var rng = random.new(seed)
+  images = ["A", "B", "C"].map(library)
+  libraries = images.map(image => Library { name: image.name(), digest: image.digest() })
+  for _ in 0..5 {
+    nodes = random_graph(edit rng, may_have_cycles)
+    exports: List<(Text, Slot)> =
+      ["", "a", "ab", "é"].map(name => (name, random_slot(edit rng, nodes.size)))
+    image = build_and_seal(edit rng, nodes, exports, images)
+    expect image.bytes() == plain.seal("Module", nodes, exports, libraries)
+  }
+}
