@@ -5,6 +5,7 @@ pub module
 import ./core/attachments { Attachments }
 import ./core/contents { Contents }
 import ./core/format
+import ./core/loading
 import ./core/sealing { NamedWord }
 import ./core/space { Space }
 import ./core/word { Word }
@@ -258,6 +259,24 @@ pub fn Session.attach(edit self, image: Image) -> Module fails AttachError {
   claim if fails { identical(self, old self) } else { @version_of(image.name()) == image.digest() }
 
   Module { slot: @attached.attach(image.contents) }
+}
+
+// Attaches an image, along with all that it depends on. It calls `find` once with the name of each
+// of those that isn't attached yet. If any is missing or has changed, it attaches nothing.
+pub fn Session.attach_with_imports<E>(
+  edit self,
+  image: Image,
+  find: fn(Str) -> Image? fails E,
+) -> Module fails E | AttachError {
+  absent = loading.absent_imports(@attached, image.contents, name => (try find(name)).contents)
+
+  // These need no holds of their own, since their importers keep them.
+  for imported in absent {
+    slot = @attached.attach(imported)
+    @attached.let_go(slot)
+  }
+
+  @attach(image)
 }
 
 // Gives up a hold on an image. The next collection detaches it, unless something else needs it.
