@@ -3,6 +3,7 @@
 pub module
 
 import ./core/attachments { Attachments }
+import ./core/audit
 import ./core/contents { Contents }
 import ./core/format
 import ./core/loading
@@ -95,6 +96,8 @@ pub fn Image.export_names(self) -> List<Text> {
 pub unique type Module { slot: u32 }
 
 pub type AttachError = attachments.AttachError
+
+pub type Malformed = audit.Malformed
 
 pub type SealError = too_large(max_size: Size) | imports_itself(module: Text)
 
@@ -295,6 +298,10 @@ pub fn Session.lookup(self, module: Module, name: Str) -> Value? {
   image = @attached.at(module.slot)
   @value_of(image.resolve(module.slot, try image.contents.find_export(name)))
 }
+
+// Checks every object and link of every attached image. Call it before you read images whose maker
+// you don't trust, since anyone can put a correct digest on nonsense, and reading that may panic.
+pub fn Session.audit(self) fails Malformed { audit.audit(@attached) }
 
 fn Session.check_live(self, value: Value) {
   if not @is_live(value) {

@@ -44,6 +44,8 @@ pub fn Attachments.at(self, slot: u32) -> edit Attachment {
 
 pub fn Attachments.slot_count(self) -> Size { @slots.size }
 
+pub fn Attachments.used_slots(self) -> List<u32> { @slot_by_name.values() }
+
 pub fn Attachments.names(self) -> List<Text> { @slot_by_name.keys().sorted() }
 
 pub fn Attachments.has(self, slot: u32, serial: Int) -> Bool {

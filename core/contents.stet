@@ -28,6 +28,11 @@ pub type Contents {
 // Where an object's parts are.
 pub data Shape { kind: u8, fields_start: Size, field_count: u32, byte_count: u32 }
 
+// Returns the offset of whatever follows the object.
+pub fn Shape.end(self) -> Int {
+  @fields_start + 4 * Int(@field_count) + Int(@byte_count).round_up(4)
+}
+
 // Checks the digest, and reads the header and the list of imports. It decodes no object.
 pub fn Contents.load(take bytes: List<u8>) -> Contents fails LoadError {
   claim never panics
@@ -128,4 +133,18 @@ pub fn Contents.find_export(self, name: Str) -> Field? {
   }
 
   if low < @export_count() and @export_name(low) == name.bytes { @export_field(low) } else { none }
+}
+
+// Says whether the exports' names lie inside the image, are UTF-8, and are in rising order.
+pub fn Contents.has_sound_export_names(self) -> Bool {
+  var start = @names_start
+  for index in 0..@export_count() {
+    end = @bytes.load_le32(@exports_start + format.export_size * index + 4)
+    name = @bytes.slice(start, end) else return false
+    if name.utf8() is none { return false }
+    if index > 0 and not @export_name(index - 1).less(name) { return false }
+    start = end
+  }
+
+  true
 }

@@ -141,6 +141,7 @@ fn World.collect(edit self) {
 // Compares all that the held references reach. A working node has to be exactly one object.
 fn World.check(self) {
   expect @session.attached_names() == @names(@attached)
+  @session.audit()
   var seen = Map<Size, Value>(), waiting = copy @held
   while waiting.pop() is some((value, slot)) {
     :node(n) = slot else {
