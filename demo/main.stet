@@ -1,0 +1,91 @@
+// A tiny proof library. Each function below is a separate session, and they share only the files in
+// the folder that's given as an argument.
+import io
+import layered_heap { Image, Module, Session, Value }
+
+// The kinds of term. A constant has its name in its bytes, and an application has only fields.
+const constant: u8 = 0
+const application: u8 = 1
+
+fn show(session: Session, term: Value) -> Text {
+  if session.kind(term) == constant { return session.bytes(term).utf8_lossy() }
+  parts = List.filled_by(session.field_count(term), at => show(session, session.field(term, at)))
+  "({parts.join(" ")})"
+}
+
+fn save(folder: Path, image: Image) {
+  io.save("{folder}/{image.name()}.image", image.bytes())
+  Console.print("sealed {image.name()}: {image.object_count()} objects, {image.bytes().size} bytes")
+}
+
+fn read_image(folder: Path, name: Str) -> Image? {
+  bytes = io.read("{folder}/{name}.image") catch io.Error { reason: :missing, .. } { return none }
+  Image.load(bytes)
+}
+
+data NoSuchName { name: Text }
+
+fn import_module(edit session: Session, folder: Path, name: Str) -> Module {
+  image = read_image(folder, name) else fail NoSuchName { name }
+  session.attach_with_imports(image, needed => read_image(folder, needed))
+}
+
+fn find(session: Session, module: Module, name: Str) -> Value {
+  session.lookup(module, name) else fail NoSuchName { name }
+}
+
+fn build_numbers(folder: Path, zero_name: Str) {
+  var session = Session()
+  zero = session.allocate(constant, bytes: zero_name)
+  succ = session.allocate(constant, bytes: "succ")
+  one = session.allocate(application, [succ, zero])
+  _ = session.allocate(constant, bytes: "a failed attempt, which no export reaches")
+  save(folder, session.seal("Numbers", Map.of_pairs([("succ", succ), ("one", one)])))
+}
+
+fn build_sums(folder: Path) {
+  var session = Session()
+  numbers = import_module(edit session, folder, "Numbers")
+  one = find(session, numbers, "one")
+  two = session.allocate(application, [find(session, numbers, "succ"), one])
+  plus = session.allocate(constant, bytes: "+")
+  sum = session.allocate(application, [plus, one, one])
+  equals = session.allocate(constant, bytes: "=")
+  theorem = session.allocate(application, [equals, sum, two])
+  save(folder, session.seal("Sums", Map.of_pairs([("one_plus_one", theorem)])))
+}
+
+fn check_file(folder: Path) {
+  var session = Session()
+  sums = import_module(edit session, folder, "Sums")
+  theorem = find(session, sums, "one_plus_one")
+  Console.print("attached {session.attached_names().join(" and ")}: {show(session, theorem)}")
+
+  // The goal points into Numbers, but not into Sums.
+  one = session.field(session.field(theorem, 1), 1)
+  is_odd = session.allocate(constant, bytes: "odd")
+  goal = session.root(session.allocate(application, [is_odd, one]))
+  for _ in 0..1000 {
+    _ = session.allocate(application, [session.get(goal), theorem])
+  }
+
+  session.close(sums)
+
+  report = session.collect()
+  Console.print("kept {report.objects_kept} objects, and detached {report.detached.join(" and ")}")
+  Console.print("the goal is still {show(session, session.get(goal))}")
+}
+
+fn main() -> u8 {
+  [argument] = Env.args() else return io.report(2, "usage: demo FOLDER")
+  folder: Path = "{argument}"
+  io.make_folders(folder)
+  build_numbers(folder, "zero")
+  build_sums(folder)
+  check_file(folder)
+
+  // Numbers is edited, and Sums isn't rebuilt.
+  build_numbers(folder, "nought")
+  check_file(folder) catch layered_heap.AttachError(e) { Console.print("refused: {e}") }
+  0
+}

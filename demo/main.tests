@@ -1,0 +1,19 @@
+import system { FakeDisk, FakeEnv, FakeLog, FakeStdout }
+
+with Fs, Disk, FileInfo, FileControl = FakeDisk.new()
+
+test "the demo's sessions share their images, until one changes" {
+  var stdout = FakeStdout.new()
+  env = FakeEnv { arguments: ["library"] }
+  code = with Console = edit stdout, Log = FakeLog.new(), Env = take env { main() }
+  expect code == 0
+  expect stdout.out.utf8_lossy().lines() == [
+    "sealed Numbers: 3 objects, 119 bytes",
+    "sealed Sums: 5 objects, 201 bytes",
+    "attached Numbers and Sums: (= (+ (succ zero) (succ zero)) (succ (succ zero)))",
+    "kept 2 objects, and detached Sums",
+    "the goal is still (odd (succ zero))",
+    "sealed Numbers: 3 objects, 123 bytes",
+    "refused: Numbers has changed since Sums was sealed",
+  ]
+}
