@@ -7,6 +7,7 @@ import layered_heap { Image, Module, Session, Value }
 const constant: u8 = 0
 const application: u8 = 1
 
+// allow(may-not-terminate): this demo's terms are shallow, and have no cycles.
 fn show(session: Session, term: Value) -> Text {
   if session.kind(term) == constant { return session.bytes(term).utf8_lossy() }
   parts = List.filled_by(session.field_count(term), at => show(session, session.field(term, at)))
