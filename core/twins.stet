@@ -5,16 +5,40 @@ import xxh
 // An offset of 0 marks an empty entry.
 type Entry { hash: u32, offset: u32 }
 
-// This is a hash table with linear probing, which is never more than half full.
-pub type Twins { entries: List<Entry>, count: Size }
+// Twins have the same newest child. Most objects are the first to have theirs, so those are filed
+// under that child, in memory that's usually still in the cache. Only the rest need the hash table,
+// where nearly every probe is a cache miss.
+pub type Twins {
+  // For each 4 bytes of the image, this has the first object whose newest child starts there, or 0.
+  first_parents: List<u32> = [],
+  // This uses linear probing, and is never more than half full.
+  entries: List<Entry>,
+  count: Size = 0,
+}
 
-pub fn Twins.new() -> Twins { Twins { entries: empty_entries(64), count: 0 } }
+pub fn Twins.new() -> Twins { Twins { entries: empty_entries(64) } }
 
 fn empty_entries(n: Size) -> List<Entry> { List.filled(n, Entry { hash: 0, offset: 0 }) }
 
 // The new object is all of `image` from `offset` on. Returns its twin's offset, or else remembers
-// the object and returns `offset`.
-pub fn Twins.find_or_add(edit self, image: [u8], offset: u32) -> u32 {
+// the object and returns `offset`. `newest_child` is the largest offset in its fields, or 0.
+pub inline fn Twins.find_or_add(edit self, image: [u8], offset: u32, newest_child: u32) -> u32 {
+  if newest_child != 0 {
+    at = newest_child / 4
+    if at >= @first_parents.size { @first_parents.grow_to(at + 1024, 0) }
+    first = copy @first_parents[at]
+    if first == 0 {
+      @first_parents[at] = offset
+      return offset
+    }
+
+    if image[first..].starts_with(image[offset..]) { return first }
+  }
+
+  @find_or_add_by_hash(image, offset)
+}
+
+fn Twins.find_or_add_by_hash(edit self, image: [u8], offset: u32) -> u32 {
   object = image[offset..]
   hash = u32.wrap(xxh.xxh64(object))
   mask = @entries.size - 1

@@ -33,7 +33,12 @@ pub fn Writer.add(edit self, kind: u8, fields: [Field], bytes: [u8]) -> Size fai
 pub fn Writer.add_once(edit self, kind: u8, fields: [Field], bytes: [u8]) -> Size fails TooLarge {
   offset = @out.size
   @put_object(kind, fields, bytes)
-  found = @twins.find_or_add(@out, u32(offset))
+  var newest_child: u32 = 0
+  for field in fields {
+    newest_child = max(newest_child, if field.is_local() { field.offset() } else { 0 })
+  }
+
+  found = @twins.find_or_add(@out, u32(offset), newest_child)
   if found == offset { @keep_object() } else { @out.truncate(offset) }
   found
 }
