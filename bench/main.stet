@@ -78,9 +78,20 @@ fn build_module(library: Map<Text, Image>, theorems: Size, edit timings: Timings
 
   knot = session.allocate(7, [session.get(root), Value.of_int(0)])
   session.set_field(knot, 1, knot)
-  cyclic = timings.time("seal, with a cycle", () => session.seal(name, exports_of(knot)))
+  cyclic = timings.time("seal, with one cycle", () => session.seal(name, exports_of(knot)))
   if cyclic.object_count() != image.object_count() + 1 { panic("the two sealers disagree") }
   (image, sum)
+}
+
+// Seals theorems in which an eighth of the leaves are a recursive definition, so that over half of
+// the objects reach a cycle.
+fn seal_recursive(theorems: Size, edit timings: Timings) {
+  var session = Session(), rng = random.new(0)
+  knot = session.allocate(7, [Value.of_int(0)])
+  session.set_field(knot, 0, knot)
+  terms = List.filled_by(theorems, _ => random_term(edit session, edit rng, [knot], depth))
+  list = session.allocate(8, terms)
+  _ = timings.time("seal, mostly cyclic", () => session.seal("Recursive", exports_of(list)))
 }
 
 // Makes a gigabyte of garbage that points into the library, and keeps one term at a time.
@@ -104,6 +115,7 @@ fn run(module_count: Size, theorems: Size) {
     (image, sum) = build_module(built, theorems, edit timings)
     built[image.name()] = image
     expected += sum
+    seal_recursive(theorems, edit timings)
   }
 
   files = built.map((_, image) => copy image.bytes())

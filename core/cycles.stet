@@ -1,5 +1,6 @@
-// Copies exports that reach a cycle. A cycle has no bottom to merge twins from, so this first finds
-// the classes of equal objects in the whole graph, and then writes one object for each.
+// Copies exports that reach a cycle. A cycle has no bottom to merge twins from, so this finds the
+// classes of equal objects among those that the draft left over, and then starts the image again.
+import ./draft { Copied, Draft }
 import ./format { Field }
 import ./links { Links }
 import ./partition { Edge }
@@ -7,60 +8,37 @@ import ./space { Space }
 import ./word { Word }
 import ./writer { TooLarge, Writer }
 
-// The working objects that the roots reach, which are numbered as they're found.
-type Graph {
-  addresses: List<Size> = [],
-  // For each 8 bytes of the heap, this has one more than the number of the object there, or 0.
-  marks: List<u32>,
-  // Two objects have the same label if they differ only in which working objects they point to.
-  labels: List<u32> = [],
-  edges: List<Edge> = [],
-}
+// Turns the draft's marks into classes: two objects get the same one exactly when they're equal.
+// Returns those, and a number that's above them all.
+fn classify(space: Space, take first: Draft) -> (List<u32>, Size) {
+  first_cyclic_class = first.out.size() / 4
+  var marks = take first.marks
 
-fn Graph.new(space: Space, roots: [Word], max_size: Size) -> Graph fails TooLarge {
-  var graph = Graph { marks: List.filled(space.size() / 8, u32(0)) }
-  for root in roots {
-    if root.is_working() { _ = graph.visit(root.address()) }
-  }
+  // A mark that's an offset is even, so these odd ones can be told from it.
+  for number, object in first.cyclic { marks[object.address / 8] = u32(2 * number + 1) }
 
-  // A label is an offset in a scratch image, which has 0 for each field that points to a working
-  // object. That's no larger than the real image will be.
-  var scratch = Writer(max_size), scratch_links = Links(), fields = List<Field>()
-  while graph.labels.size < graph.addresses.size {
-    source = u32(graph.labels.size)
-    address = graph.addresses[source]
-    header = space.header(address)
-    fields.clear()
-    for position in 0..header.field_count() {
-      word = space.field(address, position)
-      if word.is_working() {
-        target = graph.visit(word.address())
-        graph.edges.push(Edge { source, position: u32(position), target })
-        fields.push(Field.of_local(0))
-      } else {
-        fields.push(scratch_links.field_for(word))
+  var edges = List<Edge>()
+  for number, object in first.cyclic {
+    for position in 0..space.header(object.address).field_count() {
+      word = space.field(object.address, position)
+      if word.is_working() and marks[word.address() / 8] % 2 == 1 {
+        target = marks[word.address() / 8] / 2
+        edges.push(Edge { source: u32(number), position: u32(position), target })
       }
     }
-
-    graph.labels.push(u32(scratch.add_once(header.kind(), fields, space.bytes(address))))
   }
 
-  graph
-}
-
-// Returns an object's number, and gives it one if it's new.
-fn Graph.visit(edit self, address: Size) -> u32 {
-  if @marks[address / 8] == 0 {
-    @addresses.push(address)
-    @marks[address / 8] = u32(@addresses.size)
+  classes = partition.classes_of(first.cyclic.map(object => object.label), edges)
+  for edit mark in marks {
+    mark = if mark % 2 == 0 { mark / 4 } else { u32(first_cyclic_class + classes[mark / 2]) }
   }
 
-  @marks[address / 8] - 1
+  (marks, first_cyclic_class + classes.size)
 }
 
 // Gives each class an offset when it's first met, so an object can point to one that's unwritten.
 type Layout {
-  marks: List<u32>,
+  // For each 8 bytes of the heap, this has the class of the object there.
   classes: List<u32>,
   // This is 0 for a class that hasn't been met.
   offset_by_class: List<u32>,
@@ -74,7 +52,7 @@ fn Layout.field_for(edit self, space: Space, word: Word, edit links: Links) -> F
     fails TooLarge {
   if not word.is_working() { return links.field_for(word) }
 
-  class = @classes[@marks[word.address() / 8] - 1]
+  class = @classes[word.address() / 8]
   if @offset_by_class[class] == 0 {
     header = space.header(word.address())
     @offset_by_class[class] = u32(@end)
@@ -86,16 +64,12 @@ fn Layout.field_for(edit self, space: Space, word: Word, edit links: Links) -> F
   Field.of_local(@offset_by_class[class])
 }
 
-// Writes the classes breadth first to an empty image, and returns the roots as fields.
-pub fn copy_all(space: Space, roots: [Word], edit links: Links, edit out: Writer) -> List<Field>
-    fails TooLarge {
-  Graph { marks, labels, edges, .. } = Graph(space, roots, out.max_size)
-  var layout = Layout {
-    marks,
-    classes: partition.classes_of(labels, edges),
-    offset_by_class: List.filled(labels.size, u32(0)),
-    max_size: out.max_size,
-  }
+// Writes one object for each class, breadth first.
+pub fn copy_all(space: Space, roots: [Word], take first: Draft) -> Copied fails TooLarge {
+  max_size = first.out.max_size
+  (classes, class_count) = classify(space, first)
+  var layout = Layout { classes, offset_by_class: List.filled(class_count, u32(0)), max_size }
+  var out = Writer(max_size), links = Links()
 
   root_fields = roots.map(root => layout.field_for(space, root, edit links))
   var fields = List<Field>(), written = 0
@@ -111,5 +85,5 @@ pub fn copy_all(space: Space, roots: [Word], edit links: Links, edit out: Writer
     written += 1
   }
 
-  root_fields
+  Copied { out, links, root_fields }
 }

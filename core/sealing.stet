@@ -2,11 +2,11 @@
 // comes from the exports' names and the fields alone. No address affects the bytes.
 import ./attachments { Attachments }
 import ./cycles
-import ./format { Field, Import }
-import ./links { Links }
+import ./draft { Copied, Draft }
+import ./format { Import }
 import ./space { Space }
 import ./word { Word }
-import ./writer { Export, Writer }
+import ./writer { Export }
 
 pub data NamedWord { name: Str, word: Word }
 
@@ -21,11 +21,13 @@ pub fn seal(
   exports: [NamedWord],
   max_size: Size,
 ) -> List<u8> {
-  var out = Writer(max_size), links = Links()
   roots = exports.map(entry => entry.word)
-  fields = copy_acyclic(space, roots, edit links, edit out) else {
-    (out, links) = (Writer(max_size), Links())
-    cycles.copy_all(space, roots, edit links, edit out)
+  var draft = Draft(space, max_size)
+  for root in roots { draft.add_root(space, root) }
+  Copied { out, links, root_fields } = if draft.cyclic.is_empty() {
+    draft.into_copied()
+  } else {
+    cycles.copy_all(space, roots, draft)
   }
 
   slots = links.import_slots()
@@ -35,87 +37,7 @@ pub fn seal(
     Import { name: imported.name, digest: imported.digest }
   })
 
-  named = List.filled_by(exports.size, at => Export { name: exports[at].name, field: fields[at] })
+  named =
+    List.filled_by(exports.size, at => Export { name: exports[at].name, field: root_fields[at] })
   out.finish(name, imports, links.table, named)
-}
-
-// Besides these, an object's mark can be its offset in the image.
-const unseen: u32 = 0
-const unfinished: u32 = 1
-
-// An object that's waiting for a child, and the field that it will go on from.
-type Frame { address: Size, next: Size }
-
-// Writes each object after its children, and returns the roots as fields, or none if it meets a
-// cycle. The stack is a list, since a term can be millions of objects deep.
-fn copy_acyclic(space: Space, roots: [Word], edit links: Links, edit out: Writer) -> List<Field>? {
-  var marks = List.filled(space.size() / 8, unseen), frames = List<Frame>()
-
-  // This has the roots that are done, and then the fields so far of each unfinished object.
-  var fields = List<Field>()
-  for root in roots {
-    if not root.is_working() {
-      fields.push(links.field_for(root))
-    } else if marks[root.address() / 8] != unseen {
-      fields.push(Field.of_local(marks[root.address() / 8]))
-    } else {
-      if not copy_term(
-        space,
-        root.address(),
-        edit marks,
-        edit frames,
-        edit fields,
-        edit links,
-        edit out,
-      ) {
-        return none
-      }
-    }
-  }
-
-  fields
-}
-
-// Writes an unseen object and all that it reaches, and pushes it on `fields`. Returns false if it
-// meets a cycle.
-fn copy_term(
-  space: Space,
-  start: Size,
-  edit marks: [u32],
-  edit frames: List<Frame>,
-  edit fields: List<Field>,
-  edit links: Links,
-  edit out: Writer,
-) -> Bool {
-  var address = start, next = 0
-  marks[address / 8] = unfinished
-  loop {
-    header = space.header(address)
-    if next < header.field_count() {
-      word = space.field(address, next)
-      next += 1
-      if not word.is_working() {
-        fields.push(links.field_for(word))
-        continue
-      }
-
-      mark = marks[word.address() / 8]
-      if mark == unfinished { return false }
-      if mark == unseen {
-        frames.push(Frame { address, next })
-        (address, next) = (word.address(), 0)
-        marks[address / 8] = unfinished
-      } else {
-        fields.push(Field.of_local(mark))
-      }
-    } else {
-      first = fields.size - header.field_count()
-      offset = out.add_once(header.kind(), fields[first..], space.bytes(address))
-      marks[address / 8] = u32(offset)
-      fields.truncate(first)
-      fields.push(Field.of_local(offset))
-      parent = frames.pop() else return true
-      (address, next) = (parent.address, parent.next)
-    }
-  }
 }

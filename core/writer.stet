@@ -21,6 +21,8 @@ pub fn Writer.new(max_size: Size) -> Writer {
   Writer { out: List.filled(format.objects_start, u8(0)), object_count: 0, max_size }
 }
 
+pub fn Writer.size(self) -> Size { @out.size }
+
 // Adds an object, and returns its offset.
 pub fn Writer.add(edit self, kind: u8, fields: [Field], bytes: [u8]) -> Size fails TooLarge {
   offset = @out.size
