@@ -127,7 +127,12 @@ pub type Session {
 pub fn Session.new() -> Session { Session { space: Space() } }
 
 // Makes an object in the working heap. It never collects, so no reference expires.
-pub fn Session.allocate(edit self, kind: u8, fields: [Value] = [], bytes: [u8] = []) -> Value {
+pub inline fn Session.allocate(
+  edit self,
+  kind: u8,
+  fields: [Value] = [],
+  bytes: [u8] = [],
+) -> Value {
   require fields.size <= max_fields, bytes.size <= max_bytes
 
   for field in fields { @check_live(field) }
@@ -224,6 +229,7 @@ pub fn Session.collect(edit self) -> ignorable Collection {
   bytes_kept = @space.size()
   @era += 1
   @next_collection_size = max(2 * bytes_kept, first_collection_size)
+  @space.trim_if_oversized(@next_collection_size)
   Collection { objects_kept, bytes_kept, bytes_freed: size_before - bytes_kept, detached }
 }
 

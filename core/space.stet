@@ -28,14 +28,15 @@ pub fn Header.byte_count(self) -> ByteCount { Int(@bits >> 36) }
 pub fn Header.size(self) -> Size { 8 + 8 * @field_count() + ((@byte_count() + 7) & ~7) }
 
 // A collection copies into `spare`. It's kept from one to the next, since fresh pages are slow.
-pub type Space { memory: List<u8>, spare: List<u8> }
+// `peak_size` is the most that either list has held since they were last trimmed.
+pub type Space { memory: List<u8>, spare: List<u8>, peak_size: Size = 0 }
 
 pub fn Space.new() -> Space { Space { memory: [], spare: [] } }
 
 pub fn Space.size(self) -> Size { @memory.size }
 
 // Adds an object whose fields are given by `field_at`, and returns its address.
-pub fn Space.allocate(
+pub inline fn Space.allocate(
   edit self,
   kind: u8,
   field_count: FieldCount,
@@ -108,9 +109,18 @@ pub fn Space.collect(edit self, edit roots: [Word], edit is_pointed_into: [Bool]
     kept += 1
   }
 
+  @peak_size = max(@peak_size, @memory.size)
   swap(edit @memory, edit @spare)
   @spare.clear()
   kept
+}
+
+// Gives the unused memory back, if there's far more than the heap is expected to need.
+pub fn Space.trim_if_oversized(edit self, expected_size: Size) {
+  if @peak_size / 4 <= expected_size { return }
+  @spare = []
+  @memory.shrink_to_fit()
+  @peak_size = @memory.size
 }
 
 // Moves an object unless it has moved already, and returns where it is now.
