@@ -69,6 +69,9 @@ pub type LoadError = contents.LoadError
 // Takes over bytes that came from `Image.bytes`. It hashes them, on all cores, and refuses them if
 // they've changed. It doesn't decode, copy or relocate any object.
 pub fn Image.load(take bytes: List<u8>) -> Image fails LoadError {
+  claim never panics
+  claim if succeeds { result.bytes() == old bytes }
+
   Image { contents: Frozen.of(Contents.load(bytes)) }
 }
 
@@ -214,7 +217,7 @@ pub fn Session.release(edit self, take root: Root) {
 // Returns the number of bytes in the working heap, garbage included.
 pub fn Session.working_bytes(self) -> Size { @space.size() }
 
-// Says whether the working heap has doubled since the last collection. If you collect only then,
+// Says whether the working heap has grown enough to be worth collecting. If you collect only then,
 // collecting costs a constant amount for each byte allocated.
 pub fn Session.is_collection_due(self) -> Bool { @space.size() >= @next_collection_size }
 
@@ -228,7 +231,10 @@ pub fn Session.collect(edit self) -> ignorable Collection {
   detached = @attached.detach_unneeded(is_pointed_into)
   bytes_kept = @space.size()
   @era += 1
-  @next_collection_size = max(2 * bytes_kept, first_collection_size)
+
+  // Each collection also looks at every root and every slot, so the next waits for those too.
+  overhead = 8 * (@roots.size + @attached.slot_count())
+  @next_collection_size = max(2 * bytes_kept + overhead, first_collection_size)
   @space.trim_if_oversized(@next_collection_size)
   Collection { objects_kept, bytes_kept, bytes_freed: size_before - bytes_kept, detached }
 }

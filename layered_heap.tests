@@ -119,3 +119,11 @@ test "collecting whenever it's due keeps the heap small" {
 
   expect collections == 4 and session.working_bytes() < first_collection_size
 }
+
+test "many roots make the next collection wait longer" {
+  var session = Session()
+  for _ in 0..600_000 { _ = session.root(Value.of_int(0)) }
+  session.collect()
+  _ = session.allocate(1, bytes: List.filled(first_collection_size, u8(0)))
+  expect not session.is_collection_due()
+}
