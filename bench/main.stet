@@ -4,7 +4,7 @@ import io
 import layered_heap { Image, Module, Session, Value }
 import random { Rng }
 
-// A theorem is a tree of this depth, and has 47 objects apart from its leaves.
+// A theorem is a tree of this depth, and has about 47 objects.
 const depth = 5
 
 // A leaf is a variable, a fresh constant, or a theorem that's imported.
@@ -83,15 +83,15 @@ fn build_module(library: Map<Text, Image>, theorems: Size, edit timings: Timings
   (image, sum)
 }
 
-// Seals theorems in which an eighth of the leaves are a recursive definition, so that over half of
-// the objects reach a cycle.
+// Seals theorems in which an eighth of the leaves are a recursive definition, so that about a
+// quarter of the objects reach a cycle.
 fn seal_recursive(theorems: Size, edit timings: Timings) {
   var session = Session(), rng = random.new(0)
   knot = session.allocate(7, [Value.of_int(0)])
   session.set_field(knot, 0, knot)
   terms = List.filled_by(theorems, _ => random_term(edit session, edit rng, [knot], depth))
   list = session.allocate(8, terms)
-  _ = timings.time("seal, mostly cyclic", () => session.seal("Recursive", exports_of(list)))
+  _ = timings.time("seal, a quarter cyclic", () => session.seal("Recursive", exports_of(list)))
 }
 
 // Makes a gigabyte of garbage that points into the library, and keeps one term at a time.
