@@ -20,3 +20,16 @@
 6. Attaching and collecting never visit a sealed object, and sealing never copies one.
 7. An image stays attached while anything needs it, and the first collection after that detaches
    it.
+
+## Other rules
+- An image imports only the images that its exports point into. To depend on another, export one of
+  its objects.
+- A session has at most one version of each module's name. To switch versions, let go of the old one
+  and collect first.
+- Sealing is refused if the image would depend, however indirectly, on one with its own name, since
+  no session could attach it.
+- A module's name is part of its image, so the same exports under two names give different bytes.
+- Sealing merges equal objects, so two working objects that `==` tells apart may be one in the image.
+- Sealing leaves the session as it was. To use the sealed copy, attach the image.
+- A module's or an export's name can be any text. A caller that makes paths from names has to check
+  them.
