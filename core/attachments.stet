@@ -64,9 +64,7 @@ pub fn Attachments.attach(edit self, image: Frozen<Contents>) -> u32 fails Attac
   claim if fails { identical(self, old self) } else { @version_of(image.name) == image.digest }
 
   var import_slots = List<u32>()
-  for at, needed in image.imports {
-    invariant every earlier in image.imports[..at] { @version_of(earlier.name) == earlier.digest }
-
+  for needed in image.imports {
     slot = @slot_by_name.get(needed.name) else fail :missing(needed.name, image.name)
     if @at(slot).contents.digest != needed.digest { fail :changed(needed.name, image.name) }
     import_slots.push(slot)
