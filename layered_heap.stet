@@ -4,6 +4,7 @@ pub module
 
 import ./core/attachments { Attachments }
 import ./core/audit
+import ./core/collector { Collector }
 import ./core/contents { Contents }
 import ./core/format
 import ./core/loading
@@ -119,8 +120,7 @@ pub SealError is Shown {
 pub type Session {
   space: Space,
   attached: Attachments = Attachments(),
-  roots: List<Word> = [],
-  vacant_roots: List<Size> = [],
+  collector: Collector = Collector(),
   // This counts the collections. A reference to a working object has the era that it was made in.
   // One to a sealed object has its attachment's serial number instead.
   era: Int = 0,
@@ -182,6 +182,7 @@ pub fn Session.set_field(edit self, object: Value, index: Int, value: Value) {
   if not word.is_working() { panic("a sealed object can't be changed") }
   @check_live(value)
   @space.set_field(word.address(), index, value.word)
+  @collector.note_change(word.address())
 }
 
 // Returns false for a reference that has expired.
@@ -192,27 +193,18 @@ pub fn Session.is_live(self, value: Value) -> Bool {
 
 pub fn Session.root(edit self, value: Value) -> Root {
   @check_live(value)
-  if @vacant_roots.pop() is some(index) {
-    @roots[index] = value.word
-    return Root { index }
-  }
-
-  @roots.push(value.word)
-  Root { index: @roots.size - 1 }
+  Root { index: @collector.add_root(value.word) }
 }
 
 // Returns a fresh reference to what the root holds.
-pub fn Session.get(self, root: Root) -> Value { @value_of(@roots[root.index]) }
+pub fn Session.get(self, root: Root) -> Value { @value_of(@collector.root(root.index)) }
 
 pub fn Session.set(edit self, root: Root, value: Value) {
   @check_live(value)
-  @roots[root.index] = value.word
+  @collector.set_root(root.index, value.word)
 }
 
-pub fn Session.release(edit self, take root: Root) {
-  @roots[root.index] = Word.of_int(0)
-  @vacant_roots.push(root.index)
-}
+pub fn Session.release(edit self, take root: Root) { @collector.release_root(root.index) }
 
 // Returns the number of bytes in the working heap, garbage included.
 pub fn Session.working_bytes(self) -> Size { @space.size() }
@@ -226,16 +218,15 @@ pub fn Session.is_collection_due(self) -> Bool { @space.size() >= @next_collecti
 // if an image that's needed imports it. No sealed object is visited.
 pub fn Session.collect(edit self) -> ignorable Collection {
   size_before = @space.size()
-  var is_pointed_into = List.filled(@attached.slot_count(), false)
-  objects_kept = @space.collect(edit @roots, edit is_pointed_into)
-  detached = @attached.detach_unneeded(is_pointed_into)
+  objects_kept = @collector.collect(edit @space, @attached.slot_count())
+  detached = @attached.detach_unneeded(@collector.is_pointed_into())
   bytes_kept = @space.size()
   @era += 1
 
   // Each collection also looks at every root and every slot, so the next waits for those too.
-  overhead = 8 * (@roots.size + @attached.slot_count())
+  overhead = 8 * (@collector.root_count() + @attached.slot_count())
   @next_collection_size = max(2 * bytes_kept + overhead, first_collection_size)
-  @space.trim_if_oversized(@next_collection_size)
+  if @space.trim_if_oversized(@next_collection_size) { @collector.trim() }
   Collection { objects_kept, bytes_kept, bytes_freed: size_before - bytes_kept, detached }
 }
 

@@ -52,7 +52,7 @@ test "a released root's place is reused without disturbing the others" {
   session.release(first)
   third = session.root(session.allocate(3))
   session.set(second, session.allocate(4))
-  expect session.collect().objects_kept == 2 and session.roots.size == 2
+  expect session.collect().objects_kept == 2 and session.collector.root_count() == 2
   expect session.kind(session.get(second)) == 4 and session.kind(session.get(third)) == 3
 }
 

@@ -1,6 +1,7 @@
 // The working heap. Objects lie end to end in one list of bytes, and an address is an offset in it.
 // Each has a 64-bit header, then a Word for each field, then its bytes, padded with zeros to 8.
-import ./word { Word }
+import hint
+import ./word { Address, Word }
 
 // These limits are the widths of the header's counts.
 pub const max_fields = (1 << 27) - 1
@@ -11,7 +12,7 @@ pub type ByteCount = Int where 0 <= it <= max_bytes
 
 // From the lowest bit: a 1, the kind (8 bits), the number of fields (27) and of bytes (28).
 // While a collection runs, an object that has moved has its new address here, which is even.
-pub type Header { bits: u64 }
+pub data Header { bits: u64 }
 
 pub fn Header.new(kind: u8, field_count: FieldCount, byte_count: ByteCount) -> Header {
   claim result.kind() == kind
@@ -25,15 +26,21 @@ pub fn Header.field_count(self) -> FieldCount { Int((@bits >> 9) & max_fields) }
 pub fn Header.byte_count(self) -> ByteCount { Int(@bits >> 36) }
 
 // Returns the number of bytes that the whole object takes.
-pub fn Header.size(self) -> Size { 8 + 8 * @field_count() + ((@byte_count() + 7) & ~7) }
+pub fn Header.size(self) -> Size { object_size(@field_count(), @byte_count()) }
 
-// A collection copies into `spare`. It's kept from one to the next, since fresh pages are slow.
-// `peak_size` is the most that either list has held since they were last trimmed.
-pub type Space { memory: List<u8>, spare: List<u8>, peak_size: Size = 0 }
+fn object_size(field_count: FieldCount, byte_count: ByteCount) -> Size {
+  8 + 8 * field_count + ((byte_count + 7) & ~7)
+}
 
-pub fn Space.new() -> Space { Space { memory: [], spare: [] } }
+// The memory is cleared this far ahead of its use, which is near enough to stay in the cache.
+const growth_step = 16 << 10
 
-pub fn Space.size(self) -> Size { @memory.size }
+// The objects end at `top`, and the rest of `memory` is room for more.
+pub type Space { pub memory: List<u8> = [], top: Size = 0 }
+
+pub fn Space.new() -> Space { Space {} }
+
+pub fn Space.size(self) -> Size { @top }
 
 // Adds an object whose fields are given by `field_at`, and returns its address.
 pub inline fn Space.allocate(
@@ -42,94 +49,65 @@ pub inline fn Space.allocate(
   field_count: FieldCount,
   bytes: [u8],
   field_at: fn(Int) -> Word,
-) -> Size {
+) -> Address {
   require bytes.size <= max_bytes
 
-  address = @memory.size
-  @memory.put_le64(Header(kind, field_count, bytes.size).bits)
-  for index in 0..field_count { @memory.put_le64(field_at(index).bits) }
-  if not bytes.is_empty() {
-    whole = bytes.size & ~7
-    @memory.extend(bytes[..whole])
-    if whole < bytes.size { @memory.put_le64(bytes[whole..].load_le64_padded()) }
+  address = copy @top
+  size = object_size(field_count, bytes.size)
+  if address + size > @memory.size { grow(edit @memory, address + size) }
+  edit object = @memory[address..address + size]
+  object.store_le64(0, Header(kind, field_count, bytes.size).bits)
+  for index in 0..field_count { object.store_le64(8 + 8 * index, field_at(index).bits) }
+  if bytes.size > 8 {
+    object.store_le64(size - 8, 0)
+    object[8 + 8 * field_count..][..bytes.size].copy_from(bytes)
+  } else if bytes.size > 0 {
+    object.store_le64(8 + 8 * field_count, bytes.load_le64_padded())
   }
 
+  @top = address + size
   address
 }
 
-pub fn Space.header(self, address: Size) -> Header { Header { bits: @memory.load_le64(address) } }
+pub fn grow(edit memory: List<u8>, size: Int) {
+  hint.no_inline()
+  memory.grow_to(size + min(size, growth_step), 0)
+}
 
-pub fn Space.field(self, address: Size, index: Int) -> Word {
+pub fn Space.header(self, address: Address) -> Header {
+  Header { bits: @memory.load_le64(address) }
+}
+
+pub fn Space.field(self, address: Address, index: Int) -> Word {
   require 0 <= index < @header(address).field_count()
 
   Word { bits: @memory.load_le64(address + 8 + 8 * index) }
 }
 
-pub fn Space.set_field(edit self, address: Size, index: Int, word: Word) {
+pub fn Space.set_field(edit self, address: Address, index: Int, word: Word) {
   require 0 <= index < @header(address).field_count()
 
   @memory.store_le64(address + 8 + 8 * index, word.bits)
 }
 
-pub fn Space.bytes(self, address: Size) -> [u8] {
+pub fn Space.bytes(self, address: Address) -> [u8] {
   header = @header(address)
   start = address + 8 + 8 * header.field_count()
   @memory[start..start + header.byte_count()]
 }
 
-// Copies what the roots reach into the spare memory, which then becomes the heap, and updates the
-// roots. This is Cheney's algorithm, so it needs no stack. Returns the number of objects kept.
-//
-// It stops at a sealed object, and only notes that image's slot in `is_pointed_into`. It isn't
-// given the images, so it couldn't trace one.
-pub fn Space.collect(edit self, edit roots: [Word], edit is_pointed_into: [Bool]) -> Size {
-  for edit root in roots {
-    if root.is_working() {
-      root = evacuate(edit @memory, edit @spare, root.address())
-    } else if root.is_sealed() {
-      is_pointed_into[root.slot()] = true
-    }
-  }
+// Frees all the objects from `start` on, and puts these there instead.
+pub fn Space.replace_from(edit self, start: Size, objects: [u8]) {
+  require start + objects.size <= @top
 
-  var scan = 0, kept = 0
-  while scan < @spare.size {
-    header = Header { bits: @spare.load_le64(scan) }
-    for index in 0..header.field_count() {
-      at = scan + 8 + 8 * index
-      word = Word { bits: @spare.load_le64(at) }
-      if word.is_working() {
-        moved = evacuate(edit @memory, edit @spare, word.address())
-        @spare.store_le64(at, moved.bits)
-      } else if word.is_sealed() {
-        is_pointed_into[word.slot()] = true
-      }
-    }
-
-    scan += header.size()
-    kept += 1
-  }
-
-  @peak_size = max(@peak_size, @memory.size)
-  swap(edit @memory, edit @spare)
-  @spare.clear()
-  kept
+  @top = start + objects.size
+  @memory[start..@top].copy_from(objects)
 }
 
-// Gives the unused memory back, if there's far more than the heap is expected to need.
-pub fn Space.trim_if_oversized(edit self, expected_size: Size) {
-  if @peak_size / 4 <= expected_size { return }
-  @spare = []
-  @memory.shrink_to_fit()
-  @peak_size = @memory.size
-}
-
-// Moves an object unless it has moved already, and returns where it is now.
-inline fn evacuate(edit from: [u8], edit to: List<u8>, address: Size) -> Word {
-  bits = from.load_le64(address)
-  if (bits & 1) == 0 { return Word { bits } }
-
-  moved = Word.of_working(to.size)
-  to.extend(from[address..address + Header { bits }.size()])
-  from.store_le64(address, moved.bits)
-  moved
+// Gives the unused memory back, if there's far more than the heap is expected to need, and says
+// whether it did.
+pub fn Space.trim_if_oversized(edit self, expected_size: Size) -> Bool {
+  if @memory.size / 4 <= expected_size { return false }
+  @memory = copy @memory[..@top]
+  true
 }

@@ -1,10 +1,10 @@
 test "memory is given back once the heap is far below its peak, and what's live stays" {
-  var space = Space(), is_pointed_into = List<Bool>()
+  var space = Space()
+  address = space.allocate(2, 0, [], _ => Word.of_int(0))
   _ = space.allocate(1, 0, List.filled(984, u8(0)), _ => Word.of_int(0))
-  var roots = [Word.of_working(space.allocate(2, 0, [], _ => Word.of_int(0)))]
-  _ = space.collect(edit roots, edit is_pointed_into)
-  space.trim_if_oversized(250)
-  expect space.peak_size == 1000
-  space.trim_if_oversized(249)
-  expect space.peak_size == 8 and space.header(roots[0].address()).kind() == 2
+  peak_size = space.memory.size
+  space.replace_from(8, [])
+  expect not space.trim_if_oversized(peak_size / 4) and space.memory.size == peak_size
+  expect space.trim_if_oversized(peak_size / 4 - 1)
+  expect space.memory.size == 8 and space.header(address).kind() == 2
 }

@@ -7,6 +7,9 @@
 // These are the integers that fit in an image's 32-bit field beside its tag.
 pub type Small = Int where -(1 << 30) <= it < 1 << 30
 
+// An offset in the working heap. Every Word has one in this range, so reading it needs no test.
+pub type Address = Int where 0 <= it < 1 << 62
+
 pub data Word { bits: u64 }
 
 pub fn Word.of_int(n: Small) -> Word {
@@ -15,10 +18,10 @@ pub fn Word.of_int(n: Small) -> Word {
   Word { bits: u64((u32.wrap(n) <<% 1) | 1) }
 }
 
-pub fn Word.of_working(address: Size) -> Word {
-  claim if address % 8 == 0 { result.is_working() and result.address() == address }
+pub fn Word.of_working(address: Address) -> Word {
+  tested claim result.is_working() and result.address() == address
 
-  Word { bits: u64(address) }
+  Word { bits: u64(address) << 2 }
 }
 
 pub fn Word.of_sealed(slot: u32, offset: u32) -> Word {
@@ -35,6 +38,6 @@ pub fn Word.is_working(self) -> Bool { (@bits & 3) == 0 }
 pub fn Word.is_sealed(self) -> Bool { (@bits & 3) == 2 }
 
 pub fn Word.int(self) -> Small { Int(i32.wrap(@bits)) >> 1 }
-pub fn Word.address(self) -> Size { Int(@bits) }
+pub fn Word.address(self) -> Address { Int(@bits >> 2) }
 pub fn Word.slot(self) -> u32 { u32(@bits >> 32) }
 pub fn Word.offset(self) -> u32 { u32.wrap(@bits) & ~3 }

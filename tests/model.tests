@@ -54,7 +54,7 @@ fn World.with_imports(self, take images: Set<Size>) -> Set<Size> {
 fn World.names(self, images: Set<Size>) -> List<Text> { images.map(at => @shelf[at].name).sorted() }
 
 fn World.allocate(edit self, edit rng: Rng) {
-  children = List.filled_by(rng.below(4), _ => @pick(edit rng))
+  children = List.filled_by(rng.below(6), _ => @pick(edit rng))
   (kind, bytes) = (u8(rng.below(3)), rng.bytes([0, 0, 3, 8, 13][rng.below(5)]))
   value = @session.allocate(kind, children.map(child => child.0), bytes)
   @held.push((value, :node(@nodes.size)))
@@ -74,6 +74,21 @@ fn World.use_field(edit self, edit rng: Rng) {
   }
 
   @held.push((@session.field(object, index), @nodes[n].slots[index]))
+}
+
+fn World.add_root(edit self, edit rng: Rng) {
+  (value, slot) = @pick(edit rng)
+  @roots.push((@session.root(value), slot))
+}
+
+// Releases a root, or gives it another value.
+fn World.change_root(edit self, edit rng: Rng) {
+  if @roots.is_empty() { return }
+  (root, _) = @roots.swap_remove(rng.below(@roots.size))
+  if rng.chance(0.5) { return @session.release(root) }
+  (value, slot) = @pick(edit rng)
+  @session.set(root, value)
+  @roots.push((root, slot))
 }
 
 fn World.seal(edit self, edit rng: Rng) {
@@ -126,6 +141,8 @@ fn World.collect(edit self) {
 
   report = @session.collect()
   expect report.objects_kept == working.size
+  sizes = working.map(n => 8 + 8 * @nodes[n].slots.size + @nodes[n].bytes.size.round_up(8))
+  expect report.bytes_kept == sizes.sum()
   expect report.detached == @names(@attached.difference(needed))
   @attached = needed
 
@@ -169,14 +186,8 @@ fn World.step(edit self, edit rng: Rng) {
     5..=7 => @use_field(edit rng)
     8..=9 => @seal(edit rng)
     10..=12 => @attach(edit rng)
-    13 => {
-      (value, slot) = @pick(edit rng)
-      @roots.push((@session.root(value), slot))
-    }
-    14 => if not @roots.is_empty() {
-      (root, _) = @roots.swap_remove(rng.below(@roots.size))
-      @session.release(root)
-    }
+    13 => @add_root(edit rng)
+    14 => @change_root(edit rng)
     15..=17 => if not @modules.is_empty() {
       (module, _) = @modules.swap_remove(rng.below(@modules.size))
       @session.close(module)
@@ -191,5 +202,18 @@ fn World.step(edit self, edit rng: Rng) {
 test "a session agrees with a model that never moves or frees anything" (seed: u64) {
   var rng = random.new(seed), world = World {}
   for _ in 0..300 { world.step(edit rng) }
+  world.check()
+}
+
+// The survivors pile up in many tiers here, and now and then a change lands among them.
+test "frequent collections with few changes between them agree with the model" (seed: u64) {
+  var rng = random.new(seed), world = World {}
+  for _ in 0..40 {
+    for _ in 0..3 { world.allocate(edit rng) }
+    world.add_root(edit rng)
+    for _ in 0..4 { world.step(edit rng) }
+    world.collect()
+  }
+
   world.check()
 }
