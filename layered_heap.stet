@@ -2,7 +2,7 @@
 
 pub module
 
-import ./core/attachments { Attachments }
+import ./core/attachments { Attachment, Attachments }
 import ./core/audit
 import ./core/collector { Collector }
 import ./core/contents { Contents }
@@ -10,7 +10,7 @@ import ./core/format
 import ./core/loading
 import ./core/sealing { NamedWord }
 import ./core/space { Space }
-import ./core/word { Word }
+import ./core/word { Address, Word }
 import ./core/writer
 
 // An integer that a field can hold directly, from -2^30 to 2^30 - 1. Keep larger ones in bytes.
@@ -143,46 +143,49 @@ pub inline fn Session.allocate(
   Value { word: Word.of_working(address), era: @era }
 }
 
-pub fn Session.kind(self, object: Value) -> u8 {
-  word = @object_word(object)
-  if word.is_working() { return @space.header(word.address()).kind() }
-  @attached.at(word.slot()).contents.shape(word.offset()).kind
+pub inline fn Session.kind(self, object: Value) -> u8 {
+  if object.word.is_working() { return @space.header(@address_of(object)).kind() }
+  @home_of(object).contents.kind(object.word.offset())
 }
 
-pub fn Session.field_count(self, object: Value) -> Size {
-  word = @object_word(object)
-  if word.is_working() { return @space.header(word.address()).field_count() }
-  @attached.at(word.slot()).contents.shape(word.offset()).field_count
+pub inline fn Session.field_count(self, object: Value) -> Size {
+  if object.word.is_working() { return @space.header(@address_of(object)).field_count() }
+  @home_of(object).contents.shape(object.word.offset()).field_count
 }
 
 // It panics if the object has no such field.
-pub fn Session.field(self, object: Value, index: Int) -> Value {
-  claim if object.is_sealed() { not result.word.is_working() }
+pub inline fn Session.field(self, object: Value, index: Int) -> Value {
+  tested claim if object.is_sealed() { not result.word.is_working() }
 
-  word = @object_word(object)
-  if word.is_working() { return @value_of(@space.field(word.address(), index)) }
-  image = @attached.at(word.slot())
+  word = object.word
+  if word.is_working() { return @value_of(@space.field(@address_of(object), index)) }
+  image = @home_of(object)
   field = image.contents.field(image.contents.shape(word.offset()), index)
-  @value_of(image.resolve(word.slot(), field))
+  target = image.resolve(word.slot(), field)
+  if field.is_local() { return Value { word: target, era: object.era } }
+  if field.is_int() { Value { word: target, era: 0 } } else { @enter_image(target) }
 }
 
 // Returns the object's bytes in place, without copying them.
-pub fn Session.bytes(self, object: Value) -> [u8] {
-  word = @object_word(object)
-  if word.is_working() { return @space.bytes(word.address()) }
-  image = @attached.at(word.slot())
-  image.contents.object_bytes(image.contents.shape(word.offset()))
+pub inline fn Session.bytes(self, object: Value) -> [u8] {
+  if object.word.is_working() { return @space.bytes(@address_of(object)) }
+  image = @home_of(object).contents
+  image.object_bytes(image.shape(object.word.offset()))
 }
 
 // Changes a working object. It panics if the object is sealed, or has no such field.
 pub fn Session.set_field(edit self, object: Value, index: Int, value: Value) {
   claim identical(@attached, old @attached)
 
-  word = @object_word(object)
-  if not word.is_working() { panic("a sealed object can't be changed") }
+  if not object.word.is_working() {
+    _ = @home_of(object)
+    panic("a sealed object can't be changed")
+  }
+
+  address = @address_of(object)
   @check_live(value)
-  @space.set_field(word.address(), index, value.word)
-  @collector.note_change(word.address())
+  @space.set_field(address, index, value.word)
+  @collector.note_change(address)
 }
 
 // Returns false for a reference that has expired.
@@ -306,19 +309,34 @@ pub fn Session.lookup(self, module: Module, name: Str) -> Value? {
 // you don't trust, since anyone can put a correct digest on nonsense, and reading that may panic.
 pub fn Session.audit(self) fails Malformed { audit.audit(@attached) }
 
+const expired = "this reference expired in a collection: keep it in a Root"
+
 fn Session.check_live(self, value: Value) {
-  if not @is_live(value) {
-    panic("this reference expired in a collection: keep it in a Root")
-  }
+  if not @is_live(value) { panic(expired) }
 }
 
-fn Session.value_of(self, word: Word) -> Value {
-  if word.is_working() { return Value { word, era: @era } }
-  Value { word, era: if word.is_int() { 0 } else { @attached.at(word.slot()).serial } }
+// Checks a reference to a working object, and returns its address.
+inline fn Session.address_of(self, object: Value) -> Address {
+  if object.era != @era { panic(expired) }
+  object.word.address()
 }
 
-fn Session.object_word(self, object: Value) -> Word {
+// Checks a value that isn't a working object, and returns the image that it points into.
+inline fn Session.home_of(self, object: Value) -> read Attachment {
   if object.word.is_int() { panic("this value is an integer, and not an object") }
-  @check_live(object)
-  object.word
+  if not @attached.has(object.word.slot(), object.era) { panic(expired) }
+  @attached.at(object.word.slot())
+}
+
+inline fn Session.value_of(self, word: Word) -> Value {
+  if word.is_working() { return Value { word, era: @era } }
+  if word.is_int() { Value { word, era: 0 } } else { @enter_image(word) }
+}
+
+// Makes a reference to a sealed object that was reached from outside its image, and so is unlikely
+// to be in the cache.
+inline fn Session.enter_image(self, word: Word) -> Value {
+  image = @attached.at(word.slot())
+  image.contents.prefetch_term(word.offset())
+  Value { word, era: image.serial }
 }

@@ -14,13 +14,17 @@ pub LoadError is Shown {
   }
 }
 
+pub type Offset = Int where 0 <= it < 1 << 32
+
 pub type Contents {
   pub readonly bytes: List<u8>,
+  // Reading needs only these two and `bytes`, so they share a line of the cache.
+  pub readonly links_start: Offset,
+  link_total: Offset,
   pub readonly name: Text,
   pub readonly digest: Digest,
   pub readonly imports: List<Import>,
   pub readonly object_count: Size,
-  pub readonly links_start: u32,
   exports_start: u32,
   names_start: u32,
 }
@@ -58,7 +62,18 @@ pub fn Contents.load(take bytes: List<u8>) -> Contents fails LoadError {
 
   manifest = bytes[..body_size].slice(manifest_start, body_size) else fail :damaged
   (name, imports) = read_manifest(manifest) catch cursor.Error(_) { fail :damaged }
-  Contents { bytes, name, digest, imports, object_count, links_start, exports_start, names_start }
+  link_total = (exports_start - links_start) / format.link_size
+  Contents {
+    bytes,
+    links_start,
+    link_total,
+    name,
+    digest,
+    imports,
+    object_count,
+    exports_start,
+    names_start,
+  }
 }
 
 fn read_manifest(manifest: [u8]) -> (Text, List<Import>) {
@@ -76,6 +91,14 @@ fn read_manifest(manifest: [u8]) -> (Text, List<Import>) {
 fn read_name(edit reader: cursor.Cursor) -> Text {
   reader.length_prefixed().utf8() else fail LoadError.damaged
 }
+
+// An object usually comes just after its descendants, so this asks for them all at once. Otherwise
+// a reader would wait for each line of the cache in turn.
+pub inline fn Contents.prefetch_term(self, offset: u32) {
+  for line in 0..8 { @bytes.prefetch(Int(offset) + 8 - 64 * line) }
+}
+
+pub inline fn Contents.kind(self, offset: u32) -> u8 { @bytes[offset] }
 
 pub inline fn Contents.shape(self, offset: u32) -> Shape {
   header = @bytes.load_le32(offset)
@@ -104,7 +127,7 @@ pub fn Contents.object_bytes(self, shape: Shape) -> [u8] {
   @bytes[start..start + shape.byte_count]
 }
 
-pub fn Contents.link_count(self) -> Size { (@exports_start - @links_start) / format.link_size }
+pub fn Contents.link_count(self) -> Size { @link_total }
 
 pub fn Contents.link(self, index: Size) -> Link {
   require index < @link_count()
