@@ -258,7 +258,8 @@ pub fn Session.seal(
     }
   }
 
-  Image.load(bytes) catch e { panic("a new image has to load, but {e}") }
+  sealed = Contents.of_hashed(bytes) catch e { panic("a new image has to load, but {e}") }
+  Image { contents: Frozen.of(sealed) }
 }
 
 // Makes an image's exports available. Its imports have to be attached already, exactly as they were

@@ -34,7 +34,18 @@ pub data Shape { kind: u8, fields_start: Size, field_count: u32, byte_count: u32
 
 // Returns the offset of whatever follows the object.
 pub fn Shape.end(self) -> Int {
-  @fields_start + 4 * Int(@field_count) + Int(@byte_count).round_up(4)
+  @fields_start + 4 * Int(@field_count) + ((Int(@byte_count) + 3) & ~3)
+}
+
+pub inline fn Shape.field(self, image: [u8], index: Int) -> Field {
+  require 0 <= index < @field_count
+
+  Field { bits: image.load_le32(@fields_start + 4 * index) }
+}
+
+pub inline fn Shape.bytes(self, image: [u8]) -> [u8] {
+  start = @fields_start + 4 * Int(@field_count)
+  image[start..start + @byte_count]
 }
 
 // Checks the digest, and reads the header and the list of imports. It decodes no object.
@@ -48,9 +59,19 @@ pub fn Contents.load(take bytes: List<u8>) -> Contents fails LoadError {
 
   body_size = bytes.size - format.digest_size
   if body_size < format.objects_start { fail :damaged }
-  digest = format.digest_of(bytes[..body_size])
-  if bytes[body_size..] != digest[..] { fail :damaged }
+  if bytes[body_size..] != format.digest_of(bytes[..body_size])[..] { fail :damaged }
+  Contents.of_hashed(bytes)
+}
 
+// This is like `load`, for bytes whose digest has just been worked out.
+pub fn Contents.of_hashed(take bytes: List<u8>) -> Contents fails LoadError {
+  require bytes.size >= format.objects_start + format.digest_size
+  tested claim never panics
+  tested claim if succeeds { result.bytes == old bytes }
+
+  body_size = bytes.size - format.digest_size
+  var digest: Digest = [0; format.digest_size]
+  digest.copy_from(bytes[body_size..])
   object_count = bytes.load_le32(8)
   links_start = bytes.load_le32(12)
   exports_start = bytes.load_le32(16)
@@ -100,8 +121,10 @@ pub inline fn Contents.prefetch_term(self, offset: u32) {
 
 pub inline fn Contents.kind(self, offset: u32) -> u8 { @bytes[offset] }
 
-pub inline fn Contents.shape(self, offset: u32) -> Shape {
-  header = @bytes.load_le32(offset)
+pub inline fn Contents.shape(self, offset: u32) -> Shape { shape_at(@bytes, offset) }
+
+pub inline fn shape_at(bytes: [u8], offset: u32) -> Shape {
+  header = bytes.load_le32(offset)
   kind = u8.wrap(header)
   if (header & format.long_flag) == 0 {
     field_count = (header >> 9) & format.max_short_fields
@@ -111,21 +134,14 @@ pub inline fn Contents.shape(self, offset: u32) -> Shape {
   Shape {
     kind,
     fields_start: Int(offset) + 12,
-    field_count: @bytes.load_le32(Int(offset) + 4),
-    byte_count: @bytes.load_le32(Int(offset) + 8),
+    field_count: bytes.load_le32(Int(offset) + 4),
+    byte_count: bytes.load_le32(Int(offset) + 8),
   }
 }
 
-pub inline fn Contents.field(self, shape: Shape, index: Int) -> Field {
-  require 0 <= index < shape.field_count
+pub inline fn Contents.field(self, shape: Shape, index: Int) -> Field { shape.field(@bytes, index) }
 
-  Field { bits: @bytes.load_le32(shape.fields_start + 4 * index) }
-}
-
-pub fn Contents.object_bytes(self, shape: Shape) -> [u8] {
-  start = shape.fields_start + 4 * Int(shape.field_count)
-  @bytes[start..start + shape.byte_count]
-}
+pub inline fn Contents.object_bytes(self, shape: Shape) -> [u8] { shape.bytes(@bytes) }
 
 pub fn Contents.link_count(self) -> Size { @link_total }
 

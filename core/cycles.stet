@@ -1,89 +1,100 @@
-// Copies exports that reach a cycle. A cycle has no bottom to merge twins from, so this finds the
-// classes of equal objects among those that the draft left over, and then starts the image again.
+// Finishes exports that reach a cycle. A cycle has no bottom to merge twins from, so this finds the
+// classes of equal objects among those that the draft left holes in. It fills the holes, and then
+// copies the draft into the order that such an image has.
+import ./contents
 import ./draft { Copied, Draft }
 import ./format { Field }
-import ./links { Links }
-import ./partition { Edge }
-import ./space { Space }
+import ./partition
 import ./word { Word }
 import ./writer { TooLarge, Writer }
 
-// Turns the draft's marks into classes: two objects get the same one exactly when they're equal.
-// Returns those, and a number that's above them all.
-fn classify(space: Space, take first: Draft) -> (List<u32>, Size) {
-  first_cyclic_class = first.out.size() / 4
-  var marks = take first.marks
-
-  // A mark that's an offset is even, so these odd ones can be told from it.
-  for number, object in first.cyclic { marks[object.address / 8] = u32(2 * number + 1) }
-
-  var edges = List<Edge>()
-  for number, object in first.cyclic {
-    for position in 0..space.header(object.address).field_count() {
-      word = space.field(object.address, position)
-      if word.is_working() and marks[word.address() / 8] % 2 == 1 {
-        target = marks[word.address() / 8] / 2
-        edges.push(Edge { source: u32(number), position: u32(position), target })
-      }
-    }
-  }
-
-  classes = partition.classes_of(first.cyclic.map(object => object.label), edges)
-  for edit mark in marks {
-    mark = if mark % 2 == 0 { mark / 4 } else { u32(first_cyclic_class + classes[mark / 2]) }
-  }
-
-  (marks, first_cyclic_class + classes.size)
+pub fn copy_all(take first: Draft) -> Copied fails TooLarge {
+  fill_holes(edit first)
+  in_breadth_first_order(first.into_copied())
 }
 
-// Gives each class an offset when it's first met, so an object can point to one that's unwritten.
-type Layout {
-  // For each 8 bytes of the heap, this has the class of the object there.
-  classes: List<u32>,
-  // This is 0 for a class that hasn't been met.
-  offset_by_class: List<u32>,
-  // The address of one object from each class that's been met, in the image's order.
-  queue: List<Size> = [],
+// Leaves the draft with exactly one object for each class, and no holes.
+fn fill_holes(edit first: Draft) fails TooLarge {
+  classes = partition.classes_of(first.labels, first.edges)
+
+  // The first class with each label takes over the object there, and the others get copies of it.
+  // Labels are first used in rising order, since they're offsets in the draft.
+  var offsets = List.filled(classes.size, u32(0)), last_label: u32 = 0
+  for number, class in classes {
+    if offsets[class] != 0 { continue }
+    label = first.labels[number]
+    offsets[class] = if label > last_label { label } else { first.out.duplicate(label) }
+    last_label = max(last_label, label)
+  }
+
+  for edge in first.edges {
+    shape = contents.shape_at(first.out.buffer, offsets[classes[edge.source]])
+    at = shape.fields_start + 4 * Int(edge.position)
+    first.out.buffer.store_le32(at, offsets[classes[edge.target]])
+  }
+
+  var filled = 0
+  for edit root in first.fields {
+    if root != draft.hole { continue }
+    root = Field.of_local(offsets[classes[first.cyclic_roots[filled]]])
+    filled += 1
+  }
+}
+
+// Cheney's algorithm: an object is copied when it's first met, and its fields are mended later.
+type Reordering {
+  objects: List<u8>,
   end: Size = format.objects_start,
-  max_size: Size,
+  targets: List<Word> = [],
+  // The new field for each 4 bytes of the draft, and then for each of its links, or 0.
+  moved: List<u32>,
 }
 
-fn Layout.field_for(edit self, space: Space, word: Word, edit links: Links) -> Field
-    fails TooLarge {
-  if not word.is_working() { return links.field_for(word) }
-
-  class = @classes[word.address() / 8]
-  if @offset_by_class[class] == 0 {
-    header = space.header(word.address())
-    @offset_by_class[class] = u32(@end)
-    @queue.push(word.address())
-    @end += format.object_size(u32(header.field_count()), u32(header.byte_count()))
-    if @end > @max_size { fail TooLarge { max_size: @max_size } }
+fn in_breadth_first_order(take copied: Copied) -> Copied {
+  size = copied.out.size
+  var order = Reordering {
+    objects: List.filled(size + 16, u8(0)),
+    moved: List.filled(size / 4 + copied.targets.size, u32(0)),
   }
 
-  Field.of_local(@offset_by_class[class])
-}
-
-// Writes one object for each class, breadth first.
-pub fn copy_all(space: Space, roots: [Word], take first: Draft) -> Copied fails TooLarge {
-  max_size = first.out.max_size
-  (classes, class_count) = classify(space, first)
-  var layout = Layout { classes, offset_by_class: List.filled(class_count, u32(0)), max_size }
-  var out = Writer(max_size), links = Links()
-
-  root_fields = roots.map(root => layout.field_for(space, root, edit links))
-  var fields = List<Field>(), written = 0
-  while written < layout.queue.size {
-    address = layout.queue[written]
-    header = space.header(address)
-    fields.clear()
-    for position in 0..header.field_count() {
-      fields.push(layout.field_for(space, space.field(address, position), edit links))
+  root_fields = copied.root_fields.map(field => order.move(copied, field))
+  var scan = format.objects_start
+  while scan < size {
+    shape = contents.shape_at(order.objects, u32(scan))
+    for position in 0..shape.field_count {
+      at = shape.fields_start + 4 * position
+      field = order.move(copied, Field { bits: order.objects.load_le32(at) })
+      order.objects.store_le32(at, field.bits)
     }
 
-    _ = out.add(header.kind(), fields, space.bytes(address))
-    written += 1
+    scan = shape.end()
   }
 
-  Copied { out, links, root_fields }
+  var out = take copied.out
+  out.buffer = take order.objects
+  Copied { out, targets: order.targets, root_fields }
+}
+
+inline fn Reordering.move(edit self, from: Copied, field: Field) -> Field {
+  if field.is_int() { return field }
+  edit moved = @moved[Int(field.bits >> 2) + Int(field.is_link()) * (from.out.size / 4)]
+  if moved != 0 { return Field { bits: moved } }
+
+  if field.is_link() {
+    moved = Field.of_link(@targets.size).bits
+    @targets.push(from.targets[field.link_index()])
+  } else {
+    start = Int(field.offset())
+    size = contents.shape_at(from.out.buffer, field.offset()).end() - start
+    if size <= 16 {
+      @objects[@end..@end + 16].copy_from(from.out.bytes_at(start, 16))
+    } else {
+      @objects[@end..@end + size].copy_from(from.out.bytes_at(start, size))
+    }
+
+    moved = u32(@end)
+    @end += size
+  }
+
+  Field { bits: moved }
 }

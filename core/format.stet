@@ -55,6 +55,12 @@ pub fn Field.is_link(self) -> Bool { (@bits & 3) == 2 }
 pub fn Field.offset(self) -> u32 { @bits }
 pub fn Field.link_index(self) -> Size { @bits >> 2 }
 
+pub fn short_header(kind: u8, field_count: Size, byte_count: Size) -> u32 {
+  require is_short(field_count, byte_count)
+
+  u32(kind) | (u32(field_count) << 9) | (u32(byte_count) << 20)
+}
+
 pub fn is_short(field_count: Size, byte_count: Size) -> Bool {
   field_count <= max_short_fields and byte_count <= max_short_bytes
 }

@@ -4,6 +4,7 @@ import ./attachments { Attachments }
 import ./cycles
 import ./draft { Copied, Draft }
 import ./format { Import }
+import ./links
 import ./space { Space }
 import ./word { Word }
 import ./writer { Export }
@@ -22,15 +23,15 @@ pub fn seal(
   max_size: Size,
 ) -> List<u8> {
   roots = exports.map(entry => entry.word)
-  var draft = Draft(space, max_size)
-  for root in roots { draft.add_root(space, root) }
-  Copied { out, links, root_fields } = if draft.cyclic.is_empty() {
+  var draft = Draft(space, roots.size, max_size)
+  draft.add_roots(space, roots)
+  Copied { out, targets, root_fields } = if draft.labels.is_empty() {
     draft.into_copied()
   } else {
-    cycles.copy_all(space, roots, draft)
+    cycles.copy_all(draft)
   }
 
-  slots = links.import_slots()
+  (link_table, slots) = links.tables_for(targets)
   if attached.depends_on(slots, name) { fail ImportsItself {} }
   imports = slots.map(slot => {
     imported = attached.at(slot).contents
@@ -39,5 +40,5 @@ pub fn seal(
 
   named =
     List.filled_by(exports.size, at => Export { name: exports[at].name, field: root_fields[at] })
-  out.finish(name, imports, links.table, named)
+  out.finish(name, imports, link_table, named)
 }

@@ -36,7 +36,7 @@ fn object_size(field_count: FieldCount, byte_count: ByteCount) -> Size {
 const growth_step = 16 << 10
 
 // The objects end at `top`, and the rest of `memory` is room for more.
-pub type Space { pub memory: List<u8> = [], top: Size = 0 }
+pub type Space { pub memory: List<u8> = [], top: Size = 0, survivors_end: Size = 0 }
 
 pub fn Space.new() -> Space { Space {} }
 
@@ -78,6 +78,13 @@ pub fn Space.header(self, address: Address) -> Header {
   Header { bits: @memory.load_le64(address) }
 }
 
+// Asks for an object's descendants to be brought into the cache. They're usually made just before
+// it, and a collection puts them just after it.
+pub fn Space.prefetch_term(self, address: Address) {
+  start = if address < @survivors_end { address - 4 * 64 } else { address - 23 * 64 }
+  for line in 0..24 { @memory.prefetch(start + 64 * line) }
+}
+
 pub fn Space.field(self, address: Address, index: Int) -> Word {
   require 0 <= index < @header(address).field_count()
 
@@ -101,6 +108,7 @@ pub fn Space.replace_from(edit self, start: Size, objects: [u8]) {
   require start + objects.size <= @top
 
   @top = start + objects.size
+  @survivors_end = @top
   @memory[start..@top].copy_from(objects)
 }
 

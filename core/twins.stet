@@ -1,67 +1,116 @@
-// Finds whether an object that has just been written is a twin of an earlier one. Its fields are
-// already free of twins, so two objects are equal exactly when their bytes are.
+// Writes objects so that no two are equal. An object's fields are already free of twins, so two
+// objects are equal exactly when their bytes are.
+//
+// Twins have the same newest child, and most objects are written straight after theirs. Such an
+// object can't have an earlier twin, and a later one knows where to look for it. Only the rest need
+// the hash table.
+import hint
 import xxh
+import ./format { Field }
+import ./packed { Packed }
+import ./writer { TooLarge, Writer }
 
 // An offset of 0 marks an empty entry.
 type Entry { hash: u32, offset: u32 }
 
-// Twins have the same newest child. Most objects are the first to have theirs, so those are filed
-// under that child, in memory that's usually still in the cache. Only the rest need the hash table,
-// where nearly every probe is a cache miss.
 pub type Twins {
-  // For each 4 bytes of the image, this has the first object whose newest child starts there, or 0.
-  first_parents: List<u32> = [],
   // This uses linear probing, and is never more than half full.
   entries: List<Entry>,
   count: Size = 0,
+  // The offset of the last object that was written. No object has the offset 1.
+  last: u32 = 1,
 }
 
-pub fn Twins.new() -> Twins { Twins { entries: empty_entries(64) } }
+// The table starts with about `size` entries.
+pub fn Twins.new(size: Size) -> Twins {
+  Twins { entries: empty_entries(1 << u64(max(size / 2, 8)).bit_width()) }
+}
 
 fn empty_entries(n: Size) -> List<Entry> { List.filled(n, Entry { hash: 0, offset: 0 }) }
 
-// The new object is all of `image` from `offset` on. Returns its twin's offset, or else remembers
-// the object and returns `offset`. `newest_child` is the largest offset in its fields, or 0.
-pub inline fn Twins.find_or_add(edit self, image: [u8], offset: u32, newest_child: u32) -> u32 {
-  if newest_child != 0 {
-    at = newest_child / 4
-    if at >= @first_parents.size { @first_parents.grow_to(at + 1024, 0) }
-    first = copy @first_parents[at]
-    if first == 0 {
-      @first_parents[at] = offset
-      return offset
-    }
-
-    if image[first..].starts_with(image[offset..]) { return first }
-  }
-
-  @find_or_add_by_hash(image, offset)
+// This and the next two return the offset of an equal object, which they add to `out` if there's
+// none. Each finds only what it added itself, so an object's shape has to decide which is called.
+pub inline fn Twins.add_leaf(edit self, edit out: Writer, leaf: Packed) -> u32 fails TooLarge {
+  @add_packed(edit out, leaf, 0)
 }
 
-fn Twins.find_or_add_by_hash(edit self, image: [u8], offset: u32) -> u32 {
-  object = image[offset..]
-  hash = u32.wrap(xxh.xxh64(object))
-  mask = @entries.size - 1
-  var at = Int(hash) & mask
-  while @entries[at].offset != 0 {
-    entry = @entries[at]
-    if entry.hash == hash and image[entry.offset..].starts_with(object) { return entry.offset }
-    at = (at + 1) & mask
+pub inline fn Twins.add_branch(
+  edit self,
+  edit out: Writer,
+  kind: u8,
+  field_count: Size,
+  fields: [Field; 3],
+) -> u32 fails TooLarge {
+  @add_packed(edit out, Packed.branch(kind, field_count, fields), newest_child_of(fields))
+}
+
+pub fn Twins.add_other(edit self, edit out: Writer, kind: u8, fields: [Field], bytes: [u8]) -> u32
+    fails TooLarge {
+  newest_child = newest_child_of(fields)
+  size = out.stage(kind, fields, bytes)
+  if newest_child != @last {
+    object = out.bytes_at(out.size, size)
+    if newest_child != 0 {
+      next = out.object_after(newest_child)
+      if out.bytes_at(next, size) == object { return next }
+    }
+
+    hash = u32.wrap(xxh.xxh64(object))
+    at = @probe(hash, offset => out.bytes_at(offset, size) == object)
+    if @entries[at].offset != 0 { return @entries[at].offset }
+    @insert(at, Entry { hash, offset: u32(out.size) })
   }
 
-  @entries[at] = Entry { hash, offset }
+  @last = out.keep(size)
+  @last
+}
+
+// Returns the largest offset in these fields, or 0.
+inline fn newest_child_of(fields: [Field]) -> u32 {
+  var newest: u32 = 0
+  for field in fields { newest = max(newest, field.bits * u32(field.is_local())) }
+  newest
+}
+
+inline fn Twins.add_packed(edit self, edit out: Writer, object: Packed, newest_child: u32) -> u32
+    fails TooLarge {
+  if newest_child != @last {
+    if newest_child != 0 {
+      next = out.object_after(newest_child)
+      if object.is_at(out.buffer, next) { return next }
+    }
+
+    hash = object.hash()
+    at = @probe(hash, offset => object.is_at(out.buffer, offset))
+    if @entries[at].offset != 0 { return @entries[at].offset }
+    @insert(at, Entry { hash, offset: u32(out.size) })
+  }
+
+  @last = out.add_packed(object)
+  @last
+}
+
+// Returns the position of the twin's entry, or else of the empty one where it would be.
+inline fn Twins.probe(self, hash: u32, is_twin: fn(u32) -> Bool) -> Int {
+  mask = @entries.size - 1
+  var at = Int(hash) & mask
+  loop {
+    entry = @entries[at]
+    if entry.offset == 0 or (entry.hash == hash and is_twin(entry.offset)) { return at }
+    at = (at + 1) & mask
+  }
+}
+
+inline fn Twins.insert(edit self, at: Int, entry: Entry) {
+  @entries[at] = entry
   @count += 1
   if 2 * @count > @entries.size { @grow() }
-  offset
 }
 
 fn Twins.grow(edit self) {
+  hint.no_inline()
   previous = replace(edit @entries, empty_entries(2 * @entries.size))
-  mask = @entries.size - 1
   for entry in previous {
-    if entry.offset == 0 { continue }
-    var at = Int(entry.hash) & mask
-    while @entries[at].offset != 0 { at = (at + 1) & mask }
-    @entries[at] = entry
+    if entry.offset != 0 { @entries[@probe(entry.hash, _ => false)] = entry }
   }
 }

@@ -1,14 +1,29 @@
-test "two objects with the same hash aren't twins" {
-  var seen = Map<u32, u64>(), n: u64 = 0
-  while seen.get_or_insert(u32.wrap(xxh.xxh64(n.le_bytes())), n) == n { n += 1 }
-  rival = try seen.get(u32.wrap(xxh.xxh64(n.le_bytes())))
+import random
 
-  var twins = Twins(), image = List.filled(8, u8(0)), found = List<u32>()
-  for object in [rival, n, n, rival] {
-    offset = u32(image.size)
-    image.put_le64(object)
-    found.push(twins.find_or_add(image, offset, 0))
+// Returns two numbers that have the same hash.
+fn collision(hash: fn(u64) -> u32) -> (u64, u64) {
+  var seen = Map<u32, u64>(), rng = random.new(1), n: u64 = 0
+  while seen.get_or_insert(hash(n), n) == n { n = rng.next() }
+  (seen[hash(n)], n)
+}
+
+test "two objects with the same hash aren't twins" {
+  start = concat([format.short_header(0, 1, 8).le_bytes(), u32(1).le_bytes()])
+  (rival, n) = collision(n => u32.wrap(xxh.xxh64(concat([start, n.le_bytes()]))))
+  var twins = Twins(0), out = Writer(1000), found = List<u32>()
+  for bytes in [rival, n, n, rival] {
+    found.push(twins.add_other(edit out, 0, [Field { bits: 1 }], bytes.le_bytes()))
   }
 
-  expect found == [8, 16, 16, 8]
+  expect found == [28, 44, 44, 28]
+}
+
+test "two packed objects with the same hash aren't twins" {
+  (rival, n) = collision(n => Packed.leaf(0, 8, n).hash())
+  var twins = Twins(0), out = Writer(1000), found = List<u32>()
+  for bytes in [rival, n, n, rival] {
+    found.push(twins.add_leaf(edit out, Packed.leaf(0, 8, bytes)))
+  }
+
+  expect found == [28, 40, 40, 28]
 }

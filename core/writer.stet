@@ -1,70 +1,92 @@
 // Writes an image's bytes: first the objects, one at a time, and then its tables.
 import cursor
+import ./contents
 import ./format { Field, Import, Link }
-import ./twins { Twins }
+import ./packed { Packed }
+import ./space
 
 pub data Export { name: Str, field: Field }
 
 // The image would have more than `max_size` bytes.
 pub data TooLarge { max_size: Size }
 
+// The header and the objects take the first `size` bytes of `buffer`, and the rest is room.
 pub type Writer {
-  out: List<u8>,
-  object_count: Size,
+  pub buffer: List<u8>,
+  pub readonly size: Size = format.objects_start,
+  object_count: Size = 0,
   pub readonly max_size: Size,
-  twins: Twins = Twins(),
 } where max_size <= format.max_image_size
 
 pub fn Writer.new(max_size: Size) -> Writer {
   require max_size <= format.max_image_size
 
-  Writer { out: List.filled(format.objects_start, u8(0)), object_count: 0, max_size }
+  Writer { buffer: List.filled(256, u8(0)), max_size }
 }
-
-pub fn Writer.size(self) -> Size { @out.size }
 
 // Adds an object, and returns its offset.
-pub fn Writer.add(edit self, kind: u8, fields: [Field], bytes: [u8]) -> Size fails TooLarge {
-  offset = @out.size
-  @put_object(kind, fields, bytes)
-  @keep_object()
-  offset
+pub fn Writer.add(edit self, kind: u8, fields: [Field], bytes: [u8]) -> u32 fails TooLarge {
+  size = @stage(kind, fields, bytes)
+  @keep(size)
 }
 
-// Returns the offset of an equal object that this method added earlier, or else adds this one.
-pub fn Writer.add_once(edit self, kind: u8, fields: [Field], bytes: [u8]) -> Size fails TooLarge {
-  offset = @out.size
-  @put_object(kind, fields, bytes)
-  var newest_child: u32 = 0
-  for field in fields {
-    newest_child = max(newest_child, if field.is_local() { field.offset() } else { 0 })
-  }
-
-  found = @twins.find_or_add(@out, u32(offset), newest_child)
-  if found == offset { @keep_object() } else { @out.truncate(offset) }
-  found
+// Adds a copy of the object at this offset, and returns the copy's offset.
+pub fn Writer.duplicate(edit self, offset: u32) -> u32 fails TooLarge {
+  size = @object_after(offset) - offset
+  @make_room(size)
+  @buffer.copy_items(offset, @size, size)
+  @keep(size)
 }
 
-fn Writer.put_object(edit self, kind: u8, fields: [Field], bytes: [u8]) {
+pub inline fn Writer.add_packed(edit self, object: Packed) -> u32 fails TooLarge {
+  @make_room(16)
+  edit room = @buffer[@size..@size + 16]
+  room.store_le64(0, object.low)
+  room.store_le64(8, object.high)
+  @keep(object.size)
+}
+
+// Writes an object after the others, and returns its size. It's only added if `keep` is called
+// next.
+pub inline fn Writer.stage(edit self, kind: u8, fields: [Field], bytes: [u8]) -> Size {
+  size = format.object_size(u32(fields.size), u32(bytes.size))
+  @make_room(size)
+  edit room = @buffer[@size..@size + size]
+  room.store_le32(size - 4, 0)
+  var start = 4
   if format.is_short(fields.size, bytes.size) {
-    @out.put_le32(u32(kind) | (u32(fields.size) << 9) | (u32(bytes.size) << 20))
+    room.store_le32(0, format.short_header(kind, fields.size, bytes.size))
   } else {
-    @out.put_le32(u32(kind) | format.long_flag)
-    @out.put_le32(u32(fields.size))
-    @out.put_le32(u32(bytes.size))
+    room.store_le32(0, u32(kind) | format.long_flag)
+    room.store_le32(4, u32(fields.size))
+    room.store_le32(8, u32(bytes.size))
+    start = 12
   }
 
-  for field in fields { @out.put_le32(field.bits) }
-  if not bytes.is_empty() {
-    whole = bytes.size & ~3
-    @out.extend(bytes[..whole])
-    if whole < bytes.size { @out.put_le32(u32(bytes[whole..].load_le64_padded())) }
-  }
+  for index, field in fields { room.store_le32(start + 4 * index, field.bits) }
+  room[start + 4 * fields.size..][..bytes.size].copy_from(bytes)
+  size
 }
 
-fn Writer.keep_object(edit self) fails TooLarge {
-  if @out.size > @max_size { fail TooLarge { max_size: @max_size } }
+pub inline fn Writer.keep(edit self, size: Size) -> u32 fails TooLarge {
+  offset = copy @size
+  if offset + size > @max_size { fail TooLarge { max_size: @max_size } }
+  @size = offset + size
   @object_count += 1
+  u32(offset)
+}
+
+// It leaves 16 bytes more, so that `Packed.is_at` can read that many wherever an object starts.
+inline fn Writer.make_room(edit self, size: Size) {
+  if @size + size + 16 > @buffer.size { space.grow(edit @buffer, @size + size + 16) }
+}
+
+pub inline fn Writer.bytes_at(self, offset: Size, size: Size) -> [u8] {
+  @buffer[offset..offset + size]
+}
+
+pub inline fn Writer.object_after(self, offset: u32) -> u32 {
+  u32(contents.shape_at(@buffer, offset).end())
 }
 
 // Returns the whole image. The exports have to be in order of their names.
@@ -82,31 +104,34 @@ pub fn Writer.finish(
     manifest.extend(imported.digest)
   }
 
-  links_start = @out.size
+  links_start = @size
   exports_start = links_start + format.link_size * links.size
   names_start = exports_start + format.export_size * exports.size
   manifest_start = names_start + exports.sum(entry => entry.name.size)
-  if manifest_start + manifest.size + format.digest_size > @max_size {
-    fail TooLarge { max_size: @max_size }
-  }
+  size = manifest_start + manifest.size + format.digest_size
+  if size > @max_size { fail TooLarge { max_size: @max_size } }
 
-  var out = take @out
+  // An image lasts a long time, so it gets a list with no room to spare.
+  var out = List<u8>()
+  out.reserve_exact(size)
+  out.extend(@buffer[..@size])
+  out.grow_to(names_start, 0)
   out[..7].copy_from(format.magic)
   out[7] = format.version
   for index, n in [@object_count, links_start, exports_start, names_start, manifest_start] {
     out.store_le32(8 + 4 * index, u32(n))
   }
 
-  for link in links {
-    out.put_le32(link.from)
-    out.put_le32(link.offset)
+  for index, link in links {
+    out.store_le32(links_start + format.link_size * index, link.from)
+    out.store_le32(links_start + format.link_size * index + 4, link.offset)
   }
 
   var name_end = names_start
-  for entry in exports {
+  for index, entry in exports {
     name_end += entry.name.size
-    out.put_le32(entry.field.bits)
-    out.put_le32(u32(name_end))
+    out.store_le32(exports_start + format.export_size * index, entry.field.bits)
+    out.store_le32(exports_start + format.export_size * index + 4, u32(name_end))
   }
 
   for entry in exports { out.extend(entry.name) }

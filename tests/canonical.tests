@@ -26,7 +26,10 @@ fn random_graph(edit rng: Rng, may_have_cycles: Bool) -> List<Node> {
     targets = if may_have_cycles and rng.chance(0.5) { count } else { at }
     Node {
       kind: if rng.chance(0.2) { 255 } else { 0 },
-      slots: List.filled_by(rng.below(4), _ => random_slot(edit rng, targets)),
+      slots: List.filled_by(
+        rng.below(if rng.chance(0.2) { 6 } else { 4 }),
+        _ => random_slot(edit rng, targets),
+      ),
       bytes: if rng.chance(0.2) { List.filled(rng.below(10), u8(rng.below(2))) } else { [] },
     }
   })

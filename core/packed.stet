@@ -1,0 +1,51 @@
+// The commonest objects take at most 16 bytes in an image, so sealing keeps them in two registers.
+import ./format { Field }
+
+// The bits beyond the object's size are 0.
+pub data Packed { low: u64, high: u64, size: Int where 4 <= it <= 16 }
+
+// These keep the bits of `low` and `high` that an object of 0 to 4 words has.
+const half: u64 = (1 << 32) - 1
+const full = u64.max_value()
+const masks: [(u64, u64); 5] = [(0, 0), (half, 0), (full, 0), (full, half), (full, full)]
+
+pub fn is_leaf(field_count: Size, byte_count: Size) -> Bool { field_count == 0 and byte_count <= 8 }
+
+pub fn is_branch(field_count: Size, byte_count: Size) -> Bool {
+  1 <= field_count <= 3 and byte_count == 0
+}
+
+// `bytes` has to be padded with zeros.
+pub inline fn Packed.leaf(kind: u8, byte_count: Size, bytes: u64) -> Packed {
+  require byte_count <= 8
+
+  header = u64(format.short_header(kind, 0, byte_count))
+  Packed { low: header | (bytes <<% 32), high: bytes >> 32, size: (byte_count + 7) & ~3 }
+}
+
+pub inline fn Packed.branch(kind: u8, field_count: Size, fields: [Field; 3]) -> Packed {
+  require 1 <= field_count <= 3
+
+  low = u64(format.short_header(kind, field_count, 0)) | (u64(fields[0].bits) << 32)
+  high = u64(fields[1].bits) | (u64(fields[2].bits) << 32)
+  Packed { low, high: high & masks[field_count + 1].1, size: 4 + 4 * field_count }
+}
+
+// Returns a branch's fields, and repeats the last if there are fewer than three. Code that uses
+// these needs no jump that depends on their number.
+pub inline fn three_fields(field_count: Size, field_at: fn(Int) -> Field) -> [Field; 3] {
+  require 1 <= field_count <= 3
+
+  [field_at(0), field_at(field_count / 2), field_at(field_count - 1)]
+}
+
+pub inline fn Packed.is_at(self, image: [u8], offset: u32) -> Bool {
+  found = image[offset..Int(offset) + 16]
+  (low_mask, high_mask) = masks[@size / 4]
+  ((found.load_le64(0) & low_mask) == @low) & ((found.load_le64(8) & high_mask) == @high)
+}
+
+pub inline fn Packed.hash(self) -> u32 {
+  mixed = (@low *% 0x9e37_79b9_7f4a_7c15).rotate_left(32) ^ @high
+  u32(((mixed ^ (mixed >> 32)) *% 0xd6e8_feb8_6659_fd93) >> 32)
+}
