@@ -10,12 +10,14 @@ import ./format { Field }
 import ./packed { Packed }
 import ./writer { TooLarge, Writer }
 
-// An offset of 0 marks an empty entry.
 type Entry { hash: u32, offset: u32 }
 
 pub type Twins {
   // This uses linear probing, and is never more than half full.
   entries: List<Entry>,
+  // Some bits of each entry's hash, or 0 if it's empty. These stay in the cache when `entries`
+  // doesn't, and a search for a new object seldom reads anything else.
+  tags: List<u8>,
   count: Size = 0,
   // The offset of the last object that was written. No object has the offset 1.
   last: u32 = 1,
@@ -23,7 +25,8 @@ pub type Twins {
 
 // The table starts with about `size` entries.
 pub fn Twins.new(size: Size) -> Twins {
-  Twins { entries: empty_entries(1 << u64(max(size / 2, 8)).bit_width()) }
+  capacity = 1 << u64(max(size / 2, 8)).bit_width()
+  Twins { entries: empty_entries(capacity), tags: List.filled(capacity, u8(0)) }
 }
 
 fn empty_entries(n: Size) -> List<Entry> { List.filled(n, Entry { hash: 0, offset: 0 }) }
@@ -57,7 +60,7 @@ pub fn Twins.add_other(edit self, edit out: Writer, kind: u8, fields: [Field], b
 
     hash = u32.wrap(xxh.xxh64(object))
     at = @probe(hash, offset => out.bytes_at(offset, size) == object)
-    if @entries[at].offset != 0 { return @entries[at].offset }
+    if @tags[at] != 0 { return @entries[at].offset }
     @insert(at, Entry { hash, offset: u32(out.size) })
   }
 
@@ -82,7 +85,7 @@ inline fn Twins.add_packed(edit self, edit out: Writer, object: Packed, newest_c
 
     hash = object.hash()
     at = @probe(hash, offset => object.is_at(out.buffer, offset))
-    if @entries[at].offset != 0 { return @entries[at].offset }
+    if @tags[at] != 0 { return @entries[at].offset }
     @insert(at, Entry { hash, offset: u32(out.size) })
   }
 
@@ -92,17 +95,17 @@ inline fn Twins.add_packed(edit self, edit out: Writer, object: Packed, newest_c
 
 // Returns the position of the twin's entry, or else of the empty one where it would be.
 inline fn Twins.probe(self, hash: u32, is_twin: fn(u32) -> Bool) -> Int {
-  mask = @entries.size - 1
+  mask = @tags.size - 1
   var at = Int(hash) & mask
   loop {
-    entry = @entries[at]
-    if entry.offset == 0 or (entry.hash == hash and is_twin(entry.offset)) { return at }
+    if @tags[at] == 0 or (@tags[at] == tag_of(hash) and is_twin(@entries[at].offset)) { return at }
     at = (at + 1) & mask
   }
 }
 
 inline fn Twins.insert(edit self, at: Int, entry: Entry) {
   @entries[at] = entry
+  @tags[at] = tag_of(entry.hash)
   @count += 1
   if 2 * @count > @entries.size { @grow() }
 }
@@ -110,7 +113,11 @@ inline fn Twins.insert(edit self, at: Int, entry: Entry) {
 fn Twins.grow(edit self) {
   hint.no_inline()
   previous = replace(edit @entries, empty_entries(2 * @entries.size))
-  for entry in previous {
-    if entry.offset != 0 { @entries[@probe(entry.hash, _ => false)] = entry }
+  for from, tag in replace(edit @tags, List.filled(2 * previous.size, u8(0))) {
+    if tag == 0 { continue }
+    at = @probe(previous[from].hash, _ => false)
+    (@entries[at], @tags[at]) = (previous[from], tag)
   }
 }
+
+fn tag_of(hash: u32) -> u8 { u8(hash >> 24) | 1 }
