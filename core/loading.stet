@@ -20,27 +20,44 @@ pub fn absent_imports<E>(
   var planned = Map<Text, Digest>(), order = List<Frozen<Contents>>()
   var frames: List<Frame> = [Frame { image: wanted, next: 0 }]
   planned[wanted.name] = wanted.digest
-  while frames.pop() is some(frame) {
+  while frames.last() is some(frame) {
     image = frame.image
-    needed = image.imports.get(frame.next) else {
-      if not frames.is_empty() { order.push(image) }
+    next = first_absent(attached, planned, image, frame.next) else {
+      done = frames.remove(frames.size - 1)
+      if not frames.is_empty() { order.push(done.image) }
       continue
     }
 
-    frames.push(Frame { image, next: frame.next + 1 })
-    if (attached.version_of(needed.name) else planned.get(needed.name)) is some(digest) {
-      if digest != needed.digest { fail AttachError.changed(needed.name, image.name) }
-      continue
-    }
-
+    needed = image.imports[next]
     found = find(needed.name) else fail AttachError.missing(needed.name, image.name)
     if found.name != needed.name or found.digest != needed.digest {
       fail AttachError.changed(needed.name, image.name)
     }
 
     planned[needed.name] = needed.digest
+    frames[frames.size - 1].next = next + 1
+
+    // Each name is in a block of its own, so waiting for them in turn would take most of the time.
+    for imported in found.imports { imported.name.bytes.prefetch(0) }
     frames.push(Frame { image: found, next: 0 })
   }
 
   order
+}
+
+// Returns the position of the first import, from `start` on, that's neither planned nor attached.
+// It fails if one before that is there in another version.
+fn first_absent(
+  attached: Attachments,
+  planned: Map<Text, Digest>,
+  image: Contents,
+  start: Size,
+) -> Size? fails AttachError {
+  for at in start..image.imports.size {
+    needed = image.imports[at]
+    digest = (planned.get(needed.name) else attached.version_of(needed.name)) else return at
+    if digest != needed.digest { fail AttachError.changed(needed.name, image.name) }
+  }
+
+  none
 }
