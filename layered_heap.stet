@@ -160,10 +160,17 @@ pub inline fn Session.field(self, object: Value, index: Int) -> Value {
   word = object.word
   if word.is_working() { return @value_of(@space.field(@address_of(object), index)) }
   image = @home_of(object)
-  field = image.contents.field(image.contents.shape(word.offset()), index)
+  shape = image.contents.shape(word.offset())
+  field = image.contents.field(shape, index)
+  if index + 1 < shape.field_count { @attached.prefetch_field(image, shape, index + 1) }
   target = image.resolve(word.slot(), field)
   if field.is_local() { return Value { word: target, era: object.era } }
-  if field.is_int() { Value { word: target, era: 0 } } else { @enter_image(target) }
+  if field.is_int() { return Value { word: target, era: 0 } }
+
+  // Links are numbered in the order of a walk, so a reader often wants the next ones soon.
+  value = @enter_image(target)
+  @attached.prefetch_links(image, field.link_index() + 1, 2)
+  value
 }
 
 // Returns the object's bytes in place, without copying them.

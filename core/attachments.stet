@@ -1,6 +1,7 @@
 // The images that a session has attached. Each has a slot, by which Words refer to it. Attaching
 // only finds the slots of an image's imports, and a link is looked up when it's read.
-import ./contents { Contents }
+import hint
+import ./contents { Contents, Shape }
 import ./format { Digest, Field, Import }
 import ./word { Word }
 
@@ -146,4 +147,24 @@ pub inline fn Attachment.resolve(self, slot: u32, field: Field) -> Word {
 
   link = @contents.link(field.link_index())
   Word.of_sealed(@import_slots[link.from], link.offset)
+}
+
+// Reading sealed terms is mostly waiting for memory, so this and `prefetch_links` ask early for
+// what a reader is likely to want. It may never want it, so they skip whatever is malformed.
+pub inline fn Attachments.prefetch_field(self, image: Attachment, shape: Shape, index: Int) {
+  bits = image.contents.bytes.le32(shape.fields_start + 4 * index) else return
+  field = Field { bits }
+  if field.is_link() { return @prefetch_links(image, field.link_index(), 1) }
+
+  // An integer is treated as an offset too, since a useless prefetch costs less than a branch.
+  image.contents.bytes.prefetch(field.offset())
+}
+
+pub fn Attachments.prefetch_links(self, image: Attachment, first: Size, count: Size) {
+  hint.no_inline()
+  for index in first..min(first + count, image.contents.link_count()) {
+    link = image.contents.link(index)
+    slot = image.import_slots.get(link.from) else continue
+    @at(slot).contents.prefetch_term(link.offset)
+  }
 }

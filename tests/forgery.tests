@@ -86,3 +86,12 @@ test "attaching, collecting and linking don't look at a sealed object" {
   expect session.seal("Next", Map.of_pairs([("it", session.get(root))])).imports() == ["Top"]
   expect session.audit() fails Malformed { module: "Top" }
 }
+
+test "a malformed field or link does no harm until it's read" {
+  base = layer("Base", "base")
+  (at, byte) = each((48, 6), (51, 255), (56, 1), (63, 255))
+  var session = Session()
+  _ = session.attach(base)
+  module = session.attach(Image.load(forged(sample(base), at, u8(byte))))
+  expect session.bytes(session.field(try session.lookup(module, "b"), 0)) == "hello".bytes
+}
