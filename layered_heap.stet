@@ -207,7 +207,16 @@ pub fn Session.root(edit self, value: Value) -> Root {
 }
 
 // Returns a fresh reference to what the root holds.
-pub fn Session.get(self, root: Root) -> Value { @value_of(@collector.root(root.index)) }
+pub fn Session.get(self, root: Root) -> Value {
+  word = @collector.root(root.index)
+
+  // A new term is likely to be in the cache already.
+  if word.is_working() and word.address() < @space.survivors_end {
+    @space.prefetch_term(word.address())
+  }
+
+  @value_of(word)
+}
 
 pub fn Session.set(edit self, root: Root, value: Value) {
   @check_live(value)

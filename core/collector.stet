@@ -83,7 +83,8 @@ pub fn Collector.collect(edit self, edit space: Space, slot_count: Size) -> Size
 
 fn Collector.add_tier(edit self, edit space: Space, indexes: [Size]) {
   first = @traced.size
-  for index in indexes {
+  for at, index in indexes {
+    if indexes.get(at + 8) is some(later) { @roots.prefetch(later) }
     edit root = @roots[index]
     if root.word.is_int() {
       root.standing = :idle

@@ -35,8 +35,9 @@ fn object_size(field_count: FieldCount, byte_count: ByteCount) -> Size {
 // The memory is cleared this far ahead of its use, which is near enough to stay in the cache.
 const growth_step = 16 << 10
 
-// The objects end at `top`, and the rest of `memory` is room for more.
-pub type Space { pub memory: List<u8> = [], top: Size = 0, survivors_end: Size = 0 }
+// The objects end at `top`, and the rest of `memory` is room for more. Those before
+// `survivors_end` have been through a collection.
+pub type Space { pub memory: List<u8> = [], top: Size = 0, pub readonly survivors_end: Size = 0 }
 
 pub fn Space.new() -> Space { Space {} }
 

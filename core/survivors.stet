@@ -45,7 +45,7 @@ pub fn Survivors.trim(edit self) { (@buffer, @size, @pending) = ([], 0, []) }
 
 // Copies all that an object reaches, and returns where it will be. It goes depth first, which keeps
 // each term together, and stops at a sealed object.
-pub fn Survivors.keep(edit self, edit heap: Space, root: Word) -> Word {
+pub inline fn Survivors.keep(edit self, edit heap: Space, root: Word) -> Word {
   require not root.is_int()
 
   edit from = heap.memory[..]
