@@ -155,7 +155,7 @@ pub inline fn Session.field_count(self, object: Value) -> Size {
 
 // It panics if the object has no such field.
 pub inline fn Session.field(self, object: Value, index: Int) -> Value {
-  tested claim if object.is_sealed() { not result.word.is_working() }
+  claim if object.is_sealed() { not result.word.is_working() }
 
   word = object.word
   if word.is_working() { return @value_of(@space.field(@address_of(object), index)) }

@@ -66,8 +66,8 @@ pub fn Contents.load(take bytes: List<u8>) -> Contents fails LoadError {
 // This is like `load`, for bytes whose digest has just been worked out.
 pub fn Contents.of_hashed(take bytes: List<u8>) -> Contents fails LoadError {
   require bytes.size >= format.objects_start + format.digest_size
-  tested claim never panics
-  tested claim if succeeds { result.bytes == old bytes }
+  claim never panics
+  claim if succeeds { result.bytes == old bytes }
 
   body_size = bytes.size - format.digest_size
   var digest: Digest = [0; format.digest_size]

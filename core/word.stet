@@ -19,7 +19,7 @@ pub fn Word.of_int(n: Small) -> Word {
 }
 
 pub fn Word.of_working(address: Address) -> Word {
-  tested claim result.is_working() and result.address() == address
+  claim result.is_working() and result.address() == address
 
   Word { bits: u64(address) << 2 }
 }
