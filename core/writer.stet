@@ -111,10 +111,17 @@ pub fn Writer.finish(
   size = manifest_start + manifest.size + format.digest_size
   if size > @max_size { fail TooLarge { max_size: @max_size } }
 
-  // An image lasts a long time, so it gets a list with no room to spare.
+  // An image lasts a long time, so it gets a list with no room to spare. But a huge one keeps the
+  // buffer, whose spare pages have never been touched, and so cost less than a copy would.
   var out = List<u8>()
-  out.reserve_exact(size)
-  out.extend(@buffer[..@size])
+  if size < 1 << 26 {
+    out.reserve_exact(size)
+    out.extend(@buffer[..@size])
+  } else {
+    out = take @buffer
+    out.truncate(@size)
+  }
+
   out.grow_to(names_start, 0)
   out[..7].copy_from(format.magic)
   out[7] = format.version
