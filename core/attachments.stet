@@ -1,6 +1,5 @@
 // The images that a session has attached. Each has a slot, by which Words refer to it. Attaching
 // only finds the slots of an image's imports, and a link is looked up when it's read.
-import hint
 import ./contents { Contents, Shape }
 import ./format { Digest, Field, Import }
 import ./word { Word }
@@ -161,7 +160,6 @@ pub inline fn Attachments.prefetch_field(self, image: Attachment, shape: Shape, 
 }
 
 pub fn Attachments.prefetch_links(self, image: Attachment, first: Size, count: Size) {
-  hint.no_inline()
   for index in first..min(first + count, image.contents.link_count()) {
     link = image.contents.link(index)
     slot = image.import_slots.get(link.from) else continue

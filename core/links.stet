@@ -1,6 +1,5 @@
 // Numbers the sealed objects that a new image points to, and the images that hold them. Both go in
 // order of first use, so the slots that this session happens to use don't affect the bytes.
-import hint
 import ./format { Field, Link }
 import ./word { Word }
 
@@ -38,7 +37,6 @@ inline fn Links.probe(self, target: Word) -> Int {
 }
 
 fn Links.insert(edit self, at: Int, target: Word) -> Field {
-  hint.no_inline()
   field = Field.of_link(@targets.size)
   @fields[at] = field
   @targets.push(target)

@@ -1,6 +1,5 @@
 // The working heap. Objects lie end to end in one list of bytes, and an address is an offset in it.
 // Each has a 64-bit header, then a Word for each field, then its bytes, padded with zeros to 8.
-import hint
 import ./word { Address, Word }
 
 // These limits are the widths of the header's counts.
@@ -70,10 +69,7 @@ pub inline fn Space.allocate(
   address
 }
 
-pub fn grow(edit memory: List<u8>, size: Int) {
-  hint.no_inline()
-  memory.grow_to(size + min(size, growth_step), 0)
-}
+pub fn grow(edit memory: List<u8>, size: Int) { memory.grow_to(size + min(size, growth_step), 0) }
 
 pub fn Space.header(self, address: Address) -> Header {
   Header { bits: @memory.load_le64(address) }

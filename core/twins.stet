@@ -4,7 +4,6 @@
 // Twins have the same newest child, and most objects are written straight after theirs. Such an
 // object can't have an earlier twin, and a later one knows where to look for it. Only the rest need
 // the hash table.
-import hint
 import xxh
 import ./format { Field }
 import ./packed { Packed }
@@ -111,7 +110,6 @@ inline fn Twins.insert(edit self, at: Int, entry: Entry) {
 }
 
 fn Twins.grow(edit self) {
-  hint.no_inline()
   previous = replace(edit @entries, empty_entries(2 * @entries.size))
   for from, tag in replace(edit @tags, List.filled(2 * previous.size, u8(0))) {
     if tag == 0 { continue }
