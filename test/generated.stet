@@ -1,9 +1,12 @@
 // Runs random sessions with graphs that are too large for the plain sealer, and with objects of
-// every shape. It prints a hash of all that the package answered.
+// every shape, and checks a hash of all that the package answered.
 import codec
 import layered_heap { Module, Root, Session, Value }
 import random { Rng }
 import sha256 { Sha256 }
+
+// This comes from running the same program on the package before it was tuned.
+const expected = "d1ad7ce5e55bb2818ec545083bccf8a2e86a2936edc3235d421c6394f2bbc6a6"
 
 type Trial {
   rng: Rng,
@@ -86,5 +89,8 @@ fn main() {
     }
   }
 
-  Console.print(codec.hex(answers.digest()))
+  found = codec.hex(answers.digest())
+  if found != expected {
+    panic("the answers have changed, and their hash is now {found}")
+  }
 }
