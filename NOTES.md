@@ -9,6 +9,9 @@
 - **May loading hash an image, if attaching mustn't visit its objects?** Taken to be yes, since
   nothing else would notice that a dependency's bytes have changed. The bytes are hashed once, when
   they become an `Image`. Attaching that to any number of sessions reads no object.
+- **Must equal exports give the same bytes in every version of this package?** Taken to be yes, since
+  otherwise resealing an unchanged module would get its importers refused. So the digest stays
+  SHA-256, though a faster hash would save much of the time that loading takes.
 
 ## Rules that must always hold
 1. A collection never loses or alters anything that I can still reach from a root.

@@ -74,7 +74,8 @@ Only tested:
   is detached exactly when nothing needs it, so its imports never go first. Random sessions are
   compared with a model that never moves or frees anything.
 - Equal exports give the same bytes. Random graphs are built in scrambled ways, and their images are
-  compared with those of a plain sealer.
+  compared with those of a plain sealer. Scripts in test/ compare much larger runs with the answers
+  that the package gave before it was tuned.
 - Sealing records the right imports, and a change to an image's bytes is noticed.
 - Attaching, collecting and linking visit no sealed object.
 - `attach_with_imports` attaches all or nothing, and `audit` refuses forgeries that are unsafe to read.
@@ -83,18 +84,29 @@ Checked on every call: that a reference hasn't expired, that a field exists, and
 changed isn't sealed. Each of those mistakes is a panic.
 
 ## Speed
-Build the benchmark with `stet build bench/main.stet -o tmp/bench`, and run `tmp/bench 10 30000`.
-That makes ten modules, whose exports reach 14 million objects. Sealed, those are 8.4 million
-objects in 105 MB. These times are from a noisy virtual machine with four cores.
+Build the benchmark with `stet build bench/library.stet -o tmp/library-bench`, and run
+`tmp/library-bench 1000 36`. That builds a library of 1,000 modules, with 10 million sealed objects
+in 137 MB. It then checks 36 late modules, loading all the dependencies of each from their bytes.
+These times are from a noisy virtual machine with four cores, and the peak memory is 314 MB.
 
-| Job | Time |
+| Job | Time in all |
 |-|-|
-| Load all ten images, once their bytes are in memory | 20 ms |
-| Attach them | 0.02 ms |
-| Collect 1 GiB of scratch work, with them attached | 1 ms in all |
-| Read every term from them | 0.6 s, and 0.8 s from the working heap |
-| Collect the same terms in the working heap, where they're all live | 0.7 s |
-| Seal them | 3.7 s, or 6 s if a quarter of the objects reach a cycle |
-| Audit them | 0.1 s |
+| Load about 4 GB of images, one at a time | 2.3 s |
+| Attach six modules and all that they import, in each session | 0.3 s |
+| Look up a million exports | 0.15 s |
+| Read a million sealed terms, and 450,000 working ones | 2.7 s |
+| Allocate, with ten times as much scratch work as is kept | 0.85 s |
+| Collect | 0.2 s |
+| Seal | 0.9 s |
+| The whole run, with the benchmark's own work | 7.9 s |
 
-slow/limits.stet tries the largest image and objects, and is built and run in the same way.
+- **Load images side by side if you know which you need.** Loading is nearly all SHA-256, and an
+  image of up to 256 KiB can only use one core. Calling `Image.load` inside `parallel.map` takes
+  about 2 s off the run above.
+- **Roots that you leave alone cost almost nothing.** A collection doesn't trace earlier survivors
+  again until you change or release one of their roots, or set a field in one of them. It still
+  frees all of the garbage.
+
+bench/main.stet times a few very large modules, and takes arguments such as `10 30000`.
+bench/unusual.stet times tiny sessions, large objects and roots that keep changing. slow/limits.stet
+tries the largest image and objects. Each is built in the same way.

@@ -69,6 +69,7 @@ pub inline fn Space.allocate(
   address
 }
 
+// Gives a list of bytes at least this size, and some room beyond it.
 pub fn grow(edit memory: List<u8>, size: Int) { memory.grow_to(size + min(size, growth_step), 0) }
 
 pub fn Space.header(self, address: Address) -> Header {

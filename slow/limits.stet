@@ -1,4 +1,4 @@
-// Tries the largest objects and images, and very deep or wide modules. It needs about 13 GB of
+// Tries the largest objects and images, and very deep or wide modules. It needs about 9 GB of
 // memory, so it's run by hand, in an optimized build.
 import layered_heap { Image, Session, Value }
 
