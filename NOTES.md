@@ -1,6 +1,10 @@
 # Notes
 
 ## Open questions about the spec
+- **May the package ask for a grant, to tell sessions apart?** Taken to be yes. Without an effect,
+  two fresh sessions are the same value, so neither could refuse the other's references. `Session()`
+  now draws a random id, so an importer needs `may use Random.below`. `Session.numbered(n)` needs no
+  grant, and leaves it to the caller to choose different numbers.
 - **When are two modules' exports equal?** Taken to mean: the same names, leading to the same
   kinds, bytes and integers however far the fields are followed, whatever is shared and however a
   cycle is unrolled. An object of an imported image counts as *that object*. So a link to it and a
@@ -23,6 +27,7 @@
 6. Attaching and collecting never visit a sealed object, and sealing never copies one.
 7. An image stays attached while anything needs it, and the first collection after that detaches
    it.
+8. A session never takes another session's reference, root or module for one of its own.
 
 ## Other rules
 - An image imports only the images that its exports point into. To depend on another, export one of

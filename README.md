@@ -4,7 +4,8 @@ terms of a proof library. It **seals** what a module's exports reach into a comp
 image. Later sessions **attach** that image and read it in place, point into it from new images
 without copying it, and collect only their own working heap.
 
-Add it with `stet add PATH/TO/THIS/FOLDER local/layered_heap`.
+Add it with `stet add PATH/TO/THIS/FOLDER local/layered_heap`, and write `may use Random.below`
+under its entry in your package.stet.
 
 ```stet
 import local/layered_heap { Image, Session, Value }
@@ -48,7 +49,9 @@ with `stet build demo/main.stet -o tmp/demo`, and run `tmp/demo tmp/library`.
 
 - **References expire.** `collect` ends every `Value` that refers to a working object, so keep those
   in a `Root`. A reference into an image lasts until the image is detached. Using an expired one
-  panics. Nothing ties a Value, Root or Module to its session, so don't pass it to another.
+  panics.
+- **A Value, Root or Module belongs to its session,** and passing it to another panics. Only an
+  integer or an `Image` can go from one to the next. A session can't be copied.
 - **An image is detached** by the first collection at which no `Module` holds it, nothing live points
   into it, and no image that stays imports it.
 - **Equal exports give the same bytes,** however they were allocated or shared, and however their
@@ -59,7 +62,9 @@ with `stet build demo/main.stet -o tmp/demo`, and run `tmp/demo tmp/library`.
 - **Limits.** An integer in a field has 31 bits. An object has under 2^27 fields and 2^28 bytes, and
   an image has under 4 GiB.
 
-The package does no input or output, and needs no grants.
+The package does no input or output. `Session()` draws one random number, only to tell itself from
+other sessions. `Session.numbered(n)` takes your number instead, so it needs no grant and works in
+a parallel loop. Give each session a different one.
 
 ## What's proved, and what's tested
 Proved:
@@ -80,8 +85,9 @@ Only tested:
 - Attaching, collecting and linking visit no sealed object.
 - `attach_with_imports` attaches all or nothing, and `audit` refuses forgeries that are unsafe to read.
 
-Checked on every call: that a reference hasn't expired, that a field exists, and that an object being
-changed isn't sealed. Each of those mistakes is a panic.
+Checked on every call: that a reference hasn't expired, that a reference, root or module is this
+session's, that a field exists, and that an object being changed isn't sealed. Each of those
+mistakes is a panic.
 
 ## Speed
 Build the benchmark with `stet build bench/library.stet -o tmp/library-bench`, and run

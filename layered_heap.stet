@@ -2,6 +2,7 @@
 
 pub module
 
+import splitmix
 import ./core/attachments { Attachment, Attachments }
 import ./core/audit
 import ./core/collector { Collector }
@@ -27,11 +28,11 @@ pub const max_image_size = format.max_image_size
 const first_collection_size = 4 << 20
 
 // A small integer, or a reference to an object. `==` says whether two references are to the same
-// object. Use a reference only with the session that it came from.
+// object.
 //
 // A collection moves the working objects, so references to them expire. To keep one across a
 // collection, give it a Root. A reference to a sealed object lasts until its image is detached.
-// Using an expired reference panics, and never reads some other object.
+// Using an expired reference, or another session's, panics, and never reads some other object.
 pub type Value { word: Word, era: Int }
 
 pub Value is Equal
@@ -51,7 +52,7 @@ pub fn Value.to_int(self) -> Small? {
 pub fn Value.is_sealed(self) -> Bool { @word.is_sealed() }
 
 // Keeps a value alive until it's passed to `release`. If it's dropped instead, the value stays.
-pub unique type Root { index: Size }
+pub unique type Root { index: Size, session_id: Int }
 
 // What one collection did. The numbers are of the working heap, and `detached` has images' names.
 pub data Collection {
@@ -97,7 +98,7 @@ pub fn Image.export_names(self) -> List<Text> {
 }
 
 // Keeps an image attached until it's passed to `close`. If it's dropped instead, the image stays.
-pub unique type Module { slot: u32 }
+pub unique type Module { slot: u32, session_id: Int }
 
 pub type AttachError = attachments.AttachError
 
@@ -117,17 +118,32 @@ pub SealError is Shown {
 // A working heap, and the images that are attached to it.
 //
 // Each object has a kind, which is yours to define, some fields and some bytes.
-pub type Session {
-  space: Space,
-  attached: Attachments = Attachments(),
+//
+// It can't be copied, since the copy would take the original's references for its own.
+pub unique type Session {
+  // Eras and serial numbers count up from this. Two sessions' ids are far apart, so the test that a
+  // reference hasn't expired also tells whose it is.
+  id: Int,
+  space: Space = Space(),
+  attached: Attachments,
   collector: Collector = Collector(),
   // This counts the collections. A reference to a working object has the era that it was made in.
   // One to a sealed object has its attachment's serial number instead.
-  era: Int = 0,
+  era: Int,
   next_collection_size: Size = first_collection_size,
 }
 
-pub fn Session.new() -> Session { Session { space: Space() } }
+// The random number only tells this session from others, and affects no answer.
+pub fn Session.new() -> Session uses Random.below {
+  Session.numbered(Random.below(Int.max_value()))
+}
+
+// This is like `new`, for code that can't use Random, such as a parallel loop. Sessions that you
+// give the same number can't tell their references, roots and modules apart.
+pub fn Session.numbered(number: Int) -> Session {
+  id = Int(splitmix.mix(u64.wrap(number)) >> 2)
+  Session { id, attached: Attachments(id), era: id }
+}
 
 // Makes an object in the working heap. It never collects, so no reference expires.
 pub inline fn Session.allocate(
@@ -195,7 +211,7 @@ pub fn Session.set_field(edit self, object: Value, index: Int, value: Value) {
   @collector.note_change(address)
 }
 
-// Returns false for a reference that has expired.
+// Returns false for a reference that has expired, or is another session's.
 pub fn Session.is_live(self, value: Value) -> Bool {
   if value.word.is_working() { return value.era == @era }
   value.word.is_int() or @attached.has(value.word.slot(), value.era)
@@ -203,12 +219,12 @@ pub fn Session.is_live(self, value: Value) -> Bool {
 
 pub fn Session.root(edit self, value: Value) -> Root {
   @check_live(value)
-  Root { index: @collector.add_root(value.word) }
+  Root { index: @collector.add_root(value.word), session_id: @id }
 }
 
 // Returns a fresh reference to what the root holds.
 pub fn Session.get(self, root: Root) -> Value {
-  word = @collector.root(root.index)
+  word = @collector.root(@index_of(root))
 
   // A new term is likely to be in the cache already.
   if word.is_working() and word.address() < @space.survivors_end {
@@ -220,10 +236,10 @@ pub fn Session.get(self, root: Root) -> Value {
 
 pub fn Session.set(edit self, root: Root, value: Value) {
   @check_live(value)
-  @collector.set_root(root.index, value.word)
+  @collector.set_root(@index_of(root), value.word)
 }
 
-pub fn Session.release(edit self, take root: Root) { @collector.release_root(root.index) }
+pub fn Session.release(edit self, take root: Root) { @collector.release_root(@index_of(root)) }
 
 // Returns the number of bytes in the working heap, garbage included.
 pub fn Session.working_bytes(self) -> Size { @space.size() }
@@ -284,7 +300,7 @@ pub fn Session.attach(edit self, image: Image) -> Module fails AttachError {
   claim succeeds == (old @attached).can_attach(image.contents)
   claim if fails { identical(self, old self) } else { @version_of(image.name()) == image.digest() }
 
-  Module { slot: @attached.attach(image.contents) }
+  Module { slot: @attached.attach(image.contents), session_id: @id }
 }
 
 // Attaches an image, along with all that it depends on. It calls `find` once with the name of each
@@ -306,7 +322,7 @@ pub fn Session.attach_with_imports<E>(
 }
 
 // Gives up a hold on an image. The next collection detaches it, unless something else needs it.
-pub fn Session.close(edit self, take module: Module) { @attached.let_go(module.slot) }
+pub fn Session.close(edit self, take module: Module) { @attached.let_go(@slot_of(module)) }
 
 // Returns the names of the attached images, in byte order.
 pub fn Session.attached_names(self) -> List<Text> { @attached.names() }
@@ -318,15 +334,26 @@ pub fn Session.version_of(self, name: Str) -> [u8; 32]? { @attached.version_of(n
 pub fn Session.lookup(self, module: Module, name: Str) -> Value? {
   claim if result is some(value) { not value.word.is_working() }
 
-  image = @attached.at(module.slot)
-  @value_of(image.resolve(module.slot, try image.contents.find_export(name)))
+  slot = @slot_of(module)
+  image = @attached.at(slot)
+  @value_of(image.resolve(slot, try image.contents.find_export(name)))
 }
 
 // Checks every object and link of every attached image. Call it before you read images whose maker
 // you don't trust, since anyone can put a correct digest on nonsense, and reading that may panic.
 pub fn Session.audit(self) fails Malformed { audit.audit(@attached) }
 
-const expired = "this reference expired in a collection: keep it in a Root"
+const expired = "this reference is another session's, or expired in a collection for want of a Root"
+
+inline fn Session.index_of(self, root: Root) -> Size {
+  if root.session_id != @id { panic("this root is another session's") }
+  root.index
+}
+
+inline fn Session.slot_of(self, module: Module) -> u32 {
+  if module.session_id != @id { panic("this module is another session's") }
+  module.slot
+}
 
 fn Session.check_live(self, value: Value) {
   if not @is_live(value) { panic(expired) }

@@ -33,10 +33,12 @@ pub type Attachments {
   slots: List<Attachment?> = [],
   vacant: List<u32> = [],
   slot_by_name: Map<Text, u32> = Map(),
-  next_serial: Int = 0,
+  next_serial: Int,
 }
 
-pub fn Attachments.new() -> Attachments { Attachments {} }
+pub fn Attachments.new(first_serial: Int = 0) -> Attachments {
+  Attachments { next_serial: first_serial }
+}
 
 pub fn Attachments.at(self, slot: u32) -> edit Attachment {
   @slots[slot] else panic("an image was detached while something still pointed into it")
@@ -49,7 +51,7 @@ pub fn Attachments.used_slots(self) -> List<u32> { @slot_by_name.values() }
 pub fn Attachments.names(self) -> List<Text> { @slot_by_name.keys().sorted() }
 
 pub fn Attachments.has(self, slot: u32, serial: Int) -> Bool {
-  @slots[slot] is some(attachment) and attachment.serial == serial
+  slot < @slots.size and @slots[slot] is some(attachment) and attachment.serial == serial
 }
 
 // Returns the digest of the attached image that has this name.

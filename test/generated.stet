@@ -11,7 +11,7 @@ const expected = "d1ad7ce5e55bb2818ec545083bccf8a2e86a2936edc3235d421c6394f2bbc6
 type Trial {
   rng: Rng,
   has_cycles: Bool,
-  session: Session = Session(),
+  session: Session,
   held: List<Value> = [Value.of_int(0), Value.of_int(-1)],
   roots: List<Root> = [],
   modules: List<Module> = [],
@@ -77,7 +77,7 @@ fn Trial.collect(edit self, edit answers: Sha256) {
 fn main() {
   var answers = Sha256.new()
   for seed in 0..1000 {
-    var trial = Trial { rng: random.new(seed), has_cycles: seed % 2 == 0 }
+    var trial = Trial { rng: random.new(seed), has_cycles: seed % 2 == 0, session: Session() }
     rarity = [10, 100, 1000][seed % 3]
     for step in 0..3000 {
       match trial.rng.below(rarity) {

@@ -10,7 +10,7 @@ data Node { kind: u8, slots: List<Slot>, bytes: List<u8>, home: Size? }
 data Shelved { image: Image, name: Text, top: Slot, imports: Set<Size> }
 
 type World {
-  session: Session = Session(),
+  session: Session,
   roots: List<(Root, Slot)> = [],
   modules: List<(Module, Size)> = [],
   // The references that the program has in hand.
@@ -200,14 +200,14 @@ fn World.step(edit self, edit rng: Rng) {
 }
 
 test "a session agrees with a model that never moves or frees anything" (seed: u64) {
-  var rng = random.new(seed), world = World {}
+  var rng = random.new(seed), world = World { session: Session() }
   for _ in 0..300 { world.step(edit rng) }
   world.check()
 }
 
 // The survivors pile up in many tiers here, and now and then a change lands among them.
 test "frequent collections with few changes between them agree with the model" (seed: u64) {
-  var rng = random.new(seed), world = World {}
+  var rng = random.new(seed), world = World { session: Session() }
   for _ in 0..40 {
     for _ in 0..3 { world.allocate(edit rng) }
     world.add_root(edit rng)
