@@ -7,7 +7,7 @@ import ./core/attachments { Attachment, Attachments }
 import ./core/audit
 import ./core/collector { Collector }
 import ./core/contents { Contents }
-import ./core/format
+import ./core/format { Import }
 import ./core/loading
 import ./core/sealing { NamedWord }
 import ./core/space { Space }
@@ -73,6 +73,21 @@ pub type LoadError = contents.LoadError
 pub fn Image.load(take bytes: List<u8>) -> Image fails LoadError {
   claim never panics
   claim if succeeds { result.bytes() == old bytes }
+
+  // What's accepted ends in the digest of all the rest, and that's the digest that importers check.
+  claim if succeeds { format.has_signature(bytes) and format.is_intact(bytes) }
+  claim if succeeds {
+    result.digest() == format.expected_digest(bytes[..bytes.size - 32])
+  }
+
+  // Whatever follows FORMAT.md is accepted, with the name and the imports that were written.
+  claim every name: Text {
+    every imports: List<Import> {
+      if format.is_image_of(bytes, name, imports) {
+        succeeds and result.name() == name and result.contents.imports == imports
+      }
+    }
+  }
 
   Image { contents: Frozen.of(Contents.load(bytes)) }
 }

@@ -51,7 +51,15 @@ pub inline fn Shape.bytes(self, image: [u8]) -> [u8] {
 // Checks the digest, and reads the header and the list of imports. It decodes no object.
 pub fn Contents.load(take bytes: List<u8>) -> Contents fails LoadError {
   claim never panics
-  claim if succeeds { result.bytes == old bytes }
+  claim if succeeds { result.is_read_from(bytes) }
+  claim if succeeds { format.has_signature(bytes) and format.is_intact(bytes) }
+  claim every name: Text {
+    every imports: List<Import> {
+      if format.is_image_of(bytes, name, imports) {
+        succeeds and result.name == name and result.imports == imports
+      }
+    }
+  }
 
   if not bytes.starts_with(format.magic) { fail :not_an_image }
   version = bytes.get(7) else fail :damaged
@@ -67,7 +75,14 @@ pub fn Contents.load(take bytes: List<u8>) -> Contents fails LoadError {
 pub fn Contents.of_hashed(take bytes: List<u8>) -> Contents fails LoadError {
   require bytes.size >= format.objects_start + format.digest_size
   claim never panics
-  claim if succeeds { result.bytes == old bytes }
+  claim if succeeds { result.is_read_from(bytes) }
+  claim every name: Text {
+    every imports: List<Import> {
+      if format.describes(bytes, name, imports) {
+        succeeds and result.name == name and result.imports == imports
+      }
+    }
+  }
 
   body_size = bytes.size - format.digest_size
   var digest: Digest = [0; format.digest_size]
@@ -97,19 +112,68 @@ pub fn Contents.of_hashed(take bytes: List<u8>) -> Contents fails LoadError {
   }
 }
 
+// It has these very bytes, and the digest, the count and the offsets that they give.
+pub spec fn Contents.is_read_from(self, image: [u8]) -> Bool {
+  @bytes == image
+    and format.has_ordered_parts(image)
+    and @digest == image[image.size - 32..]
+    and @object_count == image.load_le32(8)
+    and @links_start == image.load_le32(12)
+    and @exports_start == image.load_le32(16)
+    and @names_start == image.load_le32(20)
+    and @link_total == (@exports_start - @links_start) / 8
+}
+
 fn read_manifest(manifest: [u8]) -> (Text, List<Import>) {
+  claim every written_name: Text {
+    every written: List<Import> {
+      if manifest == format.manifest_bytes(written_name, written) {
+        succeeds and result.0 == written_name and result.1 == written
+      }
+    }
+  }
+
   var reader = cursor.new(manifest), imports = List<Import>()
   name = read_name(edit reader)
   while not reader.is_at_end() {
-    var imported = Import { name: read_name(edit reader), digest: [0; format.digest_size] }
-    imported.digest.copy_from(reader.bytes(format.digest_size))
-    imports.push(imported)
+    invariant every written_name: Text {
+      every written: List<Import> {
+        if manifest == format.manifest_bytes(written_name, written) {
+          name == written_name
+            and imports.size <= written.size
+            and imports == written[..imports.size]
+            and reader.rest == written[imports.size..].flat_map(format.import_bytes)
+        }
+      }
+    }
+
+    imports.push(read_import(edit reader))
   }
 
   (name, imports)
 }
 
+fn read_import(edit reader: cursor.Cursor) -> Import {
+  claim every written: Import {
+    if (old reader.rest).starts_with(format.import_bytes(written)) {
+      succeeds
+        and result == written
+        and old reader.rest == format.import_bytes(written) + reader.rest
+    }
+  }
+
+  var imported = Import { name: read_name(edit reader), digest: [0; format.digest_size] }
+  imported.digest.copy_from(reader.bytes(format.digest_size))
+  imported
+}
+
 fn read_name(edit reader: cursor.Cursor) -> Text {
+  claim every written: Text {
+    if (old reader.rest).starts_with(format.name_bytes(written)) {
+      succeeds and result == written and old reader.rest == format.name_bytes(written) + reader.rest
+    }
+  }
+
   reader.length_prefixed().utf8() else fail LoadError.damaged
 }
 

@@ -1,4 +1,5 @@
 // The parts of an image's format that its writer and its reader share. FORMAT.md describes it.
+import leb128
 import parallel
 import sha256
 
@@ -73,11 +74,81 @@ pub fn object_size(field_count: u32, byte_count: u32) -> Size {
 
 // Hashes chunks separately, and then their hashes, so that a large image uses every core.
 pub fn digest_of(body: [u8]) -> Digest {
+  claim result == expected_digest(body)
+
   chunk_digests = parallel.filled_by(body.size.ceil_div(digest_chunk_size), number => {
     sha256.sha256(body.chunk_up_to(number, digest_chunk_size))
   })
 
   var hash = sha256.Sha256.new()
-  for chunk_digest in chunk_digests { hash.add(chunk_digest) }
+  for number, chunk_digest in chunk_digests {
+    invariant hash.has_input(chunk_hashes(body, number))
+
+    prove chunk_digest == sha256.sha256_of(chunk_at(body, number))
+    spec before = hash
+    hash.add(chunk_digest)
+    proof hash.add_appends_input(before, chunk_hashes(body, number), chunk_digest)
+  }
+
+  proof hash.digest_matches_spec(chunk_hashes(body, chunk_digests.size))
   hash.digest()
+}
+
+// The rest of this file is FORMAT.md in the words of claims. It uses none of the code or the
+// constants above, so that a slip in those can't change it too.
+
+// The SHA-256s of the first `count` chunks, end to end.
+pub spec fn chunk_hashes(body: [u8], count: Int) -> [u8] {
+  claim result.size == 32 * max(count, 0)
+
+  if count <= 0 { return [] }
+  chunk_hashes(body, count - 1) + sha256.sha256_of(chunk_at(body, count - 1))
+}
+
+spec fn chunk_at(body: [u8], number: Int) -> [u8] {
+  require number >= 0
+
+  body[min(number * 262_144, body.size)..min((number + 1) * 262_144, body.size)]
+}
+
+pub spec fn expected_digest(body: [u8]) -> [u8] {
+  opaque
+
+  claim result.size == 32
+
+  sha256.sha256_of(chunk_hashes(body, (body.size + 262_143) / 262_144))
+}
+
+// An image's last 32 bytes are the digest of all the others.
+pub spec fn is_intact(image: [u8]) -> Bool {
+  image.size >= 60 and image[image.size - 32..] == expected_digest(image[..image.size - 32])
+}
+
+pub spec fn has_signature(image: [u8]) -> Bool {
+  image.size >= 8 and image[..7] == "LHEAPIM".bytes and image[7] == 1
+}
+
+// The header's offsets are in order, and lie between the header and the digest.
+pub spec fn has_ordered_parts(image: [u8]) -> Bool {
+  image.size >= 60
+    and 28 <= image.load_le32(12) <= image.load_le32(16) <= image.load_le32(20)
+    and image.load_le32(20) <= image.load_le32(24) <= image.size - 32
+}
+
+pub spec fn name_bytes(name: Str) -> [u8] { leb128.encoding(name.size) + name.bytes }
+
+pub spec fn import_bytes(imported: Import) -> [u8] { name_bytes(imported.name) + imported.digest }
+
+pub spec fn manifest_bytes(name: Str, imports: [Import]) -> [u8] {
+  name_bytes(name) + imports.flat_map(import_bytes)
+}
+
+// The header and the manifest are those of a module with this name and these imports.
+pub spec fn describes(image: [u8], name: Str, imports: [Import]) -> Bool {
+  has_ordered_parts(image)
+    and image[image.load_le32(24)..image.size - 32] == manifest_bytes(name, imports)
+}
+
+pub spec fn is_image_of(image: [u8], name: Str, imports: [Import]) -> Bool {
+  has_signature(image) and is_intact(image) and describes(image, name, imports)
 }
