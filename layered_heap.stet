@@ -147,6 +147,12 @@ pub unique type Session {
   era: Int,
   next_collection_size: Size = first_collection_size,
 }
+  // No call replaces an attached image, and only a collection detaches one.
+  claim every pub method except [collect] { @attached.keeps_all_of(old @attached) }
+  // A hold on an image is only given up by closing a Module.
+  claim every pub method except [close] {
+    every slot: u32 { @attached.holds_on(slot) >= (old @attached).holds_on(slot) }
+  }
 
 // The random number only tells this session from others, and affects no answer.
 pub fn Session.new() -> Session uses Random.below {
@@ -267,6 +273,14 @@ pub fn Session.is_collection_due(self) -> Bool { @space.size() >= @next_collecti
 // image is needed if a Module holds it, if a root or a surviving working object points into it, or
 // if an image that's needed imports it. No sealed object is visited.
 pub fn Session.collect(edit self) -> ignorable Collection {
+  claim (old @attached).keeps_all_of(@attached)
+  claim every slot: u32 {
+    if (old @attached).in_slot(slot) is not none {
+      (@attached.in_slot(slot) is not none)
+        == @attached.is_needed(slot, @collector.is_pointed_into())
+    }
+  }
+
   size_before = @space.size()
   objects_kept = @collector.collect(edit @space, @attached.slot_count())
   detached = @attached.detach_unneeded(@collector.is_pointed_into())
@@ -314,8 +328,20 @@ pub fn Session.seal(
 pub fn Session.attach(edit self, image: Image) -> Module fails AttachError {
   claim succeeds == (old @attached).can_attach(image.contents)
   claim if fails { identical(self, old self) } else { @version_of(image.name()) == image.digest() }
+  claim if succeeds { @holds_one_more(old self, result, image) }
 
   Module { slot: @attached.attach(image.contents), session_id: @id }
+}
+
+// The module is this session's, and is a new hold on that image. No other image has gained one.
+spec fn Session.holds_one_more(self, earlier: Session, module: Module, image: Image) -> Bool {
+  module.session_id == @id
+    and @attached.in_slot(module.slot) is some(attachment)
+    and attachment.contents.digest == image.digest()
+    and every slot: u32 {
+      @attached.holds_on(slot)
+        == earlier.attached.holds_on(slot) + if slot == module.slot { 1 } else { 0 }
+    }
 }
 
 // Attaches an image, along with all that it depends on. It calls `find` once with the name of each
@@ -337,7 +363,14 @@ pub fn Session.attach_with_imports<E>(
 }
 
 // Gives up a hold on an image. The next collection detaches it, unless something else needs it.
-pub fn Session.close(edit self, take module: Module) { @attached.let_go(@slot_of(module)) }
+pub fn Session.close(edit self, take module: Module) {
+  claim every slot: u32 {
+    @attached.holds_on(slot)
+      == (old @attached).holds_on(slot) - if slot == module.slot { 1 } else { 0 }
+  }
+
+  @attached.let_go(@slot_of(module))
+}
 
 // Returns the names of the attached images, in byte order.
 pub fn Session.attached_names(self) -> List<Text> { @attached.names() }

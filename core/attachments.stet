@@ -25,22 +25,101 @@ pub type Attachment {
   pub readonly import_slots: List<u32>,
   // No other attachment has had this number, though others may have had its slot.
   pub readonly serial: Int,
-  // This counts its holds, and the attached images that import it.
-  users: Size,
 }
+
+// What keeps an image attached, apart from references to its objects.
+type Users { holds: Size = 0, importers: Size = 0 }
 
 pub type Attachments {
   slots: List<Attachment?> = [],
+  users: List<Users> = [],
   vacant: List<u32> = [],
   slot_by_name: Map<Text, u32> = Map(),
   next_serial: Int,
+}
+  claim @users.size == @slots.size <= 1 << 32
+  // An attached image's imports are attached too, in the versions that it was sealed with. So the
+  // same is true of theirs, all the way down.
+  claim every entry in @slots {
+    if entry is some(attachment) { has_its_imports(@slots, attachment) }
+  }
+  claim every slot in 0..@slots.size { @users[slot].importers == importer_count(@slots, slot) }
+  claim is_index_of(@slot_by_name, @slots), are_vacant(@vacant, @slots)
+  claim every slot, entry in @slots {
+    if entry is some(attachment) {
+      attachment.serial < @next_serial
+    } else {
+      @users[slot].holds == 0
+    }
+  }
+
+// An import was attached before its importer, so the imports form no cycle.
+spec fn has_its_imports(slots: [Attachment?], importer: Attachment) -> Bool {
+  importer.import_slots.size == importer.contents.imports.size
+    and every at, slot in importer.import_slots {
+      slot < slots.size
+        and slots[slot] is some(imported)
+        and imported.contents.name == importer.contents.imports[at].name
+        and imported.contents.digest == importer.contents.imports[at].digest
+        and imported.serial < importer.serial
+    }
+}
+
+spec fn importer_count(slots: [Attachment?], slot: Int) -> Int {
+  slots.sum(entry => times_imported(entry, slot))
+}
+
+spec fn times_imported(entry: Attachment?, slot: Int) -> Int {
+  claim result >= 0
+
+  if entry is some(attachment) { attachment.import_slots.count(it => it == slot) } else { 0 }
+}
+
+spec fn is_index_of(slot_by_name: Map<Text, u32>, slots: [Attachment?]) -> Bool {
+  (every name, slot in slot_by_name {
+    slot < slots.size and slots[slot] is some(attachment) and attachment.contents.name == name
+  })
+    and every slot, entry in slots {
+      if entry is some(attachment) {
+        slot_by_name.get(attachment.contents.name) is some(at) and at == slot
+      }
+    }
+}
+
+spec fn are_vacant(vacant: [u32], slots: [Attachment?]) -> Bool {
+  every j, slot in vacant {
+    slot < slots.size and slots[slot] is none and every i in 0..j { vacant[i] != slot }
+  }
+}
+
+// Returns what's in a slot. It's none if the slot is vacant, or there's no such slot.
+pub spec fn Attachments.in_slot(self, slot: Int) -> Attachment? {
+  if 0 <= slot < @slots.size { @slots[slot] } else { none }
+}
+
+pub spec fn Attachments.holds_on(self, slot: Int) -> Int {
+  if 0 <= slot < @users.size { @users[slot].holds } else { 0 }
+}
+
+// Every image that was attached earlier is still in its slot, with the same serial number.
+pub spec fn Attachments.keeps_all_of(self, earlier: Attachments) -> Bool {
+  every slot, entry in earlier.slots {
+    if entry is not none { identical(@in_slot(slot), entry) }
+  }
+}
+
+// An image is needed if it's held, pointed into, or imported by an attached image.
+pub spec fn Attachments.is_needed(self, slot: Int, is_pointed_into: [Bool]) -> Bool {
+  @holds_on(slot) > 0 or is_pointed_into.get(slot) == true or any entry in @slots {
+    entry is some(importer) and any it in importer.import_slots { it == slot }
+  }
 }
 
 pub fn Attachments.new(first_serial: Int = 0) -> Attachments {
   Attachments { next_serial: first_serial }
 }
 
-pub fn Attachments.at(self, slot: u32) -> edit Attachment {
+pub fn Attachments.at(self, slot: u32) -> read Attachment {
   @slots[slot] else panic("an image was detached while something still pointed into it")
 }
 
@@ -64,6 +143,18 @@ pub fn Attachments.version_of(self, name: Str) -> Digest? {
 pub fn Attachments.attach(edit self, image: Frozen<Contents>) -> u32 fails AttachError {
   claim succeeds == (old self).can_attach(image)
   claim if fails { identical(self, old self) } else { @version_of(image.name) == image.digest }
+  claim if succeeds {
+    @in_slot(result) is some(attachment) and attachment.contents.digest == image.digest
+  }
+
+  claim @keeps_all_of(old self)
+  claim every name: Text {
+    name == image.name or @version_of(name) == (old self).version_of(name)
+  }
+
+  claim every slot: u32 {
+    @holds_on(slot) == (old self).holds_on(slot) + if succeeds and slot == result { 1 } else { 0 }
+  }
 
   var import_slots = List<u32>()
   for needed in image.imports {
@@ -74,13 +165,14 @@ pub fn Attachments.attach(edit self, image: Frozen<Contents>) -> u32 fails Attac
 
   if @slot_by_name.get(image.name) is some(slot) {
     if @at(slot).contents.digest != image.digest { fail :name_taken(image.name) }
-    @at(slot).users += 1
+    @users[slot].holds += 1
     return slot
   }
 
-  for imported in import_slots { @at(imported).users += 1 }
   slot = @vacant.pop() else { @add_slot() }
-  @slots[slot] = Attachment { contents: image, import_slots, serial: @next_serial, users: 1 }
+  count_importer(edit @users, import_slots, 1)
+  @users[slot].holds = 1
+  @slots[slot] = Attachment { contents: image, import_slots, serial: @next_serial }
   @slot_by_name[image.name] = slot
   @next_serial += 1
   slot
@@ -88,7 +180,20 @@ pub fn Attachments.attach(edit self, image: Frozen<Contents>) -> u32 fails Attac
 
 fn Attachments.add_slot(edit self) -> u32 {
   @slots.push(none)
+  @users.push(Users {})
   u32(@slots.size - 1)
+}
+
+// Adds `change` to the number of importers of the image in each of these slots.
+fn count_importer(edit users: [Users], import_slots: [u32], change: Int) {
+  claim users.size == old users.size
+  claim every slot, now in users {
+    now.holds == (old users)[slot].holds
+      and now.importers
+        == (old users)[slot].importers + change * import_slots.count(it => it == slot)
+  }
+
+  for imported in import_slots { users[imported].importers += change }
 }
 
 pub spec fn Attachments.can_attach(self, image: Contents) -> Bool {
@@ -96,33 +201,110 @@ pub spec fn Attachments.can_attach(self, image: Contents) -> Bool {
     and (@version_of(image.name) is none or @version_of(image.name) == image.digest)
 }
 
-pub fn Attachments.let_go(edit self, slot: u32) { @at(slot).users -= 1 }
+// Whatever has been attached and detached, each attached image has all its imports, unchanged.
+pub proof fn Attachments.no_import_is_missing(self, slot: u32) {
+  claim if @in_slot(slot) is some(attachment) {
+    every needed in attachment.contents.imports { @version_of(needed.name) == needed.digest }
+  }
+}
+
+pub fn Attachments.let_go(edit self, slot: u32) {
+  claim identical(self, Attachments { ..old self, users: @users })
+  claim every other: u32 {
+    @holds_on(other) == (old self).holds_on(other) - if other == slot { 1 } else { 0 }
+  }
+
+  @users[slot].holds -= 1
+}
 
 // Detaches each image that has no hold, isn't pointed into and isn't imported by one that stays.
 // Returns their names, in byte order.
 pub fn Attachments.detach_unneeded(edit self, is_pointed_into: [Bool]) -> List<Text> {
   require is_pointed_into.size == @slots.size
+  claim @slot_count() == old @slot_count() and (old self).keeps_all_of(self)
+  claim every slot: u32 { @holds_on(slot) == (old self).holds_on(slot) }
+
+  // An image stays if it's needed, and only then.
+  claim every slot in 0..@slots.size {
+    if (old self).in_slot(slot) is not none {
+      (@in_slot(slot) is not none) == @is_needed(slot, is_pointed_into)
+    }
+  }
 
   var unneeded = List<u32>(), names = List<Text>()
   for slot, entry in @slots {
-    if entry is some(attachment) and attachment.users == 0 and not is_pointed_into[slot] {
+    invariant every it in unneeded { it < slot }
+    invariant lists_unneeded(unneeded, @slots[..slot], @users, is_pointed_into)
+
+    if entry is not none and @users[slot].are_none() and not is_pointed_into[slot] {
       unneeded.push(u32(slot))
     }
   }
 
   // An image is attached after its imports, so they form no cycle, and counting is enough.
   while unneeded.pop() is some(slot) {
-    attachment = @slots[slot].take() else panic("an image was detached twice")
-    _ = @slot_by_name.swap_remove(attachment.contents.name)
-    @vacant.push(slot)
+    invariant lists_unneeded(unneeded, @slots, @users, is_pointed_into)
+    invariant @slots.size == old @slots.size and (old self).keeps_all_of(self)
+    invariant every at in 0..@slots.size {
+      @users[at].holds == (old @users)[at].holds
+        and if is_pointed_into[at] and (old @slots)[at] is not none { @slots[at] is not none }
+    }
+
+    // A forged image can import one module twice, which puts that on the list twice.
+    if @slots[slot] is none { continue }
+    attachment = @detach(slot)
     names.push(attachment.contents.name)
-    for imported in attachment.import_slots {
-      @let_go(imported)
-      if @at(imported).users == 0 and not is_pointed_into[imported] { unneeded.push(imported) }
+    spec waiting = unneeded
+    for at, imported in attachment.import_slots {
+      invariant every it in waiting { unneeded.has(it) }
+      invariant every it in unneeded {
+        it < @slots.size and @users[it].are_none() and not is_pointed_into[it]
+      }
+
+      invariant every it in attachment.import_slots[..at] {
+        if @users[it].are_none() and not is_pointed_into[it] { unneeded.has(it) }
+      }
+
+      if @users[imported].are_none() and not is_pointed_into[imported] { unneeded.push(imported) }
     }
   }
 
   names.sorted()
+}
+
+fn Users.are_none(self) -> Bool { @holds == 0 and @importers == 0 }
+
+spec fn lists_unneeded(
+  list: [u32],
+  slots: [Attachment?],
+  users: [Users],
+  is_pointed_into: [Bool],
+) -> Bool {
+  slots.size <= users.size == is_pointed_into.size
+    and (every slot in list {
+      slot < slots.size and users[slot].are_none() and not is_pointed_into[slot]
+    })
+    and every slot, entry in slots {
+      if entry is not none and users[slot].are_none() and not is_pointed_into[slot] {
+        any it in list { it == slot }
+      }
+    }
+}
+
+fn Attachments.detach(edit self, slot: u32) -> Attachment {
+  proved require slot < @users.size and @users[slot].are_none()
+  claim identical(some(result), (old @slots)[slot])
+    and identical(@slots, (old @slots).with_item_at(slot, none))
+  claim every at, now in @users {
+    now.holds == (old @users)[at].holds
+      and now.importers == (old @users)[at].importers - result.import_slots.count(it => it == at)
+  }
+
+  attachment = @slots[slot].take() else panic("an image was detached twice")
+  _ = @slot_by_name.swap_remove(attachment.contents.name)
+  @vacant.push(slot)
+  count_importer(edit @users, attachment.import_slots, -1)
+  attachment
 }
 
 // Says whether the image with this name is in one of these slots, or among all that they import.

@@ -38,3 +38,12 @@ test "an image can be attached twice, but not beside another version of itself" 
   expect attached.attach(image("A", 1)) == slot
   expect attached.attach(image("A", 2)) fails :name_taken("A")
 }
+
+test "a forged image that imports one module twice is detached along with it" {
+  a = image("A", 1)
+  var attached = Attachments()
+  slots = [attached.attach(a), attached.attach(image("B", 1, [a, a]))]
+  for slot in slots { attached.let_go(slot) }
+  expect attached.detach_unneeded([false, true]).is_empty()
+  expect attached.detach_unneeded([false, false]) == ["A", "B"] and attached.names().is_empty()
+}
