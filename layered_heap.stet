@@ -351,14 +351,32 @@ pub fn Session.attach_with_imports<E>(
   image: Image,
   find: fn(Str) -> Image? fails E,
 ) -> Module fails E | AttachError {
-  absent = loading.absent_imports(@attached, image.contents, name => (try find(name)).contents)
+  claim if fails { identical(self, old self) } else { @holds_one_more(old self, result, image) }
 
-  // These need no holds of their own, since their importers keep them.
-  for imported in absent {
-    slot = @attached.attach(imported)
-    @attached.let_go(slot)
+  // By the claims on Attachments, the imports' own imports are then right too.
+  claim if succeeds {
+    @version_of(image.name()) == image.digest()
+      and every needed in image.contents.imports { @version_of(needed.name) == needed.digest }
   }
 
+  // It succeeds if the images that are attached and those that `find` has could all be in a
+  // session.
+  claim every full: Attachments {
+    if full.has_image(image.contents) and every name: Text {
+      if full.named(name) is some(known) {
+        if (old self).version_of(name) is some(digest) {
+          digest == known.contents.digest
+        } else {
+          find(name) returns some(found) and identical(found.contents, known.contents)
+        }
+      }
+    } {
+      succeeds
+    }
+  }
+
+  absent = loading.absent_imports(@attached, image.contents, name => (try find(name)).contents)
+  loading.attach_all(edit @attached, absent)
   @attach(image)
 }
 

@@ -97,6 +97,24 @@ pub spec fn Attachments.in_slot(self, slot: Int) -> Attachment? {
   if 0 <= slot < @slots.size { @slots[slot] } else { none }
 }
 
+pub spec fn Attachments.named(self, name: Str) -> Attachment? {
+  @in_slot(try @slot_by_name.get(name))
+}
+
+pub spec fn Attachments.has_image(self, image: Frozen<Contents>) -> Bool {
+  @named(image.name) is some(attachment) and identical(attachment.contents, image)
+}
+
+pub spec fn Attachments.serial_of(self, name: Str) -> Int {
+  if @named(name) is some(attachment) { attachment.serial } else { 0 }
+}
+
+pub spec fn Attachments.has_earlier_imports(self, image: Contents) -> Bool {
+  every needed in image.imports {
+    @version_of(needed.name) == needed.digest and @serial_of(needed.name) < @serial_of(image.name)
+  }
+}
+
 pub spec fn Attachments.holds_on(self, slot: Int) -> Int {
   if 0 <= slot < @users.size { @users[slot].holds } else { 0 }
 }
@@ -202,10 +220,8 @@ pub spec fn Attachments.can_attach(self, image: Contents) -> Bool {
 }
 
 // Whatever has been attached and detached, each attached image has all its imports, unchanged.
-pub proof fn Attachments.no_import_is_missing(self, slot: u32) {
-  claim if @in_slot(slot) is some(attachment) {
-    every needed in attachment.contents.imports { @version_of(needed.name) == needed.digest }
-  }
+pub proof fn Attachments.imports_come_first(self, image: Frozen<Contents>) {
+  claim if @has_image(image) { @has_earlier_imports(image) }
 }
 
 pub fn Attachments.let_go(edit self, slot: u32) {

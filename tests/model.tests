@@ -134,6 +134,37 @@ fn World.attach(edit self, edit rng: Rng) {
   @attached.add(at)
 }
 
+// The library that's searched usually has the right version of each import, but not always.
+fn World.attach_with_imports(edit self, edit rng: Rng) {
+  if @shelf.is_empty() { return }
+  at = rng.below(@shelf.size)
+  needed = @with_imports(Set.of([Size(at)]))
+  var library = Map<Text, Size>()
+  for other, shelved in @shelf {
+    if rng.chance(0.5) { library[shelved.name] = other }
+  }
+
+  for other in needed {
+    if rng.chance(0.7) { library[@shelf[other].name] = other }
+  }
+
+  is_complete = needed.difference(@attached).all(other => {
+    name = @shelf[other].name
+    not @names(@attached).has(name) and (other == at or library.get(name) == other)
+  })
+
+  images = Map.of(library.entry_list(), entry => (entry.key, @shelf[entry.value].image))
+  module = @session.attach_with_imports(@shelf[at].image, name => images.get(name)) catch _ {
+    expect not is_complete and @session.attached_names() == @names(@attached)
+    return
+  }
+
+  expect is_complete
+  @held.push((export_of(@session, module), @shelf[at].top))
+  @modules.push((module, at))
+  @attached.add_all(needed)
+}
+
 fn World.collect(edit self) {
   var (working, needed) = @reach(@roots.map(root => root.1))
   for module in @modules { needed.add(module.1) }
@@ -181,7 +212,7 @@ fn World.check(self) {
 }
 
 fn World.step(edit self, edit rng: Rng) {
-  match rng.below(20) {
+  match rng.below(22) {
     0..=4 => @allocate(edit rng)
     5..=7 => @use_field(edit rng)
     8..=9 => @seal(edit rng)
@@ -192,6 +223,7 @@ fn World.step(edit self, edit rng: Rng) {
       (module, _) = @modules.swap_remove(rng.below(@modules.size))
       @session.close(module)
     }
+    18..=19 => @attach_with_imports(edit rng)
     else => {
       @collect()
       @check()
@@ -201,7 +233,7 @@ fn World.step(edit self, edit rng: Rng) {
 
 test "a session agrees with a model that never moves or frees anything" (seed: u64) {
   var rng = random.new(seed), world = World { session: Session() }
-  for _ in 0..300 { world.step(edit rng) }
+  for _ in 0..330 { world.step(edit rng) }
   world.check()
 }
 
