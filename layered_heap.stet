@@ -8,6 +8,7 @@ import ./core/audit
 import ./core/collector { Collector }
 import ./core/contents { Contents }
 import ./core/format { Import }
+import ./core/layout { Object }
 import ./core/loading
 import ./core/sealing { NamedWord }
 import ./core/space { Space }
@@ -147,12 +148,41 @@ pub unique type Session {
   era: Int,
   next_collection_size: Size = first_collection_size,
 }
+  // These two are the base of what's claimed about working objects. A new session is sound, and
+  // each call keeps it so if it's given values that came from the session, as all that it returns
+  // have.
+  claim every pub method except [allocate, set_field, root, set, collect] {
+    identical(@space, old @space) and if (old self).is_sound() { @is_sound() }
+  }
+  claim every pub method {
+    every value: Value {
+      if (old self).gave(value) { @gave(value) }
+    }
+  }
   // No call replaces an attached image, and only a collection detaches one.
   claim every pub method except [collect] { @attached.keeps_all_of(old @attached) }
   // A hold on an image is only given up by closing a Module.
   claim every pub method except [close] {
     every slot: u32 { @attached.holds_on(slot) >= (old @attached).holds_on(slot) }
   }
+
+spec fn Session.is_sound(self) -> Bool { @space.is_sound() and layout.is_closed(@space.objects) }
+
+// The session could have returned this value: if it's a live working reference, its object exists.
+spec fn Session.gave(self, value: Value) -> Bool {
+  not value.word.is_working()
+    or value.era < @era
+    or (value.era == @era and layout.has_target(@space.objects, value.word))
+}
+
+// Returns the working object that a value refers to.
+spec fn Session.object_of(self, value: Value) -> Object? {
+  if value.word.is_working() and value.era == @era {
+    layout.object_at(@space.objects, value.word.address())
+  } else {
+    none
+  }
+}
 
 // The random number only tells this session from others, and affects no answer.
 pub fn Session.new() -> Session uses Random.below {
@@ -162,6 +192,8 @@ pub fn Session.new() -> Session uses Random.below {
 // This is like `new`, for code that can't use Random, such as a parallel loop. Sessions that you
 // give the same number can't tell their references, roots and modules apart.
 pub fn Session.numbered(number: Int) -> Session {
+  claim result.is_sound()
+
   id = Int(splitmix.mix(u64.wrap(number)) >> 2)
   Session { id, attached: Attachments(id), era: id }
 }
@@ -174,6 +206,14 @@ pub inline fn Session.allocate(
   bytes: [u8] = [],
 ) -> Value {
   require fields.size <= max_fields, bytes.size <= max_bytes
+  spec made = Object { kind, fields: fields.map(field => field.word), bytes }
+  claim @space.objects == old @space.objects + layout.cells_of(made)
+  claim if (old self).is_sound() and every field in fields { (old self).gave(field) } {
+    @is_sound()
+      and @gave(result)
+      and @object_of(result) == made
+      and (old self).object_of(result) is none
+  }
 
   for field in fields { @check_live(field) }
   address = @space.allocate(kind, fields.size, bytes, index => fields[index].word)
@@ -181,11 +221,15 @@ pub inline fn Session.allocate(
 }
 
 pub inline fn Session.kind(self, object: Value) -> u8 {
+  claim if @is_sound() and @object_of(object) is some(found) { result == found.kind }
+
   if object.word.is_working() { return @space.header(@address_of(object)).kind() }
   @home_of(object).contents.kind(object.word.offset())
 }
 
 pub inline fn Session.field_count(self, object: Value) -> Size {
+  claim if @is_sound() and @object_of(object) is some(found) { result == found.fields.size }
+
   if object.word.is_working() { return @space.header(@address_of(object)).field_count() }
   @home_of(object).contents.shape(object.word.offset()).field_count
 }
@@ -193,6 +237,11 @@ pub inline fn Session.field_count(self, object: Value) -> Size {
 // It panics if the object has no such field.
 pub inline fn Session.field(self, object: Value, index: Int) -> Value {
   claim if object.is_sealed() { not result.word.is_working() }
+  claim if @is_sound() and @object_of(object) is some(found) {
+    found.fields.get(index) == result.word
+  }
+
+  claim if @is_sound() and @gave(object) { @gave(result) }
 
   word = object.word
   if word.is_working() { return @value_of(@space.field(@address_of(object), index)) }
@@ -212,6 +261,8 @@ pub inline fn Session.field(self, object: Value, index: Int) -> Value {
 
 // Returns the object's bytes in place, without copying them.
 pub inline fn Session.bytes(self, object: Value) -> [u8] {
+  claim if @is_sound() and @object_of(object) is some(found) { result == found.bytes }
+
   if object.word.is_working() { return @space.bytes(@address_of(object)) }
   image = @home_of(object).contents
   image.object_bytes(image.shape(object.word.offset()))
@@ -220,6 +271,11 @@ pub inline fn Session.bytes(self, object: Value) -> [u8] {
 // Changes a working object. It panics if the object is sealed, or has no such field.
 pub fn Session.set_field(edit self, object: Value, index: Int, value: Value) {
   claim identical(@attached, old @attached)
+  claim @space.objects
+    == layout.with_field(old @space.objects, object.word.address(), index, value.word)
+  claim if (old self).is_sound() and (old self).gave(object) and (old self).gave(value) {
+    @is_sound()
+  }
 
   if not object.word.is_working() {
     _ = @home_of(object)
