@@ -68,7 +68,7 @@ pub fn Collector.is_pointed_into(self) -> [Bool] { @survivors.is_pointed_into }
 // given the images, so it couldn't trace one.
 pub fn Collector.collect(edit self, edit space: Space, slot_count: Size) -> Size {
   intact = copy @tiers.last() else Tier {}
-  @survivors.begin(intact.bytes, intact.objects, intact.slots, slot_count)
+  @survivors.begin(intact.bytes, intact.objects, intact.slots, slot_count, space)
 
   // The roots that haven't changed go below the others, so that one which changes all the time ends
   // up in the top tier, and doesn't disturb the rest.
