@@ -151,8 +151,12 @@ pub unique type Session {
   // These two are the base of what's claimed about working objects. A new session is sound, and
   // each call keeps it so if it's given values that came from the session, as all that it returns
   // have.
-  claim every pub method except [allocate, set_field, root, set, collect] {
-    identical(@space, old @space) and if (old self).is_sound() { @is_sound() }
+  claim every pub method except [allocate, set_field, root, set, release] {
+    if (old self).is_sound() { @is_sound() }
+  }
+  claim every pub method except [allocate, set_field, collect] { identical(@space, old @space) }
+  claim every pub method except [root, set, release, collect] {
+    every root: Root { @held_by(root) == (old self).held_by(root) }
   }
   claim every pub method {
     every value: Value {
@@ -166,7 +170,27 @@ pub unique type Session {
     every slot: u32 { @attached.holds_on(slot) >= (old @attached).holds_on(slot) }
   }
 
-spec fn Session.is_sound(self) -> Bool { @space.is_sound() and layout.is_closed(@space.objects) }
+spec fn Session.is_sound(self) -> Bool {
+  @space.is_sound() and layout.is_closed(@space.objects) and @collector.is_sound(@space.objects)
+}
+
+// Returns what a root of this session holds, unless it has been released.
+spec fn Session.held_by(self, root: Root) -> Word? {
+  if root.session_id == @id and @collector.is_in_use(root.index) {
+    @collector.words().get(root.index)
+  } else {
+    none
+  }
+}
+
+// No root has changed, except perhaps this one.
+spec fn Session.keeps_other_roots(self, earlier: Session, changed: Root) -> Bool {
+  every root: Root {
+    if root.index != changed.index and earlier.held_by(root) is some(word) {
+      @held_by(root) == word
+    }
+  }
+}
 
 // The session could have returned this value: if it's a live working reference, its object exists.
 spec fn Session.gave(self, value: Value) -> Bool {
@@ -295,12 +319,23 @@ pub fn Session.is_live(self, value: Value) -> Bool {
 }
 
 pub fn Session.root(edit self, value: Value) -> Root {
+  claim if (old self).is_sound() and (old self).gave(value) {
+    @is_sound() and @held_by(result) == value.word and (old self).held_by(result) is none
+  }
+
+  claim @keeps_other_roots(old self, result)
+
   @check_live(value)
   Root { index: @collector.add_root(value.word), session_id: @id }
 }
 
 // Returns a fresh reference to what the root holds.
 pub fn Session.get(self, root: Root) -> Value {
+  claim root.session_id == @id
+  claim if @is_sound() and @held_by(root) is some(word) {
+    result.word == word and @gave(result) and @is_live(result)
+  }
+
   word = @collector.root(@index_of(root))
 
   // A new term is likely to be in the cache already.
@@ -312,11 +347,20 @@ pub fn Session.get(self, root: Root) -> Value {
 }
 
 pub fn Session.set(edit self, root: Root, value: Value) {
+  claim root.session_id == @id and @keeps_other_roots(old self, root)
+  claim if (old self).is_sound() and (old self).gave(value) { @is_sound() }
+  claim if (old self).held_by(root) is not none { @held_by(root) == value.word }
+
   @check_live(value)
   @collector.set_root(@index_of(root), value.word)
 }
 
-pub fn Session.release(edit self, take root: Root) { @collector.release_root(@index_of(root)) }
+pub fn Session.release(edit self, take root: Root) {
+  claim root.session_id == @id and @keeps_other_roots(old self, root)
+  claim if (old self).is_sound() and (old self).held_by(root) is not none { @is_sound() }
+
+  @collector.release_root(@index_of(root))
+}
 
 // Returns the number of bytes in the working heap, garbage included.
 pub fn Session.working_bytes(self) -> Size { @space.size() }
@@ -329,6 +373,27 @@ pub fn Session.is_collection_due(self) -> Bool { @space.size() >= @next_collecti
 // image is needed if a Module holds it, if a root or a surviving working object points into it, or
 // if an image that's needed imports it. No sealed object is visited.
 pub fn Session.collect(edit self) -> ignorable Collection {
+  // Whichever fields are followed from a root, they lead to the same kinds, bytes, integers and
+  // sealed objects as before. Two paths meet if they did before, and only then.
+  claim if (old self).is_sound() {
+    every root: Root {
+      if (old self).held_by(root) is some(before) {
+        @held_by(root) is some(after) and @collector.last_trace().becomes(before, after)
+      }
+    }
+  }
+
+  claim if (old self).is_sound() {
+    @collector.last_trace().is_whole(old @space.objects, @space.objects)
+  }
+
+  // An image that a root or a survivor points into stays.
+  claim if (old self).is_sound() {
+    every slot in @collector.last_trace().slots {
+      identical(@attached.in_slot(slot), (old @attached).in_slot(slot))
+    }
+  }
+
   claim (old @attached).keeps_all_of(@attached)
   claim every slot: u32 {
     if (old @attached).in_slot(slot) is not none {

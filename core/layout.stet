@@ -134,3 +134,25 @@ pub spec fn with_field(layout: [Object?], address: Int, index: Int, word: Word) 
   if not 0 <= index < object.fields.size { return layout }
   layout.with_item_at(address, object.with_field(index, word))
 }
+
+// The word is an integer, one of these objects, or an object of an image in one of these slots.
+pub spec fn covers(layout: [Object?], slots: [u32], word: Word) -> Bool {
+  has_target(layout, word) and (not word.is_sealed() or slots.has(word.slot()))
+}
+
+// These objects point only to each other, and into the images in these slots.
+pub spec fn is_self_contained(layout: [Object?], slots: [u32]) -> Bool {
+  is_spaced(layout) and every cell in layout {
+    if cell is some(object) {
+      every field in object.fields { covers(layout, slots, field) }
+    }
+  }
+}
+
+// `after` is the start of `before`, and then the start of `rest`.
+pub proof fn join(before: [u8], rest: [u8], after: [u8], low: [Object?], high: [Object?]) {
+  require holds(before, low), holds(rest, high), low.size + high.size <= after.size
+  require after[..low.size] == before[..low.size],
+    after[low.size..low.size + high.size] == rest[..high.size]
+  claim holds(after, low + high)
+}

@@ -180,12 +180,20 @@ pub fn Space.bytes(self, address: Address) -> [u8] {
 }
 
 // Frees all the objects from `start` on, and puts these there instead.
-pub fn Space.replace_from(edit self, start: Size, objects: [u8]) {
+pub fn Space.replace_from(edit self, start: Size, objects: [u8], placed: ProofOnly<List<Object?>>) {
   require start + objects.size <= @top
+  spec low = (old @objects)[..min(start, old @objects.size)]
+  spec is_proper = low.size == start
+    and layout.holds(old @memory, low)
+    and placed.size == objects.size
+    and layout.holds(objects, placed)
+  claim @objects == low + placed and if is_proper { @is_sound() }
 
   @top = start + objects.size
   @survivors_end = @top
   @memory[start..@top].copy_from(objects)
+  proof if is_proper { layout.join(old @memory, objects, @memory, low, placed) }
+  @objects = proof_only(low + placed)
 }
 
 // Gives the unused memory back, if there's far more than the heap is expected to need, and says

@@ -101,6 +101,18 @@ pub fn Survivors.begin(
 
 pub fn Survivors.copies(self) -> [u8] { @buffer[..@size] }
 
+// Puts the copies in the place of all that was above `start`.
+pub fn Survivors.finish(self, edit heap: Space) {
+  spec is_proper = @is_between_roots(old heap.memory)
+    and old heap.objects == @trace.heap
+    and @start <= @trace.heap.size
+    and layout.is_spaced(@trace.heap[..@start])
+  claim if is_proper { heap.is_sound() and heap.objects == @trace.kept() }
+
+  prove if is_proper { layout.holds(heap.memory, @trace.heap[..@start]) }
+  heap.replace_from(@start, @copies(), proof_only(@trace.copies))
+}
+
 // Returns the address that the next copy will have.
 pub fn Survivors.end(self) -> Size { @start + @size }
 

@@ -164,3 +164,65 @@ pub proof fn Trace.setting_is_faithful(self, now: Word) {
   require @is_faithful(), @current_word() is some(word) and @becomes(word, now)
   claim @with_current_set(now).is_faithful()
 }
+
+// Once no field is pending, what's been kept needs nothing else.
+pub proof fn Trace.keeps_enough(self) {
+  require @is_faithful(), @is_settled(), layout.is_spaced(@copies)
+  require 0 <= @start <= @heap.size, layout.is_self_contained(@heap[..@start], @slots)
+  claim layout.is_self_contained(@kept(), @slots)
+}
+
+pub proof fn Trace.covers_what_is_kept(self, word: Word, now: Word) {
+  require @is_faithful(), layout.has_target(@heap, word), @becomes(word, now)
+  claim layout.covers(@kept(), @slots, now)
+}
+
+// The trace is of a finished collection, which turned one heap into the other.
+pub spec fn Trace.is_whole(self, before: [Object?], after: [Object?]) -> Bool {
+  @is_faithful()
+    and @is_settled()
+    and @heap == before
+    and @kept() == after
+    and 0 <= @start <= before.size
+    and layout.is_self_contained(before[..@start], @slots)
+    and layout.is_self_contained(after, @slots)
+}
+
+// Returns the word that's reached by taking these fields in turn, as long as they're working
+// objects' fields.
+pub spec fn follow(objects: [Object?], word: Word, path: [Int]) -> Word? {
+  index = path.last() else return word
+  parent = try follow(objects, word, path[..path.size - 1])
+  if not parent.is_working() { return none }
+  (try layout.object_at(objects, parent.address())).fields.get(index)
+}
+
+// The two are the same integer or sealed object, or working objects with the same kind, bytes and
+// number of fields.
+pub spec fn read_alike(before: [Object?], word: Word, after: [Object?], now: Word) -> Bool {
+  if not word.is_working() { return now == word }
+  now.is_working()
+    and layout.object_at(before, word.address()) is some(original)
+    and layout.object_at(after, now.address()) is some(kept)
+    and look_alike(original, kept)
+}
+
+// Nothing that can be reached from a root is lost or altered, and its images are noted.
+pub proof fn Trace.loses_nothing(self, after: [Object?], root: Word, now: Word, path: [Int]) {
+  require @is_whole(@heap, after), layout.has_target(@heap, root), @becomes(root, now)
+  claim if follow(@heap, root, path) is some(word) {
+    follow(after, now, path) is some(found)
+      and @becomes(word, found)
+      and read_alike(@heap, word, after, found)
+  } else {
+    follow(after, now, path) is none
+  }
+
+  if not path.is_empty() { @loses_nothing(after, root, now, path[..path.size - 1]) }
+}
+
+// No two objects are merged, and none is split in two.
+pub proof fn Trace.keeps_identity(self, a: Word, a_now: Word, b: Word, b_now: Word) {
+  require @is_faithful(), @becomes(a, a_now), @becomes(b, b_now)
+  claim (a == b) == (a_now == b_now)
+}
