@@ -348,8 +348,11 @@ pub fn Session.get(self, root: Root) -> Value {
 
 pub fn Session.set(edit self, root: Root, value: Value) {
   claim root.session_id == @id and @keeps_other_roots(old self, root)
-  claim if (old self).is_sound() and (old self).gave(value) { @is_sound() }
-  claim if (old self).held_by(root) is not none { @held_by(root) == value.word }
+  claim if (old self).is_sound()
+      and (old self).gave(value)
+      and (old self).held_by(root) is not none {
+    @is_sound() and @held_by(root) == value.word
+  }
 
   @check_live(value)
   @collector.set_root(@index_of(root), value.word)
@@ -358,6 +361,7 @@ pub fn Session.set(edit self, root: Root, value: Value) {
 pub fn Session.release(edit self, take root: Root) {
   claim root.session_id == @id and @keeps_other_roots(old self, root)
   claim if (old self).is_sound() and (old self).held_by(root) is not none { @is_sound() }
+  claim @held_by(root) is none
 
   @collector.release_root(@index_of(root))
 }
@@ -385,6 +389,14 @@ pub fn Session.collect(edit self) -> ignorable Collection {
 
   claim if (old self).is_sound() {
     @collector.last_trace().is_whole(old @space.objects, @space.objects)
+  }
+
+  // All the rest is freed, and an image only counts as pointed into if it really is.
+  claim if (old self).is_sound() {
+    layout.has_no_garbage(@space.objects, @collector.last_trace().slots, @collector.words())
+      and every slot: u32 {
+        @collector.last_trace().slots.has(slot) == (@collector.is_pointed_into().get(slot) == true)
+      }
   }
 
   // An image that a root or a survivor points into stays.

@@ -127,3 +127,16 @@ test "many roots make the next collection wait longer" {
   _ = session.allocate(1, bytes: List.filled(first_collection_size, u8(0)))
   expect not session.is_collection_due()
 }
+
+test "what's live survives when the heap gives its memory back, and so do later collections" {
+  var session = Session()
+  kept = session.root(session.allocate(1, [session.allocate(2, bytes: "kept")]))
+  _ = session.allocate(3, bytes: List.filled(5 * first_collection_size, u8(0)))
+  session.collect()
+  expect session.space.memory.size == session.working_bytes()
+
+  later = session.root(session.allocate(4, [session.field(session.get(kept), 0)]))
+  session.release(kept)
+  expect session.collect().objects_kept == 2
+  expect session.bytes(session.field(session.get(later), 0)) == "kept".bytes
+}

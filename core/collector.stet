@@ -35,6 +35,7 @@ pub spec fn Collector.is_sound(self, objects: [Object?]) -> Bool {
   @has_sound_tiers(objects)
     and are_distinct(@changed, @roots.size)
     and are_distinct(@vacant, @roots.size)
+    and (every index in @vacant { @roots[index].word.is_int() })
     and (every index in @changed { @roots[index].standing is :changed })
     and every index, root in @roots {
       layout.has_target(objects, root.word) and match root.standing {
@@ -49,6 +50,11 @@ spec fn Collector.has_sound_tiers(self, objects: [Object?]) -> Bool {
   are_distinct(@traced, @roots.size) and every number, tier in @tiers {
     is_closed_tier(tier, objects, @survivors.slots)
       and tier.roots <= @traced.size
+      and layout.has_no_garbage(
+        objects[..tier.bytes],
+        @survivors.slots[..tier.slots],
+        @words_at(@traced[..tier.roots]),
+      )
       and (every lower in 0..number { is_below(@tiers[lower], tier) })
       and every at in 0..tier.roots {
         keeps_root(tier, number, @roots[@traced[at]], objects, @survivors.slots)
@@ -84,6 +90,10 @@ spec fn are_distinct(indexes: [Size], limit: Int) -> Bool {
 
 // What each root holds, vacant or not.
 pub spec fn Collector.words(self) -> [Word] { @roots.map(root => root.word) }
+
+spec fn Collector.words_at(self, indexes: [Size]) -> [Word] {
+  indexes.map(index => if @roots.get(index) is some(root) { root.word } else { Word { bits: 1 } })
+}
 
 pub spec fn Collector.is_in_use(self, index: Size) -> Bool {
   index < @roots.size and not @vacant.has(index)
@@ -133,7 +143,11 @@ pub fn Collector.set_root(edit self, index: Size, word: Word) {
     and @words() == (old self).words().with_item_at(index, word)
     and @vacant == old @vacant
   claim every objects: List<Object?> {
-    if (old self).is_sound(objects) and layout.has_target(objects, word) { @is_sound(objects) }
+    if (old self).is_sound(objects)
+        and layout.has_target(objects, word)
+        and (word.is_int() or not @vacant.has(index)) {
+      @is_sound(objects)
+    }
   }
 
   previous = replace(edit @roots[index], Entry { word, standing: :changed })
@@ -142,6 +156,7 @@ pub fn Collector.set_root(edit self, index: Size, word: Word) {
 }
 
 pub fn Collector.release_root(edit self, index: Size) {
+  claim not @is_in_use(index)
   claim every objects: List<Object?> {
     if (old self).is_sound(objects) and (old self).is_in_use(index) { @is_sound(objects) }
   }
@@ -178,7 +193,10 @@ pub fn Collector.collect(edit self, edit space: Space, slot_count: Size) -> Size
     space.is_sound()
       and @is_sound(space.objects)
       and @last_trace().is_whole(old space.objects, space.objects)
-      and (every slot in @last_trace().slots { @is_pointed_into().get(slot) == true })
+      and layout.has_no_garbage(space.objects, @last_trace().slots, @words())
+      and (every slot: u32 {
+        @last_trace().slots.has(slot) == (@is_pointed_into().get(slot) == true)
+      })
       and every index, word in (old self).words() { @last_trace().becomes(word, @words()[index]) }
   }
 
@@ -194,6 +212,10 @@ pub fn Collector.collect(edit self, edit space: Space, slot_count: Size) -> Size
   @add_tier(edit space, changed, proof_only((old self).words()), proof_only([]))
 
   proof if is_proper { @survivors.trace.keeps_enough() }
+  proof if is_proper {
+    layout.more_roots(@survivors.trace.kept(), @survivors.slots, @words_at(@traced), @words())
+  }
+
   @survivors.finish(edit space)
   @survivors.object_count
 }
@@ -206,6 +228,7 @@ spec fn Collector.is_midway(self, space: Space, words: [Word], waiting: [Size]) 
     and 0 <= trace.start <= trace.heap.size
     and layout.is_self_contained(trace.heap[..trace.start], trace.slots)
     and @has_sound_tiers(trace.kept())
+    and layout.has_no_garbage(trace.kept(), trace.slots, @words_at(@traced))
     and @changed.is_empty()
     and words.size == @roots.size
     and are_distinct(waiting, @roots.size)
@@ -265,9 +288,8 @@ inline fn Collector.keep_root(
   claim @vacant == old @vacant
     and @roots.size == old @roots.size
     and space.objects == old space.objects
-  claim if (old self).is_midway(old space, _words, [index] + _later) {
-    @is_midway(space, _words, _later)
-  }
+  spec is_proper = (old self).is_midway(old space, _words, [index] + _later)
+  claim if is_proper { @is_midway(space, _words, _later) }
 
   edit root = @roots[index]
   if root.word.is_int() {
@@ -277,6 +299,13 @@ inline fn Collector.keep_root(
 
   root = Entry { word: @survivors.keep(edit space, root.word), standing: :traced(@tiers.size) }
   @traced.push(index)
+  proof if is_proper {
+    @survivors.trace.keeps_no_garbage(
+      old @survivors.trace,
+      (old self).words_at(old @traced),
+      @roots[index].word,
+    )
+  }
 }
 
 // Gives back the memory that's only used during a collection.

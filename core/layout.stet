@@ -156,3 +156,35 @@ pub proof fn join(before: [u8], rest: [u8], after: [u8], low: [Object?], high: [
     after[low.size..low.size + high.size] == rest[..high.size]
   claim holds(after, low + high)
 }
+
+pub spec type Target = object(Int) | image(u32)
+
+pub spec fn points_at(word: Word, target: Target) -> Bool {
+  match target {
+    :object(address) => word.is_working() and word.address() == address
+    :image(slot) => word.is_sealed() and word.slot() == slot
+  }
+}
+
+// A root points at the target, or else an object below `limit` does.
+pub spec fn is_referred_to(target: Target, layout: [Object?], limit: Int, roots: [Word]) -> Bool {
+  (any root in roots { points_at(root, target) }) or any address in 0..limit {
+    object_at(layout, address) is some(object)
+      and any field in object.fields { points_at(field, target) }
+  }
+}
+
+// The roots reach every object, since each has a parent below it unless a root holds it. And each
+// of these slots is really pointed into.
+pub spec fn has_no_garbage(layout: [Object?], slots: [u32], roots: [Word]) -> Bool {
+  opaque
+
+  (every address, cell in layout {
+    cell is none or is_referred_to(:object(address), layout, address, roots)
+  }) and every slot in slots { is_referred_to(:image(slot), layout, layout.size, roots) }
+}
+
+pub proof fn more_roots(layout: [Object?], slots: [u32], roots: [Word], more: [Word]) {
+  require has_no_garbage(layout, slots, roots), every root in roots { more.has(root) }
+  claim has_no_garbage(layout, slots, more)
+}

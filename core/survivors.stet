@@ -130,7 +130,10 @@ pub inline fn Survivors.keep(edit self, edit heap: Space, root: Word) -> Word {
     (old self).is_between_roots(old heap.memory) and layout.has_target(old @trace.heap, root)
   claim heap.objects == old heap.objects
   claim if is_proper {
-    @is_between_roots(heap.memory) and @trace.extends(old @trace) and @trace.becomes(root, result)
+    @is_between_roots(heap.memory)
+      and @trace.extends(old @trace)
+      and @trace.becomes(root, result)
+      and @trace.adds_no_garbage(old @trace, result)
   }
 
   edit from = heap.memory[..]
@@ -142,12 +145,17 @@ pub inline fn Survivors.keep(edit self, edit heap: Space, root: Word) -> Word {
         and @trace.current is none
         and @trace.extends(old @trace)
         and @trace.becomes(root, moved)
+        and @trace.adds_no_garbage(old @trace, moved)
         and every spot in @trace.pending { spot.offset >= old @trace.copies.size }
     }
 
     spec before = @trace
     (at, field) = @pop(edit depth, from)
     word = @keep_one(edit from, field, edit depth)
+    proof if is_proper {
+      before.following_adds_no_garbage(@trace, word, old @trace, moved)
+    }
+
     @set_popped(at, word, from, depth)
   }
 
@@ -208,9 +216,7 @@ inline fn Survivors.keep_one(edit self, edit from: [u8], word: Word, edit depth:
       and @trace.extends(old @trace)
       and @trace.becomes(word, result)
       and @trace.current == old @trace.current
-      and every spot in @trace.pending {
-        (old @trace.pending).has(spot) or spot.offset >= old @trace.copies.size
-      }
+      and @trace.adds_only(old @trace, result)
   }
 
   if not word.is_working() {

@@ -1,5 +1,5 @@
 // A collection as claims see it, in objects and not in bytes. Nothing here is compiled.
-import ./layout { Object }
+import ./layout { Object, Target }
 import ./word { Word }
 
 // A field of the copy that's at this offset.
@@ -93,6 +93,76 @@ pub spec fn Trace.extends(self, earlier: Trace) -> Bool {
     and earlier.copies.is_prefix_of(@copies)
     and @moved.size == earlier.moved.size
     and every address, offset in earlier.moved { offset < 0 or @moved[address] == offset }
+}
+
+// A field that has been followed, in a copy below `limit`, points at the target.
+pub spec fn Trace.has_parent(self, target: Target, limit: Int) -> Bool {
+  any offset in 0..limit {
+    layout.object_at(@copies, offset) is some(object) and any index, field in object.fields {
+      not @is_open(Spot { offset, index }) and layout.points_at(field, target)
+    }
+  }
+}
+
+// Each copy and slot that has been added since `earlier` is the root's, or has a parent.
+pub spec fn Trace.adds_no_garbage(self, earlier: Trace, root: Word) -> Bool {
+  opaque
+
+  (every offset in earlier.copies.size..@copies.size {
+    target = Target.object(@start + offset)
+    @copies[offset] is none or layout.points_at(root, target) or @has_parent(target, offset)
+  })
+    and every at in earlier.slots.size..@slots.size {
+      layout.points_at(root, :image(@slots[at])) or @has_parent(:image(@slots[at]), @copies.size)
+    }
+}
+
+// All that has been added since `earlier` is what this word points at.
+pub spec fn Trace.adds_only(self, earlier: Trace, word: Word) -> Bool {
+  (every offset in earlier.copies.size..@copies.size {
+    @copies[offset] is none or layout.points_at(word, :object(@start + offset))
+  })
+    and (every at in earlier.slots.size..@slots.size { layout.points_at(word, :image(@slots[at])) })
+    and every spot in @pending {
+      earlier.pending.has(spot) or spot.offset >= earlier.copies.size
+    }
+}
+
+// Following a field gives a parent to whatever that adds.
+pub proof fn Trace.following_adds_no_garbage(
+  self,
+  kept: Trace,
+  word: Word,
+  first: Trace,
+  root: Word,
+) {
+  spec after = kept.with_current_set(word)
+
+  require @is_faithful(), @current is none, not @pending.is_empty(), @adds_no_garbage(first, root)
+  require kept.extends(@popped()),
+    kept.adds_only(@popped(), word),
+    kept.current == @popped().current
+
+  claim after.adds_no_garbage(first, root)
+
+  prove after.has_spot(@pending[@pending.size - 1])
+    and not after.is_open(@pending[@pending.size - 1])
+  prove every offset in 0..@copies.size {
+    if @copies[offset] is some(object) {
+      after.copies[offset] is some(now)
+        and now.fields.size == object.fields.size
+        and every index, field in object.fields {
+          @is_open(Spot { offset, index })
+            or (not after.is_open(Spot { offset, index }) and now.fields[index] == field)
+        }
+    }
+  }
+}
+
+pub proof fn Trace.keeps_no_garbage(self, earlier: Trace, roots: [Word], root: Word) {
+  require 0 <= @start <= @heap.size, @extends(earlier), @adds_no_garbage(earlier, root)
+  require layout.has_no_garbage(earlier.kept(), earlier.slots, roots)
+  claim layout.has_no_garbage(@kept(), @slots, roots + [root])
 }
 
 // Those of the first `count` fields that aren't integers.
