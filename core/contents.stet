@@ -1,6 +1,7 @@
 // An image's bytes, which are read where they lie.
 import cursor
 import ./format { Digest, Field, Import, Link }
+import ./items { Item }
 
 pub type LoadError = not_an_image | unknown_version(u8) | damaged
 
@@ -31,6 +32,13 @@ pub type Contents {
 
 // Where an object's parts are.
 pub data Shape { kind: u8, fields_start: Size, field_count: u32, byte_count: u32 }
+
+pub spec fn Shape.is_of(self, item: Item, offset: Int) -> Bool {
+  @kind == item.kind
+    and @fields_start == offset + item.header_size()
+    and @field_count == item.fields.size
+    and @byte_count == item.bytes.size
+}
 
 // Returns the offset of whatever follows the object.
 pub fn Shape.end(self) -> Int {
@@ -188,6 +196,10 @@ pub inline fn Contents.kind(self, offset: u32) -> u8 { @bytes[offset] }
 pub inline fn Contents.shape(self, offset: u32) -> Shape { shape_at(@bytes, offset) }
 
 pub inline fn shape_at(bytes: [u8], offset: u32) -> Shape {
+  claim every item: Item {
+    if items.reads_as(bytes, offset, item) { result.is_of(item, offset) }
+  }
+
   header = bytes.load_le32(offset)
   kind = u8.wrap(header)
   if (header & format.long_flag) == 0 {

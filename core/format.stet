@@ -58,6 +58,7 @@ pub fn Field.link_index(self) -> Size { @bits >> 2 }
 
 pub fn short_header(kind: u8, field_count: Size, byte_count: Size) -> u32 {
   require is_short(field_count, byte_count)
+  claim result == kind + 512 * field_count + 1_048_576 * byte_count
 
   u32(kind) | (u32(field_count) << 9) | (u32(byte_count) << 20)
 }

@@ -2,6 +2,7 @@
 import cursor
 import ./contents
 import ./format { Field, Import, Link }
+import ./items { Item }
 import ./packed { Packed }
 import ./space
 
@@ -16,10 +17,19 @@ pub type Writer {
   pub readonly size: Size = format.objects_start,
   object_count: Size = 0,
   pub readonly max_size: Size,
+  // The objects that have been added, and the last one that was written after them.
+  pub readonly items: ProofOnly<List<Item?>> = proof_only(items.empty_cells(28)),
+  pub readonly staged: ProofOnly<Item> = proof_only(Item { kind: 0, fields: [], bytes: [] }),
 } where max_size <= format.max_image_size
+
+// The buffer really has `items` in it. Nothing is claimed once a cycle's holes are being filled.
+pub spec fn Writer.is_sound(self) -> Bool {
+  @items.size == @size and items.holds(@buffer, @items) and @object_count == items.count_of(@items)
+}
 
 pub fn Writer.new(max_size: Size) -> Writer {
   require max_size <= format.max_image_size
+  claim result.is_sound() and result.items == items.empty_cells(28)
 
   Writer { buffer: List.filled(256, u8(0)), max_size }
 }
@@ -39,16 +49,27 @@ pub fn Writer.duplicate(edit self, offset: u32) -> u32 fails TooLarge {
 }
 
 pub inline fn Writer.add_packed(edit self, object: Packed) -> u32 fails TooLarge {
+  claim if succeeds and (old self).is_sound() and object.is_exact() {
+    @is_sound() and result == old @size and @items == old @items + items.cells_of(object.item)
+  }
+
   @make_room(16)
   edit room = @buffer[@size..@size + 16]
   room.store_le64(0, object.low)
   room.store_le64(8, object.high)
+  prove room == packed.bytes_of(object.low) + packed.bytes_of(object.high)
+  proof if (old self).is_sound() { items.still_holds(old @buffer, @buffer, @items) }
+  @staged = proof_only(object.item)
   @keep(object.size)
 }
 
 // Writes an object after the others, and returns its size. It's only added if `keep` is called
 // next.
 pub inline fn Writer.stage(edit self, kind: u8, fields: [Field], bytes: [u8]) -> Size {
+  claim @staged == Item { kind, fields, bytes } and @items == old @items and @size == old @size
+  claim result == @staged.size() and items.is_at(@buffer, @size, @staged)
+  claim if (old self).is_sound() { @is_sound() }
+
   size = format.object_size(u32(fields.size), u32(bytes.size))
   @make_room(size)
   edit room = @buffer[@size..@size + size]
@@ -63,14 +84,36 @@ pub inline fn Writer.stage(edit self, kind: u8, fields: [Field], bytes: [u8]) ->
     start = 12
   }
 
-  for index, field in fields { room.store_le32(start + 4 * index, field.bits) }
+  spec header = room
+  for index, field in fields {
+    invariant room[..start] == header[..start]
+      and room[start + 4 * index..] == header[start + 4 * index..]
+    invariant every done in 0..index { room.load_le32(start + 4 * done) == fields[done].bits }
+
+    room.store_le32(start + 4 * index, field.bits)
+  }
+
   room[start + 4 * fields.size..][..bytes.size].copy_from(bytes)
+  prove items.encodes(room, Item { kind, fields, bytes })
+  proof if (old self).is_sound() { items.still_holds(old @buffer, @buffer, @items) }
+  @staged = proof_only(Item { kind, fields, bytes })
   size
 }
 
 pub inline fn Writer.keep(edit self, size: Size) -> u32 fails TooLarge {
+  spec is_proper = (old self).is_sound()
+    and size == (old @staged).size()
+    and items.is_at(old @buffer, old @size, old @staged)
+  claim if succeeds {
+    result == old @size and @items == old @items + items.cells_of(old @staged)
+  }
+
+  claim if succeeds and is_proper { @is_sound() }
+
   offset = copy @size
   if offset + size > @max_size { fail TooLarge { max_size: @max_size } }
+  proof if is_proper { items.append(@buffer, @items, @staged) }
+  @items = proof_only(@items + items.cells_of(@staged))
   @size = offset + size
   @object_count += 1
   u32(offset)
@@ -86,6 +129,14 @@ pub inline fn Writer.bytes_at(self, offset: Size, size: Size) -> [u8] {
 }
 
 pub inline fn Writer.object_after(self, offset: u32) -> u32 {
+  claim if @is_sound() and items.item_at(@items, offset) is some(item) {
+    result == offset + item.size()
+  }
+
+  proof if @is_sound() and items.item_at(@items, offset) is some(item) {
+    items.read_back(@buffer, offset, item)
+  }
+
   u32(contents.shape_at(@buffer, offset).end())
 }
 
