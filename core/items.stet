@@ -138,3 +138,21 @@ pub proof fn append(image: [u8], items: [Item?], item: Item) {
   require holds(image, items), is_at(image, items.size, item)
   claim holds(image, items + cells_of(item))
 }
+
+pub spec fn has_no_twins(items: [Item?]) -> Bool {
+  every offset, cell in items {
+    cell is none or every earlier in 0..offset { items[earlier] != cell }
+  }
+}
+
+// Adds an item, unless an equal one is there already.
+pub spec fn with_item(items: [Item?], item: Item) -> [Item?] {
+  if items.has(item) { items } else { items + cells_of(item) }
+}
+
+// Each of these fields that's an offset leads to one of the items, or is 0.
+pub spec fn has_children(items: [Item?], fields: [Field]) -> Bool {
+  every field in fields {
+    not field.is_local() or field.bits == 0 or item_at(items, field.bits) is not none
+  }
+}

@@ -90,6 +90,8 @@ pub inline fn three_fields(field_count: Size, field_at: fn(Int) -> Field) -> [Fi
 }
 
 pub inline fn Packed.is_at(self, image: [u8], offset: u32) -> Bool {
+  require Int(offset) + 16 <= image.size
+  claim never panics
   claim if @is_exact() { result == items.is_at(image, offset, @item) }
 
   found = image[offset..Int(offset) + 16]

@@ -24,7 +24,9 @@ pub type Writer {
 
 // The buffer really has `items` in it. Nothing is claimed once a cycle's holes are being filled.
 pub spec fn Writer.is_sound(self) -> Bool {
-  @items.size == @size and items.holds(@buffer, @items) and @object_count == items.count_of(@items)
+  @items.size == @size <= @buffer.size - 16
+    and items.holds(@buffer, @items)
+    and @object_count == items.count_of(@items)
 }
 
 pub fn Writer.new(max_size: Size) -> Writer {
@@ -67,7 +69,9 @@ pub inline fn Writer.add_packed(edit self, object: Packed) -> u32 fails TooLarge
 // next.
 pub inline fn Writer.stage(edit self, kind: u8, fields: [Field], bytes: [u8]) -> Size {
   claim @staged == Item { kind, fields, bytes } and @items == old @items and @size == old @size
-  claim result == @staged.size() and items.is_at(@buffer, @size, @staged)
+  claim result == @staged.size()
+    and @size + result + 16 <= @buffer.size
+    and items.is_at(@buffer, @size, @staged)
   claim if (old self).is_sound() { @is_sound() }
 
   size = format.object_size(u32(fields.size), u32(bytes.size))
@@ -103,6 +107,7 @@ pub inline fn Writer.stage(edit self, kind: u8, fields: [Field], bytes: [u8]) ->
 pub inline fn Writer.keep(edit self, size: Size) -> u32 fails TooLarge {
   spec is_proper = (old self).is_sound()
     and size == (old @staged).size()
+    and old @size + size + 16 <= old @buffer.size
     and items.is_at(old @buffer, old @size, old @staged)
   claim if succeeds {
     result == old @size and @items == old @items + items.cells_of(old @staged)
