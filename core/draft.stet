@@ -70,10 +70,7 @@ pub fn Draft.add_roots(edit self, space: Space, roots: [Word]) fails TooLarge {
     }
 
     if not @push_if_known(space, root) { @add_unseen(space, root.address()) }
-    if @fields.last() == hole {
-      number = @marks.at(root.address()) / 2
-      @cyclic_roots.push(number)
-    }
+    if @fields.last() == hole { @cyclic_roots.push(@marks.get(root.address()) / 2) }
   }
 
   @connect_holes(space)
@@ -117,12 +114,8 @@ inline fn Draft.push_if_known(edit self, space: Space, word: Word) -> Bool fails
     return true
   }
 
-  edit mark = @marks.at(address)
-  if mark == unseen {
-    mark = waiting
-    return false
-  }
-
+  mark = @marks.visit(address, waiting)
+  if mark == unseen { return false }
   @fields.push(if mark % 2 == 1 { hole } else { Field.of_local(mark) })
   true
 }
@@ -144,12 +137,12 @@ inline fn Draft.write_object(edit self, space: Space, address: Address) fails To
 
   @fields.truncate(first)
   if is_cyclic {
-    @marks.at(address) = u32(2 * @labels.size + 1)
+    @marks.set(address, u32(2 * @labels.size + 1))
     @labels.push(offset)
     @unconnected.push(address)
     @fields.push(hole)
   } else {
-    @marks.at(address) = offset
+    @marks.set(address, offset)
     @fields.push(Field.of_local(offset))
   }
 }
@@ -160,7 +153,7 @@ fn Draft.connect_holes(edit self, space: Space) {
     shape = contents.shape_at(@out.buffer, @labels[first + at])
     for position in 0..shape.field_count {
       if shape.field(@out.buffer, position) == hole {
-        target = @marks.at(space.field(address, position).address()) / 2
+        target = @marks.get(space.field(address, position).address()) / 2
         @edges.push(Edge { source: u32(first + at), position: u32(position), target })
       }
     }

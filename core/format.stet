@@ -153,3 +153,15 @@ pub spec fn describes(image: [u8], name: Str, imports: [Import]) -> Bool {
 pub spec fn is_image_of(image: [u8], name: Str, imports: [Import]) -> Bool {
   has_signature(image) and is_intact(image) and describes(image, name, imports)
 }
+
+// Each different value once, in the order that they're first met.
+pub spec fn first_uses<T: Exact + Equal>(values: [T]) -> [T] {
+  claim every value in values { result.has(value) }
+  claim every at, value in result {
+    values.has(value) and every earlier in 0..at { result[earlier] != value }
+  }
+
+  value = values.last() else return []
+  before = first_uses(values[..values.size - 1])
+  if before.has(value) { before } else { before + [value] }
+}
