@@ -115,6 +115,15 @@ pub spec fn Attachments.has_earlier_imports(self, image: Contents) -> Bool {
   }
 }
 
+// The name and digest of the image in each slot.
+pub spec fn Attachments.sources(self) -> [Import?] {
+  @slots.map(entry => if entry is some(it) {
+    some(Import { name: it.contents.name, digest: it.contents.digest })
+  } else {
+    none
+  })
+}
+
 pub spec fn Attachments.holds_on(self, slot: Int) -> Int {
   if 0 <= slot < @users.size { @users[slot].holds } else { 0 }
 }

@@ -97,6 +97,7 @@ pub spec fn reads_as(memory: [u8], address: Int, object: Object) -> Bool {
       memory.load_le64(address + 8 + 8 * index) == field.bits
     })
     and memory[start..start + object.bytes.size] == object.bytes
+    and every at in start + object.bytes.size..address + object.size() { memory[at] == 0 }
 }
 
 pub proof fn read_back(memory: [u8], address: Int, object: Object) {

@@ -6,6 +6,7 @@ import ./draft { Copied, Draft }
 import ./format { Import }
 import ./links
 import ./space { Space }
+import ./terms { World }
 import ./word { Word }
 import ./writer { Export }
 
@@ -13,6 +14,12 @@ pub data NamedWord { name: Str, word: Word }
 
 // The image would depend on another of the same name, so no session could ever attach it.
 pub data ImportsItself {}
+
+pub spec fn world_of(space: Space, attached: Attachments) -> World {
+  claim result.has_distinct_sources()
+
+  World { heap: space.objects, sources: attached.sources() }
+}
 
 // The exports have to be in order of their names.
 pub fn seal(
@@ -23,7 +30,7 @@ pub fn seal(
   max_size: Size,
 ) -> List<u8> {
   roots = exports.map(entry => entry.word)
-  var draft = Draft(space, roots.size, max_size)
+  var draft = Draft(space, roots.size, max_size, proof_only(world_of(space, attached)))
   draft.add_roots(space, roots)
   Copied { out, targets, root_fields } = if draft.labels.is_empty() {
     draft.into_copied()
