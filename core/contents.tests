@@ -1,4 +1,5 @@
-import ./writer { Export, TooLarge, Writer }
+import ./format { Export }
+import ./writer { TooLarge, Writer }
 
 const base = Import { name: "Base", digest: [7; 32] }
 

@@ -30,6 +30,8 @@ pub data Import { name: Text, digest: Digest }
 // An object of an imported image. `from` is that image's position among the imports.
 pub data Link { from: u32, offset: u32 }
 
+pub data Export { name: Str, field: Field }
+
 // What a field of a sealed object holds. It has no way to say "a working object".
 //
 //   ...1   an integer, as in a Word

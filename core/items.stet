@@ -127,6 +127,21 @@ pub proof fn same_words(a: [u8], b: [u8], start: Int, count: Int) {
   if count > 0 { same_words(a, b, start, count - 1) }
 }
 
+// Two images that hold the same items have the same bytes, from any item on.
+pub proof fn same_objects(a: [u8], b: [u8], items: [Item?], offset: Int) {
+  require holds(a, items),
+    holds(b, items),
+    offset == items.size or item_at(items, offset) is not none
+  decreases max(items.size - offset, 0)
+  claim a[offset..items.size] == b[offset..items.size]
+
+  if item_at(items, offset) is some(item) {
+    end = offset + item.size()
+    same_bytes(a[offset..end], b[offset..end], item)
+    same_objects(a, b, items, end)
+  }
+}
+
 pub proof fn still_holds(before: [u8], after: [u8], items: [Item?]) {
   require holds(before, items),
     items.size <= after.size,

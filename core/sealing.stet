@@ -3,12 +3,11 @@
 import ./attachments { Attachments }
 import ./cycles
 import ./draft { Copied, Draft }
-import ./format { Import }
+import ./format { Export, Import }
 import ./links
 import ./space { Space }
 import ./terms { World }
 import ./word { Word }
-import ./writer { Export }
 
 pub data NamedWord { name: Str, word: Word }
 

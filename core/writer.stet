@@ -1,12 +1,11 @@
 // Writes an image's bytes: first the objects, one at a time, and then its tables.
 import cursor
 import ./contents
-import ./format { Field, Import, Link }
+import ./format { Export, Field, Import, Link }
 import ./items { Item }
 import ./packed { Packed }
+import ./parts { Parts }
 import ./space
-
-pub data Export { name: Str, field: Field }
 
 // The image would have more than `max_size` bytes.
 pub data TooLarge { max_size: Size }
@@ -20,7 +19,7 @@ pub type Writer {
   // The objects that have been added, and the last one that was written after them.
   pub readonly items: ProofOnly<List<Item?>> = proof_only(items.empty_cells(28)),
   pub readonly staged: ProofOnly<Item> = proof_only(Item { kind: 0, fields: [], bytes: [] }),
-} where max_size <= format.max_image_size
+} where max_size <= format.max_image_size and size >= format.objects_start
 
 // The buffer really has `items` in it. Nothing is claimed once a cycle's holes are being filled.
 pub spec fn Writer.is_sound(self) -> Bool {
@@ -153,6 +152,108 @@ pub fn Writer.finish(
   links: [Link],
   exports: [Export],
 ) -> List<u8> fails TooLarge {
+  require @size <= @buffer.size
+  claim if succeeds {
+    result.size <= old @max_size
+      and format.is_image_of(result, name, imports)
+      and parts.has_tables(result, old @size, links, exports)
+      and result[28..old @size] == (old @buffer)[28..old @size]
+  }
+
+  claim if succeeds and (old self).is_sound() {
+    Parts { name, imports, items: old @items, links, exports }.are_in(result)
+  }
+
+  manifest = manifest_of(name, imports)
+  object_count = copy @object_count
+  links_start = copy @size
+  exports_start = links_start + format.link_size * links.size
+  names_start = exports_start + format.export_size * exports.size
+  manifest_start = names_start + exports.sum(entry => entry.name.size)
+  size = manifest_start + manifest.size + format.digest_size
+  if size > @max_size { fail TooLarge { max_size: @max_size } }
+
+  var out = @into_objects(size)
+  out.grow_to(names_start, 0)
+  write_header(edit out[..format.objects_start], [
+    object_count,
+    links_start,
+    exports_start,
+    names_start,
+    manifest_start,
+  ])
+  write_links(edit out[links_start..exports_start], links)
+  write_exports(edit out[exports_start..], exports, names_start)
+  add_names(edit out, exports)
+  out.extend(manifest)
+  out.extend(format.digest_of(out))
+  proof if (old self).is_sound() { items.still_holds(old @buffer, out, old @items) }
+  out
+}
+
+// Returns the header and the objects, in a list that's going to grow to `image_size`.
+fn Writer.into_objects(take self, image_size: Size) -> List<u8> {
+  proved require @size <= @buffer.size
+  claim result == (old @buffer)[..old @size]
+
+  // An image lasts a long time, so it gets a list with no room to spare. But a huge one keeps the
+  // buffer, whose spare pages have never been touched, and so cost less than a copy would.
+  var out = List<u8>()
+  if image_size < 1 << 26 {
+    out.reserve_exact(image_size)
+    out.extend(@buffer[..@size])
+  } else {
+    out = take @buffer
+    out.truncate(@size)
+  }
+
+  out
+}
+
+fn write_header(edit header: [u8], numbers: [Size; 5]) {
+  claim format.has_signature(header)
+    and every index, n in numbers { header.load_le32(8 + 4 * index) == n }
+
+  header[..7].copy_from(format.magic)
+  header[7] = format.version
+  for index, n in numbers { header.store_le32(8 + 4 * index, u32(n)) }
+}
+
+fn write_links(edit table: [u8], links: [Link]) {
+  claim parts.has_links(table, 0, links)
+
+  for index, link in links {
+    invariant parts.has_links(table, 0, links[..index])
+
+    table.store_le32(format.link_size * index, link.from)
+    table.store_le32(format.link_size * index + 4, link.offset)
+  }
+}
+
+fn write_exports(edit table: [u8], exports: [Export], names_start: Size) {
+  claim parts.has_exports(table, 0, exports, names_start)
+
+  var name_end = names_start
+  for index, entry in exports {
+    invariant parts.has_exports(table, 0, exports[..index], names_start)
+    invariant name_end == names_start + parts.names_of(exports[..index]).size
+
+    name_end += entry.name.size
+    table.store_le32(format.export_size * index, entry.field.bits)
+    table.store_le32(format.export_size * index + 4, u32(name_end))
+  }
+}
+
+fn add_names(edit out: List<u8>, exports: [Export]) {
+  claim out == old out + parts.names_of(exports)
+  claim out.size == old out.size + exports.sum(entry => entry.name.size)
+
+  for entry in exports { out.extend(entry.name) }
+}
+
+fn manifest_of(name: Str, imports: [Import]) -> List<u8> {
+  claim result == format.manifest_bytes(name, imports)
+
   var manifest = List<u8>()
   cursor.put_length_prefixed(edit manifest, name)
   for imported in imports {
@@ -160,45 +261,5 @@ pub fn Writer.finish(
     manifest.extend(imported.digest)
   }
 
-  links_start = @size
-  exports_start = links_start + format.link_size * links.size
-  names_start = exports_start + format.export_size * exports.size
-  manifest_start = names_start + exports.sum(entry => entry.name.size)
-  size = manifest_start + manifest.size + format.digest_size
-  if size > @max_size { fail TooLarge { max_size: @max_size } }
-
-  // An image lasts a long time, so it gets a list with no room to spare. But a huge one keeps the
-  // buffer, whose spare pages have never been touched, and so cost less than a copy would.
-  var out = List<u8>()
-  if size < 1 << 26 {
-    out.reserve_exact(size)
-    out.extend(@buffer[..@size])
-  } else {
-    out = take @buffer
-    out.truncate(@size)
-  }
-
-  out.grow_to(names_start, 0)
-  out[..7].copy_from(format.magic)
-  out[7] = format.version
-  for index, n in [@object_count, links_start, exports_start, names_start, manifest_start] {
-    out.store_le32(8 + 4 * index, u32(n))
-  }
-
-  for index, link in links {
-    out.store_le32(links_start + format.link_size * index, link.from)
-    out.store_le32(links_start + format.link_size * index + 4, link.offset)
-  }
-
-  var name_end = names_start
-  for index, entry in exports {
-    name_end += entry.name.size
-    out.store_le32(exports_start + format.export_size * index, entry.field.bits)
-    out.store_le32(exports_start + format.export_size * index + 4, u32(name_end))
-  }
-
-  for entry in exports { out.extend(entry.name) }
-  out.extend(manifest)
-  out.extend(format.digest_of(out))
-  out
+  manifest
 }
