@@ -10,8 +10,10 @@ import ./core/contents { Contents }
 import ./core/format { Import }
 import ./core/layout { Object }
 import ./core/loading
+import ./core/parts { NamedTerm }
 import ./core/sealing { NamedWord }
 import ./core/space { Space }
+import ./core/terms { Term, World }
 import ./core/word { Address, Word }
 import ./core/writer
 
@@ -239,8 +241,24 @@ pub inline fn Session.allocate(
       and (old self).object_of(result) is none
   }
 
+  // So whatever is built from the bottom up has a term, which is the one that was meant.
+  claim every value: Value {
+    (old self).term_of(value) is none or @term_of(value) == (old self).term_of(value)
+  }
+
+  claim if (old self).is_sound()
+      and every field in fields { (old self).term_of(field) is not none } {
+    @term_of(result) == :node(kind, (old self).world().terms_of(made.fields), bytes)
+  }
+
   for field in fields { @check_live(field) }
   address = @space.allocate(kind, fields.size, bytes, index => fields[index].word)
+  proof { (old self).world().keeps_terms(@world()) }
+  proof if (old self).is_sound()
+      and every field in fields { (old self).term_of(field) is not none } {
+    (old self).world().add_object(@world(), Word.of_working(address), made)
+  }
+
   Value { word: Word.of_working(address), era: @era }
 }
 
@@ -438,13 +456,19 @@ pub fn Session.seal(
 ) -> Image fails SealError {
   require max_size <= max_image_size
 
-  var words = List<NamedWord>()
-  for export_name, value in exports {
-    @check_live(value)
-    words.push(NamedWord { name: export_name, word: value.word })
+  // If the exports reach no cycle, then the bytes depend only on the names and the terms.
+  claim if succeeds and @is_sound() and @has_terms(exports) {
+    parts.for_exports(name, @named_terms(exports)).are_in(result.bytes())
   }
 
-  words.sort_by(entry => entry.name)
+  // `Image.load` will take the bytes back, cycles or not.
+  claim if succeeds {
+    result.name() == name and format.is_image_of(result.bytes(), name, result.contents.imports)
+  }
+
+  for _, value in exports { @check_live(value) }
+  words = in_name_order(exports)
+  prove sealing.terms_of(words, @world()) == @named_terms(exports)
   bytes = sealing.seal(@space, @attached, name, words, max_size) catch e {
     match e {
       writer.TooLarge(_) => fail :too_large(max_size)
@@ -454,6 +478,74 @@ pub fn Session.seal(
 
   sealed = Contents.of_hashed(bytes) catch e { panic("a new image has to load, but {e}") }
   Image { contents: Frozen.of(sealed) }
+}
+
+fn in_name_order(exports: Map<Text, Value>) -> List<NamedWord> {
+  claim result.map(entry => entry.name) == names_of(exports)
+  claim every entry in result {
+    exports.get(entry.name) is some(value) and value.word == entry.word
+  }
+
+  var words = List<NamedWord>()
+  for name, value in exports { words.push(NamedWord { name, word: value.word }) }
+  prove words.map(entry => entry.name) == exports.keys()
+  words.sort_by(entry => entry.name)
+  proof same_members_sorted(words.map(entry => entry.name), names_of(exports), (a, b) => a < b)
+  words
+}
+
+spec fn names_of(exports: Map<Text, Value>) -> [Text] {
+  opaque
+
+  claim every name: Text { result.has(name) == exports.has(name) }
+  claim result.strictly_sorted((a, b) => a < b)
+
+  exports.keys().sorted()
+}
+
+// Returns what a value means, or none if it reaches a cycle.
+spec fn Session.term_of(self, value: Value) -> Term? { @world().term_of(value.word) }
+
+spec fn Session.world(self) -> World { sealing.world_of(@space, @attached) }
+
+spec fn Session.has_terms(self, exports: Map<Text, Value>) -> Bool {
+  every _, value in exports { @term_of(value) is not none }
+}
+
+spec fn Session.term_named(self, exports: Map<Text, Value>, name: Text) -> Term? {
+  @term_of(try exports.get(name))
+}
+
+spec fn Session.named_terms(self, exports: Map<Text, Value>) -> [NamedTerm] {
+  names_of(exports).map(name => NamedTerm { name, term: @term_named(exports, name) else :int(0) })
+}
+
+// Two sessions may differ in all else: addresses, sharing, garbage, slots and the order of the map.
+pub proof fn equal_exports_give_equal_bytes(
+  name: Str,
+  a: Session,
+  exports_of_a: Map<Text, Value>,
+  b: Session,
+  exports_of_b: Map<Text, Value>,
+) {
+  require a.is_sound(), a.has_terms(exports_of_a), b.is_sound(), b.has_terms(exports_of_b)
+  require every export: Text {
+    a.term_named(exports_of_a, export) == b.term_named(exports_of_b, export)
+  }
+
+  claim if a.seal(name, exports_of_a) returns first and b.seal(name, exports_of_b) returns second {
+    first.bytes() == second.bytes()
+  }
+
+  prove every export: Text { exports_of_a.has(export) == exports_of_b.has(export) }
+
+  same_members_sorted(names_of(exports_of_a), names_of(exports_of_b), (x, y) => x < y)
+  prove a.named_terms(exports_of_a) == b.named_terms(exports_of_b)
+
+  if a.seal(name, exports_of_a) returns first and b.seal(name, exports_of_b) returns second {
+    parts.for_exports(name, a.named_terms(exports_of_a))
+      .fix_the_bytes(first.bytes(), second.bytes())
+  }
 }
 
 // Makes an image's exports available. Its imports have to be attached already, exactly as they were

@@ -1,6 +1,7 @@
 // All that an image says, and where FORMAT.md puts it. Nothing here is compiled.
-import ./format { Export, Import, Link }
+import ./format { Export, Field, Import, Link }
 import ./items { Item }
+import ./terms { Imported, Term }
 
 pub spec data Parts {
   name: Str,
@@ -8,6 +9,35 @@ pub spec data Parts {
   items: [Item?],
   links: [Link],
   exports: [Export],
+}
+
+pub spec data NamedTerm { name: Text, term: Term }
+
+// The parts of the one image that these exports have, if they're in order of their names.
+pub spec fn for_exports(name: Str, exports: [NamedTerm]) -> Parts {
+  plain = terms.sealed(exports.map(entry => entry.term))
+  imports = format.first_uses(plain.links.map(link => link.source))
+  Parts {
+    name,
+    imports,
+    items: plain.items,
+    links: plain.links.map(link => link_to(link, imports)),
+    exports: range_list(0, exports.size).map(at => export_for(exports, plain.fields, at)),
+  }
+}
+
+pub spec fn link_to(target: Imported, imports: [Import]) -> Link {
+  from = imports.find_where(imported => imported == target.source) else 0
+  Link { from: u32.wrap(from), offset: target.offset }
+}
+
+spec fn export_for(exports: [NamedTerm], fields: [Field], at: Int) -> Export {
+  field = fields.get(at) else Field { bits: 0 }
+  if exports.get(at) is some(entry) and entry.name.size <= Size.max_items() {
+    Export { name: entry.name, field }
+  } else {
+    Export { name: "", field }
+  }
 }
 
 pub spec fn names_of(exports: [Export]) -> [u8] { exports.flat_map(entry => entry.name.bytes) }

@@ -7,7 +7,7 @@ import ./space { Space }
 import ./word { Word }
 
 // An object of an imported image, named in a way that doesn't depend on the session.
-pub spec data Imported { source: Import, offset: Int }
+pub spec data Imported { source: Import, offset: u32 }
 
 // A value as a tree, with no addresses and no sharing. Two values are equal if their terms are.
 pub spec type Term = int(Int) | imported(Imported) | node(u8, [Term], [u8])
@@ -99,6 +99,46 @@ pub proof fn World.look_inside(self, word: Word, term: Term) {
   }
 }
 
+// Making more objects changes no term.
+proof fn World.grows(self, later: World, word: Word, depth: Int, later_depth: Int) {
+  require @heap.is_prefix_of(later.heap), later.sources == @sources, depth <= later_depth
+  decreases max(depth, 0)
+  claim @unfolded(word, depth) is none
+    or later.unfolded(word, later_depth) == @unfolded(word, depth)
+
+  if depth > 0 and layout.object_at(@heap, word.address()) is some(object) {
+    prove every field in object.fields {
+      @unfolded(field, depth - 1) is none
+        or later.unfolded(field, later_depth - 1) == @unfolded(field, depth - 1)
+    } by {
+      @grows(later, field, depth - 1, later_depth - 1)
+    }
+  }
+}
+
+// A new object whose fields have terms has one too.
+pub proof fn World.add_object(self, later: World, word: Word, object: Object) {
+  require later.heap == @heap + layout.cells_of(object), later.sources == @sources
+  require word.is_working(), word.address() == @heap.size
+  require every field in object.fields { @term_of(field) is not none }
+  claim later.term_of(word) == :node(object.kind, @terms_of(object.fields), object.bytes)
+
+  prove every field in object.fields {
+    later.unfolded(field, later.heap.size - 1) == @term_of(field)
+  } by {
+    @grows(later, field, @heap.size, later.heap.size - 1)
+  }
+}
+
+pub proof fn World.keeps_terms(self, later: World) {
+  require @heap.is_prefix_of(later.heap), later.sources == @sources
+  claim every word: Word {
+    @term_of(word) is none or later.term_of(word) == @term_of(word)
+  } by {
+    @grows(later, word, @heap.size, later.heap.size)
+  }
+}
+
 pub spec fn World.terms_of(self, words: [Word]) -> [Term] {
   words.map(word => @term_of(word) else :int(0))
 }
@@ -139,19 +179,35 @@ pub proof fn World.read_object(self, space: Space, address: Int) {
   children_weigh_less(term)
 }
 
+pub spec fn World.source_in(self, slot: u32) -> Import {
+  if @sources.get(slot) is some(some(source)) {
+    source
+  } else {
+    Import { name: "", digest: [0; 32] }
+  }
+}
+
 pub spec fn World.has_sources_for(self, targets: [Word]) -> Bool {
   every target in targets { @imported(target) is not none }
 }
 
 pub spec fn World.links_for(self, targets: [Word]) -> [Imported] {
-  targets.map(target => @imported(target)
-    else Imported { source: Import { name: "", digest: [0; 32] }, offset: 0 })
+  targets.map(target => Imported { source: @source_in(target.slot()), offset: target.offset() })
 }
 
 // Two sealed objects have the same name only if they're the same word.
 pub proof fn World.names_are_distinct(self, a: Word, b: Word) {
   require @has_distinct_sources(), @imported(a) is not none
   claim (@imported(a) == @imported(b)) == (a == b)
+}
+
+// So numbering the imports by their slots is the same as numbering them by their names and digests.
+pub proof fn World.slots_stand_for_sources(self, slots: [u32]) {
+  require @has_distinct_sources(), every slot in slots { @sources.get(slot) is some(some(_)) }
+  claim format.first_uses(slots.map(slot => @source_in(slot)))
+    == format.first_uses(slots).map(slot => @source_in(slot))
+
+  if not slots.is_empty() { @slots_stand_for_sources(slots[..slots.size - 1]) }
 }
 
 // The objects and the links of an image, and a field for each term that has been added.
