@@ -7,7 +7,7 @@ import ./core/attachments { Attachment, Attachments }
 import ./core/audit
 import ./core/collector { Collector }
 import ./core/contents { Contents }
-import ./core/format { Import }
+import ./core/format { Field, Import }
 import ./core/layout { Object }
 import ./core/loading
 import ./core/parts { NamedTerm }
@@ -92,7 +92,16 @@ pub fn Image.load(take bytes: List<u8>) -> Image fails LoadError {
     }
   }
 
+  // So loading a sealed image's bytes gives the same image again.
+  claim every saved: Image {
+    if saved.is_well_formed() and saved.bytes() == bytes { succeeds and identical(result, saved) }
+  }
+
   Image { contents: Frozen.of(Contents.load(bytes)) }
+}
+
+spec fn Image.is_well_formed(self) -> Bool {
+  @contents.is_read_from(@bytes()) and format.is_image_of(@bytes(), @name(), @contents.imports)
 }
 
 // Returns the whole image, ready to be saved.
@@ -210,6 +219,16 @@ spec fn Session.object_of(self, value: Value) -> Object? {
   }
 }
 
+// The value is an integer or a live reference into an image, and reading from it gives the term.
+spec fn Session.reads_as(self, value: Value, term: Term) -> Bool {
+  @is_live(value) and match term {
+    :node(_, _, _) => value.is_sealed()
+      and @attached.in_slot(value.word.slot()) is some(home)
+      and home.contents.spells(Field { bits: value.word.offset() }, term)
+    _ => not value.word.is_working() and @world().unfolded(value.word, 0) == term
+  }
+}
+
 // The random number only tells this session from others, and affects no answer.
 pub fn Session.new() -> Session uses Random.below {
   Session.numbered(Random.below(Int.max_value()))
@@ -264,6 +283,9 @@ pub inline fn Session.allocate(
 
 pub inline fn Session.kind(self, object: Value) -> u8 {
   claim if @is_sound() and @object_of(object) is some(found) { result == found.kind }
+  claim every term: Term {
+    if @reads_as(object, term) and term is :node(kind, _, _) { result == kind }
+  }
 
   if object.word.is_working() { return @space.header(@address_of(object)).kind() }
   @home_of(object).contents.kind(object.word.offset())
@@ -271,6 +293,9 @@ pub inline fn Session.kind(self, object: Value) -> u8 {
 
 pub inline fn Session.field_count(self, object: Value) -> Size {
   claim if @is_sound() and @object_of(object) is some(found) { result == found.fields.size }
+  claim every term: Term {
+    if @reads_as(object, term) and term is :node(_, children, _) { result == children.size }
+  }
 
   if object.word.is_working() { return @space.header(@address_of(object)).field_count() }
   @home_of(object).contents.shape(object.word.offset()).field_count
@@ -284,6 +309,11 @@ pub inline fn Session.field(self, object: Value, index: Int) -> Value {
   }
 
   claim if @is_sound() and @gave(object) { @gave(result) }
+  claim every term: Term {
+    if @reads_as(object, term) and term is :node(_, children, _) {
+      children.get(index) is some(child) and @reads_as(result, child)
+    }
+  }
 
   word = object.word
   if word.is_working() { return @value_of(@space.field(@address_of(object), index)) }
@@ -304,6 +334,9 @@ pub inline fn Session.field(self, object: Value, index: Int) -> Value {
 // Returns the object's bytes in place, without copying them.
 pub inline fn Session.bytes(self, object: Value) -> [u8] {
   claim if @is_sound() and @object_of(object) is some(found) { result == found.bytes }
+  claim every term: Term {
+    if @reads_as(object, term) and term is :node(_, _, bytes) { result == bytes }
+  }
 
   if object.word.is_working() { return @space.bytes(@address_of(object)) }
   image = @home_of(object).contents
@@ -461,10 +494,12 @@ pub fn Session.seal(
     parts.for_exports(name, @named_terms(exports)).are_in(result.bytes())
   }
 
-  // `Image.load` will take the bytes back, cycles or not.
-  claim if succeeds {
-    result.name() == name and format.is_image_of(result.bytes(), name, result.contents.imports)
+  claim if succeeds and @is_sound() and @has_terms(exports) {
+    result.contents.has_exports(@named_terms(exports))
   }
+
+  // `Image.load` will take the bytes back, cycles or not.
+  claim if succeeds { result.name() == name and result.is_well_formed() }
 
   for _, value in exports { @check_live(value) }
   words = in_name_order(exports)
@@ -477,6 +512,7 @@ pub fn Session.seal(
   }
 
   sealed = Contents.of_hashed(bytes) catch e { panic("a new image has to load, but {e}") }
+  proof if @is_sound() and @has_terms(exports) { sealed.read_back(@named_terms(exports)) }
   Image { contents: Frozen.of(sealed) }
 }
 
@@ -563,6 +599,8 @@ spec fn Session.holds_one_more(self, earlier: Session, module: Module, image: Im
   module.session_id == @id
     and @attached.in_slot(module.slot) is some(attachment)
     and attachment.contents.digest == image.digest()
+    and (earlier.version_of(image.name()) is not none
+      or identical(attachment.contents, image.contents))
     and every slot: u32 {
       @attached.holds_on(slot)
         == earlier.attached.holds_on(slot) + if slot == module.slot { 1 } else { 0 }
@@ -624,6 +662,15 @@ pub fn Session.version_of(self, name: Str) -> [u8; 32]? { @attached.version_of(n
 // Finds an export, by a binary search.
 pub fn Session.lookup(self, module: Module, name: Str) -> Value? {
   claim if result is some(value) { not value.word.is_working() }
+  claim every exports: List<NamedTerm> {
+    if @attached.in_slot(module.slot) is some(home) and home.contents.has_exports(exports) {
+      if result is some(value) {
+        any entry in exports { entry.name == name and @reads_as(value, entry.term) }
+      } else {
+        every entry in exports { entry.name != name }
+      }
+    }
+  }
 
   slot = @slot_of(module)
   image = @attached.at(slot)

@@ -1,7 +1,11 @@
 // An image's bytes, which are read where they lie.
+part proofs/contents
+
 import cursor
 import ./format { Digest, Field, Import, Link }
 import ./items { Item }
+import ./parts { NamedTerm }
+import ./terms { Imported, Plain, Term }
 
 pub type LoadError = not_an_image | unknown_version(u8) | damaged
 
@@ -241,8 +245,31 @@ pub fn Contents.export_name(self, index: Size) -> [u8] {
 }
 
 pub fn Contents.find_export(self, name: Str) -> Field? {
+  claim every exports: List<NamedTerm> {
+    if @has_exports(exports) {
+      (result is none) == every entry in exports { entry.name != name }
+    }
+  }
+
+  claim every exports: List<NamedTerm> {
+    every entry in exports {
+      if @has_exports(exports) and entry.name == name {
+        result is some(field) and @spells(field, entry.term)
+      }
+    }
+  }
+
   var low = 0, high = @export_count()
   while low < high {
+    invariant 0 <= low <= high <= @export_count()
+    invariant every exports: List<NamedTerm> {
+      if @has_exports(exports) {
+        every index, entry in exports {
+          (if index < low { entry.name < name }) and (if index >= high { entry.name >= name })
+        }
+      }
+    }
+
     middle = (low + high) / 2
     if @export_name(middle).less(name) { low = middle + 1 } else { high = middle }
   }

@@ -158,7 +158,7 @@ pub spec fn is_image_of(image: [u8], name: Str, imports: [Import]) -> Bool {
 
 // Each different value once, in the order that they're first met.
 pub spec fn first_uses<T: Exact + Equal>(values: [T]) -> [T] {
-  claim every value in values { result.has(value) }
+  claim result.size <= values.size and every value in values { result.has(value) }
   claim every at, value in result {
     values.has(value) and every earlier in 0..at { result[earlier] != value }
   }

@@ -27,6 +27,11 @@ pub spec fn for_exports(name: Str, exports: [NamedTerm]) -> Parts {
 }
 
 pub spec fn link_to(target: Imported, imports: [Import]) -> Link {
+  claim result.offset == target.offset
+  claim if imports.has(target.source) and imports.size <= 1 << 32 {
+    imports.get(result.from) == target.source
+  }
+
   from = imports.find_where(imported => imported == target.source) else 0
   Link { from: u32.wrap(from), offset: target.offset }
 }
@@ -41,6 +46,15 @@ spec fn export_for(exports: [NamedTerm], fields: [Field], at: Int) -> Export {
 }
 
 pub spec fn names_of(exports: [Export]) -> [u8] { exports.flat_map(entry => entry.name.bytes) }
+
+pub proof fn find_name(exports: [Export], index: Int) {
+  require 0 <= index < exports.size
+
+  spec start = names_of(exports[..index]).size
+  spec end = names_of(exports[..index + 1]).size
+  claim start <= end <= names_of(exports).size
+    and names_of(exports)[start..end] == exports[index].name.bytes
+}
 
 pub spec fn has_header(image: [u8], objects_end: Int, links: [Link], exports: [Export]) -> Bool {
   format.has_ordered_parts(image)

@@ -42,6 +42,7 @@ pub fn seal(
   }
 
   claim if succeeds and is_proper { parts.for_exports(name, wanted).are_in(result) }
+  claim if succeeds and is_proper { terms.can_be_read_back(wanted.map(entry => entry.term)) }
 
   roots = exports.map(entry => entry.word)
   var draft = Draft(space, roots.size, max_size, proof_only(world))

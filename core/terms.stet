@@ -288,6 +288,11 @@ pub spec fn Plain.is_form_of(self, terms: [Term]) -> Bool {
     and every at, term in terms { @spells(@fields[at], term) }
 }
 
+// The plain sealer's fields spell these terms, and each of its links has an offset that's aligned.
+pub spec fn can_be_read_back(terms: [Term]) -> Bool {
+  sealed(terms).is_form_of(terms) and every link in sealed(terms).links { link.offset % 4 == 0 }
+}
+
 pub proof fn Plain.has_no_holes(self, terms: [Term]) {
   require @is_form_of(terms), items.are_end_to_end(@items)
   claim @fields.size == terms.size
