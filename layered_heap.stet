@@ -55,7 +55,10 @@ pub fn Value.to_int(self) -> Small? {
 pub fn Value.is_sealed(self) -> Bool { @word.is_sealed() }
 
 // Keeps a value alive until it's passed to `release`. If it's dropped instead, the value stays.
-pub unique type Root { index: Size, session_id: Int }
+pub unique type Root {
+  // This is the session's id plus an index, so that a long list of roots takes little of the cache.
+  key: Int,
+}
 
 // What one collection did. The numbers are of the working heap, and `detached` has images' names.
 pub data Collection {
@@ -148,8 +151,8 @@ pub SealError is Shown {
 //
 // It can't be copied, since the copy would take the original's references for its own.
 pub unique type Session {
-  // Eras and serial numbers count up from this. Two sessions' ids are far apart, so the test that a
-  // reference hasn't expired also tells whose it is.
+  // Eras, serial numbers and roots' keys count up from this. Two sessions' ids are far apart, so
+  // the test that a reference hasn't expired, or that a root exists, also tells whose it is.
   id: Int,
   space: Space = Space(),
   attached: Attachments,
@@ -185,10 +188,12 @@ spec fn Session.is_sound(self) -> Bool {
   @space.is_sound() and layout.is_closed(@space.objects) and @collector.is_sound(@space.objects)
 }
 
+spec fn Session.owns(self, root: Root) -> Bool { @id <= root.key < @id + @collector.root_count() }
+
 // Returns what a root of this session holds, unless it has been released.
 spec fn Session.held_by(self, root: Root) -> Word? {
-  if root.session_id == @id and @collector.is_in_use(root.index) {
-    @collector.words().get(root.index)
+  if @owns(root) and @collector.is_in_use(root.key - @id) {
+    @collector.words().get(root.key - @id)
   } else {
     none
   }
@@ -197,9 +202,7 @@ spec fn Session.held_by(self, root: Root) -> Word? {
 // No root has changed, except perhaps this one.
 spec fn Session.keeps_other_roots(self, earlier: Session, changed: Root) -> Bool {
   every root: Root {
-    if root.index != changed.index and earlier.held_by(root) is some(word) {
-      @held_by(root) == word
-    }
+    if root.key != changed.key and earlier.held_by(root) is some(word) { @held_by(root) == word }
   }
 }
 
@@ -377,12 +380,12 @@ pub fn Session.root(edit self, value: Value) -> Root {
   claim @keeps_other_roots(old self, result)
 
   @check_live(value)
-  Root { index: @collector.add_root(value.word), session_id: @id }
+  Root { key: @id + @collector.add_root(value.word) }
 }
 
 // Returns a fresh reference to what the root holds.
 pub fn Session.get(self, root: Root) -> Value {
-  claim root.session_id == @id
+  claim @owns(root)
   claim if @is_sound() and @held_by(root) is some(word) {
     result.word == word and @gave(result) and @is_live(result)
   }
@@ -398,7 +401,7 @@ pub fn Session.get(self, root: Root) -> Value {
 }
 
 pub fn Session.set(edit self, root: Root, value: Value) {
-  claim root.session_id == @id and @keeps_other_roots(old self, root)
+  claim @owns(root) and @keeps_other_roots(old self, root)
   claim if (old self).is_sound()
       and (old self).gave(value)
       and (old self).held_by(root) is not none {
@@ -410,7 +413,7 @@ pub fn Session.set(edit self, root: Root, value: Value) {
 }
 
 pub fn Session.release(edit self, take root: Root) {
-  claim root.session_id == @id and @keeps_other_roots(old self, root)
+  claim @owns(root) and @keeps_other_roots(old self, root)
   claim if (old self).is_sound() and (old self).held_by(root) is not none { @is_sound() }
   claim @held_by(root) is none
 
@@ -684,8 +687,9 @@ pub fn Session.audit(self) fails Malformed { audit.audit(@attached) }
 const expired = "this reference is another session's, or expired in a collection for want of a Root"
 
 inline fn Session.index_of(self, root: Root) -> Size {
-  if root.session_id != @id { panic("this root is another session's") }
-  root.index
+  index = root.key - @id
+  if not 0 <= index < @collector.root_count() { panic("this root is another session's") }
+  index
 }
 
 inline fn Session.slot_of(self, module: Module) -> u32 {
