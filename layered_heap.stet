@@ -2,6 +2,8 @@
 
 pub module
 
+part proofs/layered_heap
+
 import splitmix
 import ./core/attachments { Attachment, Attachments }
 import ./core/audit
@@ -103,10 +105,6 @@ pub fn Image.load(take bytes: List<u8>) -> Image fails LoadError {
   Image { contents: Frozen.of(Contents.load(bytes)) }
 }
 
-spec fn Image.is_well_formed(self) -> Bool {
-  @contents.is_read_from(@bytes()) and format.is_image_of(@bytes(), @name(), @contents.imports)
-}
-
 // Returns the whole image, ready to be saved.
 pub fn Image.bytes(self) -> [u8] { @contents.bytes }
 
@@ -162,9 +160,8 @@ pub unique type Session {
   era: Int,
   next_collection_size: Size = first_collection_size,
 }
-  // These two are the base of what's claimed about working objects. A new session is sound, and
-  // each call keeps it so if it's given values that came from the session, as all that it returns
-  // have.
+  // What's claimed about working objects is for a sound session. A new one is sound, and each call
+  // keeps it so if it's given values and roots that came from that session.
   claim every pub method except [allocate, set_field, root, set, release] {
     if (old self).is_sound() { @is_sound() }
   }
@@ -183,54 +180,6 @@ pub unique type Session {
   claim every pub method except [close] {
     every slot: u32 { @attached.holds_on(slot) >= (old @attached).holds_on(slot) }
   }
-
-spec fn Session.is_sound(self) -> Bool {
-  @space.is_sound() and layout.is_closed(@space.objects) and @collector.is_sound(@space.objects)
-}
-
-spec fn Session.owns(self, root: Root) -> Bool { @id <= root.key < @id + @collector.root_count() }
-
-// Returns what a root of this session holds, unless it has been released.
-spec fn Session.held_by(self, root: Root) -> Word? {
-  if @owns(root) and @collector.is_in_use(root.key - @id) {
-    @collector.words().get(root.key - @id)
-  } else {
-    none
-  }
-}
-
-// No root has changed, except perhaps this one.
-spec fn Session.keeps_other_roots(self, earlier: Session, changed: Root) -> Bool {
-  every root: Root {
-    if root.key != changed.key and earlier.held_by(root) is some(word) { @held_by(root) == word }
-  }
-}
-
-// The session could have returned this value: if it's a live working reference, its object exists.
-spec fn Session.gave(self, value: Value) -> Bool {
-  not value.word.is_working()
-    or value.era < @era
-    or (value.era == @era and layout.has_target(@space.objects, value.word))
-}
-
-// Returns the working object that a value refers to.
-spec fn Session.object_of(self, value: Value) -> Object? {
-  if value.word.is_working() and value.era == @era {
-    layout.object_at(@space.objects, value.word.address())
-  } else {
-    none
-  }
-}
-
-// The value is an integer or a live reference into an image, and reading from it gives the term.
-spec fn Session.reads_as(self, value: Value, term: Term) -> Bool {
-  @is_live(value) and match term {
-    :node(_, _, _) => value.is_sealed()
-      and @attached.in_slot(value.word.slot()) is some(home)
-      and home.contents.spells(Field { bits: value.word.offset() }, term)
-    _ => not value.word.is_working() and @world().unfolded(value.word, 0) == term
-  }
-}
 
 // The random number only tells this session from others, and affects no answer.
 pub fn Session.new() -> Session uses Random.below {
@@ -497,6 +446,7 @@ pub fn Session.seal(
     parts.for_exports(name, @named_terms(exports)).are_in(result.bytes())
   }
 
+  // And `lookup` will find those terms in them.
   claim if succeeds and @is_sound() and @has_terms(exports) {
     result.contents.has_exports(@named_terms(exports))
   }
@@ -533,60 +483,6 @@ fn in_name_order(exports: Map<Text, Value>) -> List<NamedWord> {
   words
 }
 
-spec fn names_of(exports: Map<Text, Value>) -> [Text] {
-  opaque
-
-  claim every name: Text { result.has(name) == exports.has(name) }
-  claim result.strictly_sorted((a, b) => a < b)
-
-  exports.keys().sorted()
-}
-
-// Returns what a value means, or none if it reaches a cycle.
-spec fn Session.term_of(self, value: Value) -> Term? { @world().term_of(value.word) }
-
-spec fn Session.world(self) -> World { sealing.world_of(@space, @attached) }
-
-spec fn Session.has_terms(self, exports: Map<Text, Value>) -> Bool {
-  every _, value in exports { @term_of(value) is not none }
-}
-
-spec fn Session.term_named(self, exports: Map<Text, Value>, name: Text) -> Term? {
-  @term_of(try exports.get(name))
-}
-
-spec fn Session.named_terms(self, exports: Map<Text, Value>) -> [NamedTerm] {
-  names_of(exports).map(name => NamedTerm { name, term: @term_named(exports, name) else :int(0) })
-}
-
-// Two sessions may differ in all else: addresses, sharing, garbage, slots and the order of the map.
-pub proof fn equal_exports_give_equal_bytes(
-  name: Str,
-  a: Session,
-  exports_of_a: Map<Text, Value>,
-  b: Session,
-  exports_of_b: Map<Text, Value>,
-) {
-  require a.is_sound(), a.has_terms(exports_of_a), b.is_sound(), b.has_terms(exports_of_b)
-  require every export: Text {
-    a.term_named(exports_of_a, export) == b.term_named(exports_of_b, export)
-  }
-
-  claim if a.seal(name, exports_of_a) returns first and b.seal(name, exports_of_b) returns second {
-    first.bytes() == second.bytes()
-  }
-
-  prove every export: Text { exports_of_a.has(export) == exports_of_b.has(export) }
-
-  same_members_sorted(names_of(exports_of_a), names_of(exports_of_b), (x, y) => x < y)
-  prove a.named_terms(exports_of_a) == b.named_terms(exports_of_b)
-
-  if a.seal(name, exports_of_a) returns first and b.seal(name, exports_of_b) returns second {
-    parts.for_exports(name, a.named_terms(exports_of_a))
-      .fix_the_bytes(first.bytes(), second.bytes())
-  }
-}
-
 // Makes an image's exports available. Its imports have to be attached already, exactly as they were
 // when it was sealed. The time that this takes depends only on how many imports it has.
 pub fn Session.attach(edit self, image: Image) -> Module fails AttachError {
@@ -595,19 +491,6 @@ pub fn Session.attach(edit self, image: Image) -> Module fails AttachError {
   claim if succeeds { @holds_one_more(old self, result, image) }
 
   Module { slot: @attached.attach(image.contents), session_id: @id }
-}
-
-// The module is this session's, and is a new hold on that image. No other image has gained one.
-spec fn Session.holds_one_more(self, earlier: Session, module: Module, image: Image) -> Bool {
-  module.session_id == @id
-    and @attached.in_slot(module.slot) is some(attachment)
-    and attachment.contents.digest == image.digest()
-    and (earlier.version_of(image.name()) is not none
-      or identical(attachment.contents, image.contents))
-    and every slot: u32 {
-      @attached.holds_on(slot)
-        == earlier.attached.holds_on(slot) + if slot == module.slot { 1 } else { 0 }
-    }
 }
 
 // Attaches an image, along with all that it depends on. It calls `find` once with the name of each
