@@ -258,7 +258,6 @@ pub fn Attachments.detach_unneeded(edit self, is_pointed_into: [Bool]) -> List<T
 
   var unneeded = List<u32>(), names = List<Text>()
   for slot, entry in @slots {
-    invariant every it in unneeded { it < slot }
     invariant lists_unneeded(unneeded, @slots[..slot], @users, is_pointed_into)
 
     if entry is not none and @users[slot].are_none() and not is_pointed_into[slot] {
@@ -269,7 +268,6 @@ pub fn Attachments.detach_unneeded(edit self, is_pointed_into: [Bool]) -> List<T
   // An image is attached after its imports, so they form no cycle, and counting is enough.
   while unneeded.pop() is some(slot) {
     invariant lists_unneeded(unneeded, @slots, @users, is_pointed_into)
-    invariant @slots.size == old @slots.size and (old self).keeps_all_of(self)
     invariant every at in 0..@slots.size {
       @users[at].holds == (old @users)[at].holds
         and if is_pointed_into[at] and (old @slots)[at] is not none { @slots[at] is not none }
@@ -279,9 +277,7 @@ pub fn Attachments.detach_unneeded(edit self, is_pointed_into: [Bool]) -> List<T
     if @slots[slot] is none { continue }
     attachment = @detach(slot)
     names.push(attachment.contents.name)
-    spec waiting = unneeded
     for at, imported in attachment.import_slots {
-      invariant every it in waiting { unneeded.has(it) }
       invariant every it in unneeded {
         it < @slots.size and @users[it].are_none() and not is_pointed_into[it]
       }

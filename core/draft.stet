@@ -96,7 +96,6 @@ pub fn Draft.add_roots(edit self, space: Space, roots: [Word]) fails TooLarge {
   }
 
   for at, root in roots {
-    invariant @world == old @world
     invariant if is_proper {
       @is_between_roots(space) and @pushed == @world.terms_of(roots[..at])
     }
@@ -196,7 +195,6 @@ inline fn Draft.push_if_known(edit self, space: Space, word: Word) -> Bool fails
       }
   }
 
-  proof if is_proper { @world.look_inside(word, term) }
   if not word.is_working() {
     @push_unmoved(space, word)
     return true
@@ -204,7 +202,6 @@ inline fn Draft.push_if_known(edit self, space: Space, word: Word) -> Bool fails
 
   address = word.address()
   header = space.header(address)
-  prove if is_proper { @world.term_at(address) == term }
   if packed.is_leaf(header.field_count(), header.byte_count()) {
     @push_leaf(space, address, header)
     return true
@@ -251,14 +248,11 @@ inline fn Draft.push_unmoved(edit self, _space: Space, word: Word) {
     if term is :imported(imported) {
       prove every target in old @links.targets {
         (@world.imported(target) == imported) == (target == word)
-      } by {
-        @world.names_are_distinct(word, target)
       }
 
       prove (old self).plain().links.has(imported) == (old @links.targets).has(word)
       (old self).plain().push_link(@plain(), old @pushed, field, imported)
     } else {
-      prove field == terms.field_with(2 * word.int() + 1)
       (old self).plain().push_known(old @pushed, field, term)
     }
 

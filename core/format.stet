@@ -87,13 +87,9 @@ pub fn digest_of(body: [u8]) -> Digest {
   for number, chunk_digest in chunk_digests {
     invariant hash.has_input(chunk_hashes(body, number))
 
-    prove chunk_digest == sha256.sha256_of(chunk_at(body, number))
-    spec before = hash
     hash.add(chunk_digest)
-    proof hash.add_appends_input(before, chunk_hashes(body, number), chunk_digest)
   }
 
-  proof hash.digest_matches_spec(chunk_hashes(body, chunk_digests.size))
   hash.digest()
 }
 

@@ -102,9 +102,6 @@ pub proof fn read_back(image: [u8], offset: Int, item: Item) {
 pub proof fn same_item(image: [u8], offset: Int, a: Item, b: Item) {
   require is_at(image, offset, a), is_at(image, offset, b)
   claim a == b
-
-  read_back(image, offset, a)
-  read_back(image, offset, b)
 }
 
 // An item can be written in only one way.
@@ -113,7 +110,6 @@ pub proof fn same_bytes(a: [u8], b: [u8], item: Item) {
   claim a == b
 
   same_words(a, b, 0, item.header_size() / 4)
-  same_words(a, b, item.header_size(), item.fields.size)
 }
 
 pub proof fn same_words(a: [u8], b: [u8], start: Int, count: Int) {

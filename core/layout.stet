@@ -150,14 +150,6 @@ pub spec fn is_self_contained(layout: [Object?], slots: [u32]) -> Bool {
   }
 }
 
-// `after` is the start of `before`, and then the start of `rest`.
-pub proof fn join(before: [u8], rest: [u8], after: [u8], low: [Object?], high: [Object?]) {
-  require holds(before, low), holds(rest, high), low.size + high.size <= after.size
-  require after[..low.size] == before[..low.size],
-    after[low.size..low.size + high.size] == rest[..high.size]
-  claim holds(after, low + high)
-}
-
 pub spec type Target = object(Int) | image(u32)
 
 pub spec fn points_at(word: Word, target: Target) -> Bool {

@@ -72,7 +72,6 @@ inline fn probe(fields: [Field], targets: [Word], target: Word) -> Int {
   mask = fields.size - 1
   var at = hash_of(target) & mask
   while fields[at].is_link() and targets[fields[at].link_index()] != target {
-    invariant 0 <= at < fields.size
     invariant every passed, field in fields {
       if is_on_the_way(passed, home, at) {
         field.is_link() and targets.get(field.link_index()) != target

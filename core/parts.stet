@@ -102,7 +102,8 @@ pub proof fn Parts.fix_the_bytes(self, a: [u8], b: [u8]) {
   items.same_objects(a, b, @items, 28)
   same_pairs(a, b, @items.size, @links.size)
   same_pairs(a, b, @items.size + 8 * @links.size, @exports.size)
-  prove a.size == b.size
+
+  // The digest then follows from the rest.
   prove a[..a.size - 32] == b[..b.size - 32]
 }
 

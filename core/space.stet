@@ -127,7 +127,6 @@ pub fn Space.header(self, address: Address) -> Header {
     layout.describes(result, object)
   }
 
-  proof @read_back(address)
   Header { bits: @memory.load_le64(address) }
 }
 
@@ -158,8 +157,6 @@ pub fn Space.set_field(edit self, address: Address, index: Int, word: Word) {
       and index < object.fields.size
   }
 
-  proof @read_back(address)
-
   @memory.store_le64(address + 8 + 8 * index, word.bits)
   proof if is_proper {
     layout.change_field(old @memory, @memory, @objects, address, index, word)
@@ -173,7 +170,6 @@ pub fn Space.bytes(self, address: Address) -> [u8] {
     result == object.bytes
   }
 
-  proof @read_back(address)
   header = @header(address)
   start = address + 8 + 8 * header.field_count()
   @memory[start..start + header.byte_count()]
@@ -192,7 +188,6 @@ pub fn Space.replace_from(edit self, start: Size, objects: [u8], placed: ProofOn
   @top = start + objects.size
   @survivors_end = @top
   @memory[start..@top].copy_from(objects)
-  proof if is_proper { layout.join(old @memory, objects, @memory, low, placed) }
   @objects = proof_only(low + placed)
 }
 

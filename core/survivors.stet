@@ -84,7 +84,6 @@ pub fn Survivors.begin(
 
   (@start, @size, @object_count) = (start, 0, object_count)
   for at, slot in @slots[slots_kept..] {
-    invariant @is_pointed_into.size == old @is_pointed_into.size
     invariant every other, is_set in @is_pointed_into {
       is_set
         == ((old @is_pointed_into)[other]
@@ -109,7 +108,6 @@ pub fn Survivors.finish(self, edit heap: Space) {
     and layout.is_spaced(@trace.heap[..@start])
   claim if is_proper { heap.is_sound() and heap.objects == @trace.kept() }
 
-  prove if is_proper { layout.holds(heap.memory, @trace.heap[..@start]) }
   heap.replace_from(@start, @copies(), proof_only(@trace.copies))
 }
 
@@ -272,7 +270,6 @@ inline fn Survivors.add_copy(
   (at, size, field_count) = (@size, header.size(), header.field_count())
   if at + size + small_size > @buffer.size { space.grow(edit @buffer, at + size + small_size) }
   if depth + field_count + small_fields > @pending.size { @pending.grow_by(field_count + 64, 0) }
-  proof if is_proper { layout.read_back(source, 0, object) }
 
   // All small objects take the same steps, since a branch on their shapes is hard to predict.
   if size <= small_size <= source.size {
@@ -318,10 +315,6 @@ proof fn read_original(from: [u8], trace: Trace, address: Int) {
     trace.heap[address] is some(object)
       and layout.is_at(from[address..], 0, object)
       and layout.describes(Header { bits: from.load_le64(address) }, object)
-  }
-
-  if trace.moved[address] < 0 and trace.heap[address] is some(object) {
-    layout.read_back(from, address, object)
   }
 }
 

@@ -22,10 +22,6 @@ pub spec fn weight(term: Term) -> Int {
   if term is :node(_, children, _) { 1 + children.sum(child => weight(child)) } else { 1 }
 }
 
-pub proof fn children_weigh_less(term: Term) {
-  claim every child in term.children() { weight(child) < weight(term) }
-}
-
 // A session's working objects, and the name and digest of the image in each of its slots.
 pub spec data World { heap: [Object?], sources: [Import?] }
 
@@ -176,7 +172,6 @@ pub proof fn World.read_object(self, space: Space, address: Int) {
 
   @look_inside(Word { bits: u64(4 * address) }, term)
   space.read_back(address)
-  children_weigh_less(term)
 }
 
 pub spec fn World.source_in(self, slot: u32) -> Import {
@@ -330,7 +325,6 @@ pub proof fn Plain.add_again(self, field: Field, term: Term) {
   claim add(self, term) == @with_field(field)
 
   if term is :node(_, children, _) and items.item_at(@items, field.bits) is some(item) {
-    children_weigh_less(term)
     prove every count in 0..children.size + 1 {
       add_first(self, children, count) == Plain { ..self, fields: @fields + item.fields[..count] }
     } by {
@@ -349,18 +343,7 @@ pub proof fn add_in_two_runs(plain: Plain, first: [Term], second: [Term], count:
   claim add_first(plain, first + second, first.size + count)
     == add_first(add_first(plain, first, first.size), second, count)
 
-  if count > 0 {
-    add_in_two_runs(plain, first, second, count - 1)
-  } else {
-    ignores_the_rest(plain, first, second, first.size)
-  }
-}
-
-proof fn ignores_the_rest(plain: Plain, first: [Term], second: [Term], count: Int) {
-  require 0 <= count <= first.size
-  claim add_first(plain, first + second, count) == add_first(plain, first, count)
-
-  if count > 0 { ignores_the_rest(plain, first, second, count - 1) }
+  if count > 0 { add_in_two_runs(plain, first, second, count - 1) }
 }
 
 pub proof fn seal_one_more(terms: [Term], term: Term) {
@@ -379,7 +362,6 @@ pub proof fn Plain.push_known(self, terms: [Term], field: Field, term: Term) {
   require @is_form_of(terms), @spells(field, term), @has_no_repeats()
   claim @with_field(field).is_form_of(terms + [term])
 
-  seal_one_more(terms, term)
   @add_again(field, term)
 }
 
@@ -392,10 +374,8 @@ pub proof fn Plain.push_link(self, later: Plain, terms: [Term], field: Field, im
   require field.is_link(), later.links.get(field.link_index()) == imported
   claim later.is_form_of(terms + [:imported(imported)])
 
-  seal_one_more(terms, :imported(imported))
   @all_still_spell(later)
   prove later.links.find_where(link => link == imported) == field.link_index()
-  prove later == @with_link(imported)
 }
 
 pub proof fn Plain.push_object(
@@ -417,7 +397,6 @@ pub proof fn Plain.push_object(
 
   seal_one_more(terms, term)
   @all_still_spell(later)
-  prove later.items.find_where(cell => cell == item) == Int(field.bits)
   prove later == @with_object(item.kind, term.children().size, item.bytes)
   prove every index, child in term.children() { @spells(@fields[terms.size + index], child) }
   prove later.spells(field, term)

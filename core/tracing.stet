@@ -242,11 +242,6 @@ pub proof fn Trace.keeps_enough(self) {
   claim layout.is_self_contained(@kept(), @slots)
 }
 
-pub proof fn Trace.covers_what_is_kept(self, word: Word, now: Word) {
-  require @is_faithful(), layout.has_target(@heap, word), @becomes(word, now)
-  claim layout.covers(@kept(), @slots, now)
-}
-
 // The trace is of a finished collection, which turned one heap into the other.
 pub spec fn Trace.is_whole(self, before: [Object?], after: [Object?]) -> Bool {
   @is_faithful()

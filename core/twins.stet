@@ -335,7 +335,7 @@ fn Twins.grow(edit self) {
 
   previous = replace(edit @entries, empty_entries(2 * @entries.size))
   for from, tag in replace(edit @tags, List.filled(2 * previous.size, u8(0))) {
-    invariant @tags.size == 2 * previous.size and is_probeable(@entries, @tags)
+    // The new table has just the entries that have been passed in the old one.
     invariant every entry: Entry {
       @has(entry) == is_among(entry, previous, (old @tags)[..from])
     }

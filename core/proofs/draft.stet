@@ -45,7 +45,7 @@ proof fn Draft.keeps_marks(self, earlier: Draft) {
   earlier.plain().all_still_spell(@plain())
 }
 
-// So does changing one, since no two of the objects that have marks start in the same 16 bytes.
+// So does changing one.
 proof fn Draft.changes_one_mark(self, earlier: Draft, address: Int) {
   require are_right(earlier.marks, earlier.open, @plain(), @world), @world.is_marked_node(address)
   require @marks.differs_only_at(earlier.marks, address),
@@ -53,6 +53,7 @@ proof fn Draft.changes_one_mark(self, earlier: Draft, address: Int) {
   require every other in earlier.open { other == address or @open.has(other) }
   claim are_right(@marks, @open, @plain(), @world)
 
+  // This is why one mark for each 16 bytes is enough.
   prove every other in 0..@world.heap.size {
     if @world.is_marked_node(other) and other != address { other / 16 != address / 16 }
   }
@@ -68,8 +69,6 @@ proof fn Draft.has_no_repeats(self) {
     every earlier in 0..index {
       @world.imported(@links.targets[earlier]) != @world.imported(target)
     }
-  } by {
-    @world.names_are_distinct(target, @links.targets[earlier])
   }
 }
 
