@@ -67,27 +67,64 @@ other sessions. `Session.numbered(n)` takes your number instead, so it needs no 
 a parallel loop. Give each session a different one.
 
 ## What's proved, and what's tested
-Proved:
-- `attach` succeeds exactly when each of the image's imports is attached with the digest that the
-  image recorded, and no other version of the image itself is. A refusal changes nothing.
-- No export, and no field of a sealed object, is ever a working object, whatever bytes the image has.
-- `set_field` never changes an attached image.
-- `Image.load` doesn't panic, whatever bytes it's given.
+Apart from the one that `Image.load` doesn't panic, each proof is about calls that return. Those
+about working objects and sealing take it that a session is only given its own values and roots,
+which is checked at run time. The claims are on the calls in layered_heap.stet, and the words that
+they use are in proofs/layered_heap.stet.
 
-Only tested:
-- Collections keep what's reachable and free the rest, images hold what was exported, and an image
-  is detached exactly when nothing needs it, so its imports never go first. Random sessions are
-  compared with a model that never moves or frees anything.
-- Equal exports give the same bytes. Random graphs are built in scrambled ways, and their images are
-  compared with those of a plain sealer. Scripts in test/ compare much larger runs with the answers
-  that the package gave before it was tuned.
-- Sealing records the right imports, and a change to an image's bytes is noticed.
+**Proved, of the working heap**
+- An object reads back as it was allocated, or as `set_field` last left it. A root holds what it was
+  last given. No call changes any other object or root, except that `collect` moves them.
+- After a collection, whichever fields you follow from a root lead to the same kinds, bytes,
+  integers and sealed objects as before, and two paths meet just if they did before. That includes
+  cycles, and the survivors that are left in place.
+- A collection frees every object that no root reaches.
+
+**Proved, of sealing**
+- If the exports reach no cycle, the image is byte for byte the one that FORMAT.md gives for them,
+  at any size. So equal exports give the same bytes, the imports are just the images that are
+  pointed into, and no sealed object is copied.
+- If the exports reach no cycle, what you read is what you exported. `lookup` finds each export and
+  no other name, and `kind`, `field_count`, `field` and `bytes` give what was there, down to the
+  objects of imports. Each of those is read at the offset that it had, in an image with the name and
+  the digest that it had.
+- Cycles or not, `Image.load` accepts what `seal` made, and gives the same image again.
+- No export, and no field of a sealed object, is ever a working object, whatever bytes the image
+  has. No call changes or replaces an attached image.
+
+**Proved, of loading and attaching**
+- `Image.load` doesn't panic, whatever bytes it's given. It accepts only bytes that start with the
+  signature and end in the digest of the rest. It accepts all such bytes whose header and manifest
+  follow FORMAT.md, with the name and the imports that are written there.
+- An attached image's imports are always attached too, with the digests that it recorded, and so are
+  theirs. `attach` succeeds exactly when that allows it, and no other version of the image is
+  attached. A refusal changes nothing.
+- `attach_with_imports` attaches the image and all that it depends on, with those digests, or else
+  changes nothing. It succeeds if the images that are attached and those that `find` gives fit
+  together. These are proved with each `find` in the demo and the benchmarks, and not for every
+  possible one. That it succeeds is only proved where `find` has no effects.
+- Only a collection detaches an image. It does so exactly if no `Module` holds the image, no root or
+  surviving object points into it, and no image that stays imports it.
+
+That different bytes have different digests is taken on trust from SHA-256.
+
+**Only tested**
+- Sealing exports that reach a cycle: that they read back, that equal ones give the same bytes, and
+  that the right imports are recorded. Random graphs are built in scrambled ways, and their images
+  are compared with those of a plain sealer.
+- That proper calls do return, and that `seal` refuses just the images that are too large or would
+  import their own name. Random sessions are compared with a model that never moves or frees
+  anything. Scripts in test/ seal images on both sides of 64 MiB, and compare much larger runs with
+  the answers that the package gave before it was tuned.
 - Attaching, collecting and linking visit no sealed object.
-- `attach_with_imports` attaches all or nothing, and `audit` refuses forgeries that are unsafe to read.
+- `audit` refuses forgeries that are unsafe to read.
+- What's only reported: a `Collection`'s counts and names, an image's list of exports' names, and
+  which error a refusal gives.
 
-Checked on every call: that a reference hasn't expired, that a reference, root or module is this
+**Checked on every call:** that a reference hasn't expired, that a reference, root or module is this
 session's, that a field exists, and that an object being changed isn't sealed. Each of those
-mistakes is a panic.
+mistakes is a panic. Sessions are told apart by ids of 62 bits, from which their references and
+roots are numbered, so two could only be confused if their ids fell very close together.
 
 ## Speed
 Build the benchmark with `stet build bench/library.stet -o tmp/library-bench`, and run
