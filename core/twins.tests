@@ -27,3 +27,25 @@ test "two packed objects with the same hash aren't twins" {
 
   expect found == [28, 40, 40, 28]
 }
+
+// Returns how many other entries are passed, if each is searched for once.
+fn Twins.detours(self) -> Int {
+  var total = 0
+  for at, tag in @tags {
+    if tag != 0 { total += (at - Int(@entries[at].hash)).floor_mod(@tags.size) }
+  }
+
+  total
+}
+
+fn int_field(n: Int) -> Field { Field { bits: u32(2 * n + 1) } }
+
+test "objects that hold aligned ranges don't crowd the table" {
+  var twins = Twins(0), out = Writer(1 << 20)
+  for n in 0..4000 {
+    range = [int_field(0), int_field(4096 * n), int_field(4096 * n + 4095)]
+    _ = twins.add_branch(edit out, 1, 3, range)
+  }
+
+  expect twins.detours() < 4000
+}
