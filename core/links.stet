@@ -1,5 +1,6 @@
 // Numbers the sealed objects that a new image points to, and the images that hold them. Both go in
 // order of first use, so the slots that this session happens to use don't affect the bytes.
+import splitmix
 import ./format { Field, Link, first_uses }
 import ./probing { is_on_the_way }
 import ./word { Word }
@@ -84,7 +85,7 @@ inline fn probe(fields: [Field], targets: [Word], target: Word) -> Int {
   at
 }
 
-inline fn hash_of(target: Word) -> Int { Int((target.bits *% 0x9e37_79b9_7f4a_7c15) >> 32) }
+inline fn hash_of(target: Word) -> Int { Int(splitmix.mix(target.bits) >> 32) }
 
 fn Links.insert(edit self, at: Int, target: Word) -> Field {
   proved require 0 <= at < @fields.size and not @fields[at].is_link() and not @targets.has(target)

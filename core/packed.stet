@@ -1,4 +1,5 @@
 // The commonest objects take at most 16 bytes in an image, so sealing keeps them in two registers.
+import splitmix
 import ./format { Field }
 import ./items { Item }
 
@@ -104,7 +105,6 @@ pub inline fn Packed.is_at(self, image: [u8], offset: u32) -> Bool {
   ((found.load_le64(0) & low_mask) == @low) & ((found.load_le64(8) & high_mask) == @high)
 }
 
-pub inline fn Packed.hash(self) -> u32 {
-  mixed = (@low *% 0x9e37_79b9_7f4a_7c15).rotate_left(32) ^ @high
-  u32(((mixed ^ (mixed >> 32)) *% 0xd6e8_feb8_6659_fd93) >> 32)
-}
+// Objects often differ in just a few bits, or by the same bits in two fields, so each half is mixed
+// fully. Otherwise they'd crowd together in the table.
+pub inline fn Packed.hash(self) -> u32 { u32.wrap(splitmix.mix(splitmix.mix(@low) ^ @high)) }
