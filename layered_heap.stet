@@ -203,6 +203,7 @@ pub inline fn Session.allocate(
   bytes: [u8] = [],
 ) -> Value {
   require fields.size <= max_fields, bytes.size <= max_bytes
+  claim @is_live(result) and every field in fields { (old self).is_live(field) }
   spec made = Object { kind, fields: fields.map(field => field.word), bytes }
   claim @space.objects == old @space.objects + layout.cells_of(made)
   claim if (old self).is_sound() and every field in fields { (old self).gave(field) } {
@@ -234,6 +235,7 @@ pub inline fn Session.allocate(
 }
 
 pub inline fn Session.kind(self, object: Value) -> u8 {
+  claim @can_read(object)
   claim if @is_sound() and @object_of(object) is some(found) { result == found.kind }
   claim every term: Term {
     if @reads_as(object, term) and term is :node(kind, _, _) { result == kind }
@@ -244,6 +246,7 @@ pub inline fn Session.kind(self, object: Value) -> u8 {
 }
 
 pub inline fn Session.field_count(self, object: Value) -> Size {
+  claim @can_read(object)
   claim if @is_sound() and @object_of(object) is some(found) { result == found.fields.size }
   claim every term: Term {
     if @reads_as(object, term) and term is :node(_, children, _) { result == children.size }
@@ -255,6 +258,7 @@ pub inline fn Session.field_count(self, object: Value) -> Size {
 
 // It panics if the object has no such field.
 pub inline fn Session.field(self, object: Value, index: Int) -> Value {
+  claim @can_read(object) and @is_live(result)
   claim if object.is_sealed() { not result.word.is_working() }
   claim if @is_sound() and @object_of(object) is some(found) {
     found.fields.get(index) == result.word
@@ -285,6 +289,7 @@ pub inline fn Session.field(self, object: Value, index: Int) -> Value {
 
 // Returns the object's bytes in place, without copying them.
 pub inline fn Session.bytes(self, object: Value) -> [u8] {
+  claim @can_read(object)
   claim if @is_sound() and @object_of(object) is some(found) { result == found.bytes }
   claim every term: Term {
     if @reads_as(object, term) and term is :node(_, _, bytes) { result == bytes }
@@ -297,6 +302,7 @@ pub inline fn Session.bytes(self, object: Value) -> [u8] {
 
 // Changes a working object. It panics if the object is sealed, or has no such field.
 pub fn Session.set_field(edit self, object: Value, index: Int, value: Value) {
+  claim object.word.is_working() and (old self).is_live(object) and (old self).is_live(value)
   claim identical(@attached, old @attached)
   claim @space.objects
     == layout.with_field(old @space.objects, object.word.address(), index, value.word)
@@ -315,13 +321,15 @@ pub fn Session.set_field(edit self, object: Value, index: Int, value: Value) {
   @collector.note_change(address)
 }
 
-// Returns false for a reference that has expired, or is another session's.
+// Returns false for a reference that has expired, or is another session's. Each call claims that
+// the values it was given were live, which means that it doesn't return if one wasn't.
 pub fn Session.is_live(self, value: Value) -> Bool {
   if value.word.is_working() { return value.era == @era }
   value.word.is_int() or @attached.has(value.word.slot(), value.era)
 }
 
 pub fn Session.root(edit self, value: Value) -> Root {
+  claim (old self).is_live(value)
   claim if (old self).is_sound() and (old self).gave(value) {
     @is_sound() and @held_by(result) == value.word and (old self).held_by(result) is none
   }
@@ -350,6 +358,7 @@ pub fn Session.get(self, root: Root) -> Value {
 }
 
 pub fn Session.set(edit self, root: Root, value: Value) {
+  claim (old self).is_live(value)
   claim @owns(root) and @keeps_other_roots(old self, root)
   claim if (old self).is_sound()
       and (old self).gave(value)
@@ -440,6 +449,7 @@ pub fn Session.seal(
   max_size: Size = max_image_size,
 ) -> Image fails SealError {
   require max_size <= max_image_size
+  claim every _, value in exports { @is_live(value) }
 
   // If the exports reach no cycle, then the bytes depend only on the names and the terms.
   claim if succeeds and @is_sound() and @has_terms(exports) {
@@ -531,6 +541,7 @@ pub fn Session.attach_with_imports<E>(
 
 // Gives up a hold on an image. The next collection detaches it, unless something else needs it.
 pub fn Session.close(edit self, take module: Module) {
+  claim module.session_id == @id
   claim every slot: u32 {
     @attached.holds_on(slot)
       == (old @attached).holds_on(slot) - if slot == module.slot { 1 } else { 0 }
@@ -547,7 +558,8 @@ pub fn Session.version_of(self, name: Str) -> [u8; 32]? { @attached.version_of(n
 
 // Finds an export, by a binary search.
 pub fn Session.lookup(self, module: Module, name: Str) -> Value? {
-  claim if result is some(value) { not value.word.is_working() }
+  claim module.session_id == @id
+  claim if result is some(value) { not value.word.is_working() and @is_live(value) }
   claim every exports: List<NamedTerm> {
     if @attached.in_slot(module.slot) is some(home) and home.contents.has_exports(exports) {
       if result is some(value) {

@@ -36,6 +36,8 @@ spec fn Session.gave(self, value: Value) -> Bool {
     or (value.era == @era and layout.has_target(@space.objects, value.word))
 }
 
+spec fn Session.can_read(self, value: Value) -> Bool { @is_live(value) and value.to_int() is none }
+
 // Returns the working object that a value refers to.
 spec fn Session.object_of(self, value: Value) -> Object? {
   if value.word.is_working() and value.era == @era {
