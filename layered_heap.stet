@@ -176,9 +176,9 @@ pub unique type Session {
   }
   // No call replaces an attached image, and only a collection detaches one.
   claim every pub method except [collect] { @attached.keeps_all_of(old @attached) }
-  // A hold on an image is only given up by closing a Module.
-  claim every pub method except [close] {
-    every slot: u32 { @attached.holds_on(slot) >= (old @attached).holds_on(slot) }
+  // A hold on an image is only taken by making a Module, and only given up by closing one.
+  claim every pub method except [attach, attach_with_imports, close] {
+    every slot: u32 { @attached.holds_on(slot) == (old @attached).holds_on(slot) }
   }
 
 // The random number only tells this session from others, and affects no answer.
@@ -401,6 +401,10 @@ pub fn Session.collect(edit self) -> ignorable Collection {
 
   claim if (old self).is_sound() {
     @collector.last_trace().is_whole(old @space.objects, @space.objects)
+  }
+
+  claim every root: Root {
+    (@held_by(root) is none) == ((old self).held_by(root) is none)
   }
 
   // All the rest is freed, and an image only counts as pointed into if it really is.

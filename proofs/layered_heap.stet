@@ -22,10 +22,10 @@ spec fn Session.held_by(self, root: Root) -> Word? {
   }
 }
 
-// No root has changed, except perhaps this one.
+// No root has been made, changed or released, except perhaps this one.
 spec fn Session.keeps_other_roots(self, earlier: Session, changed: Root) -> Bool {
   every root: Root {
-    if root.key != changed.key and earlier.held_by(root) is some(word) { @held_by(root) == word }
+    root.key == changed.key or @held_by(root) == earlier.held_by(root)
   }
 }
 
