@@ -174,6 +174,18 @@ pub unique type Session {
       if (old self).gave(value) { @gave(value) }
     }
   }
+  // Only a collection ends a reference, and one that has ended never comes to mean another object.
+  claim every pub method except [collect] {
+    every value: Value {
+      if (old self).is_live(value) { @is_live(value) }
+    }
+  }
+  claim every pub method {
+    every value: Value {
+      (if (old self).is_live(value) { @is_live(value) or @has_expired(value) })
+        and if (old self).has_expired(value) { @has_expired(value) }
+    }
+  }
   // No call replaces an attached image, and only a collection detaches one.
   claim every pub method except [collect] { @attached.keeps_all_of(old @attached) }
   // A hold on an image is only taken by making a Module, and only given up by closing one.

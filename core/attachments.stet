@@ -52,6 +52,7 @@ pub type Attachments {
       @users[slot].holds == 0
     }
   }
+  claim every pub method { @reuses_no_serial(old self) }
 
 // An import was attached before its importer, so the imports form no cycle.
 spec fn has_its_imports(slots: [Attachment?], importer: Attachment) -> Bool {
@@ -132,6 +133,17 @@ pub spec fn Attachments.holds_on(self, slot: Int) -> Int {
 pub spec fn Attachments.keeps_all_of(self, earlier: Attachments) -> Bool {
   every slot, entry in earlier.slots {
     if entry is not none { identical(@in_slot(slot), entry) }
+  }
+}
+
+pub spec fn Attachments.has_used(self, serial: Int) -> Bool { serial < @next_serial }
+
+// Whatever has been attached since `earlier` has a serial number that hadn't been used.
+pub spec fn Attachments.reuses_no_serial(self, earlier: Attachments) -> Bool {
+  @next_serial >= earlier.next_serial and every slot, entry in @slots {
+    if entry is some(attachment) and earlier.has_used(attachment.serial) {
+      identical(earlier.in_slot(slot), entry)
+    }
   }
 }
 

@@ -194,7 +194,7 @@ fn first_absent(
 // Attaches the images in turn. They get no holds of their own, since their importers keep them.
 pub fn attach_all(edit attached: Attachments, order: [Frozen<Contents>]) fails AttachError {
   proved require is_plan(order, attached)
-  claim succeeds and attached.keeps_all_of(old attached)
+  claim succeeds and attached.keeps_all_of(old attached) and attached.reuses_no_serial(old attached)
   claim every slot: u32 { attached.holds_on(slot) == (old attached).holds_on(slot) }
   claim every image in order { attached.version_of(image.name) == image.digest }
   claim every name: Text {
@@ -203,7 +203,7 @@ pub fn attach_all(edit attached: Attachments, order: [Frozen<Contents>]) fails A
   }
 
   for at, image in order {
-    invariant attached.keeps_all_of(old attached)
+    invariant attached.keeps_all_of(old attached) and attached.reuses_no_serial(old attached)
     invariant every slot: u32 { attached.holds_on(slot) == (old attached).holds_on(slot) }
     invariant every done in order[..at] { attached.version_of(done.name) == done.digest }
     invariant every name: Text {

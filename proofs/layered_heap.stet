@@ -36,6 +36,12 @@ spec fn Session.gave(self, value: Value) -> Bool {
     or (value.era == @era and layout.has_target(@space.objects, value.word))
 }
 
+// The reference isn't live, and the session has already used its era or serial number.
+spec fn Session.has_expired(self, value: Value) -> Bool {
+  not @is_live(value)
+    and if value.word.is_working() { value.era < @era } else { @attached.has_used(value.era) }
+}
+
 spec fn Session.can_read(self, value: Value) -> Bool { @is_live(value) and value.to_int() is none }
 
 // Returns the working object that a value refers to.
