@@ -37,7 +37,13 @@ fn random_graph(edit rng: Rng, may_have_cycles: Bool) -> List<Node> {
 
 // Builds up to three copies of each node, in any order and among garbage, and points each field to
 // any copy of its target. It attaches the libraries in any order too.
-fn build_and_seal(edit rng: Rng, nodes: [Node], exports: [(Text, Slot)], images: [Image]) -> Image {
+fn build_and_seal(
+  edit rng: Rng,
+  nodes: [Node],
+  exports: [(Text, Slot)],
+  images: [Image],
+  max_size: Size = layered_heap.max_image_size,
+) -> Image {
   var session = Session(), outers = List.filled(images.size, Value.of_int(0))
   for at in shuffled(edit rng, List.filled_by(images.size, at => at)) {
     module = session.attach(images[at])
@@ -71,7 +77,7 @@ fn build_and_seal(edit rng: Rng, nodes: [Node], exports: [(Text, Slot)], images:
     named[exports[at].0] = session.get(roots[at])
   }
 
-  session.seal("Module", named)
+  session.seal("Module", named, max_size)
 }
 
 fn shuffled(edit rng: Rng, take items: List<Int>) -> List<Int> {
@@ -111,4 +117,27 @@ test "however a graph is built, its image is the plain sealer's" (
     image = build_and_seal(edit rng, nodes, exports, images)
     expect image.bytes() == plain.seal("Module", nodes, exports, libraries)
   }
+}
+
+// Gives a node about as many fields or bytes as a short header can count. Its own fields go last.
+fn enlarge(edit rng: Rng, edit node: Node) {
+  if rng.chance(0.5) {
+    node.bytes = List.filled(rng.between(4095, 4097), u8(1))
+  } else {
+    node.slots = List.filled(rng.between(2046, 2048), Slot.int(0)) + node.slots
+  }
+}
+
+test "so is one with large objects, and it's refused only if it's over the limit" (seed: u64) {
+  var rng = random.new(seed), nodes = random_graph(edit rng, each(true, false))
+  for edit node in nodes {
+    if rng.chance(0.25) { enlarge(edit rng, edit node) }
+  }
+
+  images = ["A", "B", "C"].map(library)
+  libraries = images.map(image => Library { name: image.name(), digest: image.digest() })
+  exports: List<(Text, Slot)> = ["a", "b"].map(name => (name, random_slot(edit rng, nodes.size)))
+  expected = plain.seal("Module", nodes, exports, libraries)
+  expect build_and_seal(edit rng, nodes, exports, images, expected.size).bytes() == expected
+  expect build_and_seal(edit rng, nodes, exports, images, expected.size - 1) fails :too_large(_)
 }

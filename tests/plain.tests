@@ -57,8 +57,14 @@ fn walk(nodes: [Node], roots: [Slot]) -> Walk {
 
 fn put(edit out: List<u8>, n: Int) { out.put_le32(u32.wrap(n)) }
 
-// The exports have to be in order of their names. This only writes the short forms: an object's
-// header is one word, a name's length is one byte, and the digest is of one chunk.
+fn header_of(node: Node) -> List<Int> {
+  (kind, field_count, byte_count) = (Int(node.kind), node.slots.size, node.bytes.size)
+  if field_count >= 2048 or byte_count >= 4096 { return [kind + 256, field_count, byte_count] }
+  [kind + 512 * field_count + 1_048_576 * byte_count]
+}
+
+// The exports have to be in order of their names. This only writes small images: a name's length is
+// one byte, and the digest is of one chunk.
 pub fn seal(name: Str, graph: [Node], exports: [(Text, Slot)], libraries: [Library]) -> List<u8> {
   firsts = first_equals(graph)
   nodes = graph.map(node => Node { ..node, slots: merged(node.slots, firsts) })
@@ -68,7 +74,7 @@ pub fn seal(name: Str, graph: [Node], exports: [(Text, Slot)], libraries: [Libra
   var fields = Map<Slot, Int>(), end = 28
   for n in order.done {
     fields[:node(n)] = end
-    end += 4 + 4 * nodes[n].slots.size + nodes[n].bytes.size.round_up(4)
+    end += 4 * (header_of(nodes[n]).size + nodes[n].slots.size) + nodes[n].bytes.size.round_up(4)
   }
 
   var imports = List<Size>(), links = List<u8>()
@@ -91,7 +97,7 @@ pub fn seal(name: Str, graph: [Node], exports: [(Text, Slot)], libraries: [Libra
 
   for n in order.done {
     node = nodes[n]
-    put(edit out, Int(node.kind) + 512 * node.slots.size + 1_048_576 * node.bytes.size)
+    for word in header_of(node) { put(edit out, word) }
     for slot in node.slots {
       put(edit out, fields.get(slot) else panic("the walk met it"))
     }
