@@ -1,17 +1,11 @@
 import layered_heap { Image, Session, Small, Value }
 import random { Rng }
-import ./helpers { chain, export_of, seal_one }
+import ./helpers { chain, export_of, library }
 import ./plain { Library, Node, Slot }
 
 // A library's export is its second object, and points to its first.
 const inner_offset = 28
 const outer_offset = 36
-
-fn library(name: Str) -> Image {
-  var session = Session()
-  top = chain(edit session, 2, Value.of_int(0))
-  seal_one(session, name, top)
-}
 
 // There are few choices, so that many nodes turn out to be equal.
 fn random_slot(edit rng: Rng, node_count: Size) -> Slot {
@@ -108,7 +102,7 @@ test "however a graph is built, its image is the plain sealer's" (
   may_have_cycles: Bool,
 ) {
   var rng = random.new(seed)
-  images = ["A", "B", "C"].map(library)
+  images = ["A", "B", "C"].map(name => library(name, 2))
   libraries = images.map(image => Library { name: image.name(), digest: image.digest() })
   for _ in 0..5 {
     nodes = random_graph(edit rng, may_have_cycles)
@@ -134,7 +128,7 @@ test "so is one with large objects, and it's refused only if it's over the limit
     if rng.chance(0.25) { enlarge(edit rng, edit node) }
   }
 
-  images = ["A", "B", "C"].map(library)
+  images = ["A", "B", "C"].map(name => library(name, 2))
   libraries = images.map(image => Library { name: image.name(), digest: image.digest() })
   exports: List<(Text, Slot)> = ["a", "b"].map(name => (name, random_slot(edit rng, nodes.size)))
   expected = plain.seal("Module", nodes, exports, libraries)

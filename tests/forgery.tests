@@ -51,6 +51,13 @@ test "a forgery is either refused or safe to read" {
   }
 }
 
+test "so is one with several changes" (changes: List<(u8, u8)>) {
+  base = layer("Base", "base")
+  var bytes = sample(base)
+  for (at, byte) in changes.first_items(4) { bytes = forged(bytes, at % (bytes.size - 32), byte) }
+  _ = read_all(base, bytes)
+}
+
 test "an audit names the image that's malformed" {
   base = layer("Base", "base")
   (at, byte) = each(
@@ -61,6 +68,7 @@ test "an audit names the image that's malformed" {
     (56, 1),    // A link names an import that isn't there.
     (60, 32),   // A link points into the middle of an object.
     (64, 0),    // An export points to the header.
+    (80, 98),   // Two exports have the same name.
     (80, 99),   // The names are out of order.
     (81, 255),  // A name isn't UTF-8.
   )

@@ -28,3 +28,10 @@ pub fn layer(name: Str, text: Str, below: [Image] = [], used: Size = 1) -> Image
   top = session.allocate(2, exports.last_items(used), text)
   seal_one(session, name, top)
 }
+
+// Seals a chain whose objects are 8 bytes apart, from offset 28. The last is the export.
+pub fn library(name: Str, object_count: Size) -> Image {
+  var session = Session()
+  top = chain(edit session, object_count, Value.of_int(0))
+  seal_one(session, name, top)
+}
