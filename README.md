@@ -53,7 +53,8 @@ with `stet build demo/main.stet -o tmp/demo`, and run `tmp/demo tmp/library`.
 - **A Value, Root or Module belongs to its session,** and passing it to another panics. Only an
   integer or an `Image` can go from one to the next. A session can't be copied.
 - **An image is detached** by the first collection at which no `Module` holds it, nothing live points
-  into it, and no image that stays imports it.
+  into it, and no image that stays imports it. `is_collection_due` only looks at the working heap,
+  so to get a closed image's memory back, call `collect` yourself.
 - **Equal exports give the same bytes,** however they were allocated or shared, and however their
   cycles are unrolled. An imported object is equal only to itself. FORMAT.md describes the bytes.
 - **`Image.load` hashes the bytes,** so damage is refused. A hash can't show who made an image, and
@@ -74,7 +75,9 @@ they use are in proofs/layered_heap.stet.
 
 **Proved, of the working heap**
 - An object reads back as it was allocated, or as `set_field` last left it. A root holds what it was
-  last given. No call changes any other object or root, except that `collect` moves them.
+  last given. No call makes or changes any other object or root, except that `collect` moves them.
+- The references that a call returns are live. Only a collection ends one, and one that has ended
+  never becomes live again.
 - After a collection, whichever fields you follow from a root lead to the same kinds, bytes,
   integers and sealed objects as before, and two paths meet just if they did before. That includes
   cycles, and the survivors that are left in place.
@@ -111,20 +114,22 @@ That different bytes have different digests is taken on trust from SHA-256.
 **Only tested**
 - Sealing exports that reach a cycle: that they read back, that equal ones give the same bytes, and
   that the right imports are recorded. Random graphs are built in scrambled ways, and their images
-  are compared with those of a plain sealer.
+  are compared with those of a plain sealer, with short and long headers.
 - That proper calls do return, and that `seal` refuses just the images that are too large or would
   import their own name. Random sessions are compared with a model that never moves or frees
   anything. Scripts in test/ seal images on both sides of 64 MiB, and compare much larger runs with
   the answers that the package gave before it was tuned.
 - Attaching, collecting and linking visit no sealed object.
-- `audit` refuses forgeries that are unsafe to read.
-- What's only reported: a `Collection`'s counts and names, an image's list of exports' names, and
-  which error a refusal gives.
+- `audit` refuses forgeries that are unsafe to read, and accepts what `seal` made.
+- Regular series of objects or links, such as aligned ranges, don't crowd sealing's hash tables.
+- What's only reported: a `Collection`'s counts and names, the lists of names that `imports`,
+  `export_names` and `attached_names` give, and which error a refusal gives.
 
 **Checked on every call:** that a reference hasn't expired, that a reference, root or module is this
 session's, that a field exists, and that an object being changed isn't sealed. Each of those
-mistakes is a panic. Sessions are told apart by ids of 62 bits, from which their references and
-roots are numbered, so two could only be confused if their ids fell very close together.
+mistakes is a panic. It's proved that no call leaves out the check of a reference, root or module.
+Sessions are told apart by ids of 62 bits, from which their references and roots are numbered, so
+two could only be confused if their ids fell very close together.
 
 ## Speed
 Build the benchmark with `stet build bench/library.stet -o tmp/library-bench`, and run
@@ -149,6 +154,8 @@ These times are from a noisy virtual machine with four cores, and the peak memor
 - **Roots that you leave alone cost almost nothing.** A collection doesn't trace earlier survivors
   again until you change or release one of their roots, or set a field in one of them. It still
   frees all of the garbage.
+- **Limit the time that a stranger's terms get.** Sealing's hashes have no secret key, so objects
+  that are chosen to collide take time that grows with the square of their number.
 
 bench/main.stet times a few very large modules, and takes arguments such as `10 30000`.
 bench/unusual.stet times tiny sessions, large objects and roots that keep changing. slow/limits.stet
