@@ -5,10 +5,10 @@
   an image is detached. So a caller who allocates little, and only collects when it's due, keeps
   every image that it has closed. The alternative is to count closed images' bytes toward the next
   collection, which would then come sooner.
-- **Must sealing stay fast for terms that are made to slow it down?** Taken to be no. Its hashes have
-  no secret key, so 80,000 leaves that are chosen to collide take 4 s, and twice as many take four
-  times as long. The image is still right. The alternative is a keyed hash, with a random key for
-  each session. That would change no image, but wouldn't protect a `Session.numbered`.
+- **Must sealing stay fast for terms that are made to slow it down?** Taken to be no. Its hashes
+  have no secret key, so 80,000 leaves that are chosen to collide take 4 s, and twice as many take
+  four times as long. The image is still right. The alternative is a keyed hash, with a random key
+  for each session. That would change no image, but wouldn't protect a `Session.numbered`.
 - **May the package ask for a grant, to tell sessions apart?** Taken to be yes. Without an effect,
   two fresh sessions are the same value, so neither could refuse the other's references. `Session()`
   now draws a random id, so an importer needs `may use Random.below`. `Session.numbered(n)` needs no

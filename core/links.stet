@@ -73,6 +73,7 @@ inline fn probe(fields: [Field], targets: [Word], target: Word) -> Int {
   mask = fields.size - 1
   var at = hash_of(target) & mask
   while fields[at].is_link() and targets[fields[at].link_index()] != target {
+    // Every entry that has been passed is a link to some other object.
     invariant every passed, field in fields {
       if is_on_the_way(passed, home, at) {
         field.is_link() and targets.get(field.link_index()) != target

@@ -375,7 +375,6 @@ pub proof fn Plain.push_link(self, later: Plain, terms: [Term], field: Field, im
   claim later.is_form_of(terms + [:imported(imported)])
 
   @all_still_spell(later)
-  prove later.links.find_where(link => link == imported) == field.link_index()
 }
 
 pub proof fn Plain.push_object(
