@@ -1,4 +1,3 @@
-import arrays
 import random
 
 // Returns two numbers that have the same hash.
@@ -56,14 +55,16 @@ type Counter = Int where 0 <= it < 4
 type Shift = Int where 0 <= it <= 17
 type Column { counter: Counter, shift: Shift, start: u8 }
 
-fn Column.at(self, n: Int) -> Int { ([0, n, n / 64, n % 64][@counter] << @shift) + @start }
+fn Column.at(self, n: Int) -> Field {
+  int_field(([0, n, n / 64, n % 64][@counter] << @shift) + @start)
+}
 
 // A random hash would give about half as many detours as objects, in a table that's at its fullest.
 test "no regular series of objects crowds the table" (columns: [Column; 3]) {
   var twins = Twins(0), out = Writer(1 << 20)
   shape = each(0..5)
   for n in 0..4096 {
-    [a, b, c] = arrays.map(columns, column => int_field(column.at(n)))
+    (a, b, c) = (columns[0].at(n), columns[1].at(n), columns[2].at(n))
     _ = match shape {
       0 => twins.add_leaf(edit out, Packed.leaf(1, 8, (u64(a.bits) << 32) | u64(b.bits)))
       1 => twins.add_branch(edit out, 1, 1, [a, a, a])
