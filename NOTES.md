@@ -1,41 +1,28 @@
 # Notes
 
 ## Open questions about the spec
-- **Should closing an image make a collection due?** Taken to be no, since the spec doesn't say when
-  an image is detached. So a caller who allocates little, and only collects when it's due, keeps
-  every image that it has closed. The alternative is to count closed images' bytes toward the next
-  collection, which would then come sooner.
-- **Must sealing stay fast for terms that are made to slow it down?** Taken to be no. Its hashes
-  have no secret key, so 80,000 leaves that are chosen to collide take 4 s, and twice as many take
-  four times as long. The image is still right. The alternative is a keyed hash, with a random key
-  for each session. That would change no image, but wouldn't protect a `Session.numbered`.
-- **May the package ask for a grant, to tell sessions apart?** Taken to be yes. Without an effect,
-  two fresh sessions are the same value, so neither could refuse the other's references. `Session()`
-  now draws a random id, so an importer needs `may use Random.below`. `Session.numbered(n)` needs no
-  grant, and leaves it to the caller to choose different numbers.
-- **When are two modules' exports equal?** Taken to mean: the same names, leading to the same
-  kinds, bytes and integers however far the fields are followed, whatever is shared and however a
-  cycle is unrolled. An object of an imported image counts as *that object*. So a link to it and a
-  look-alike rebuilt in the working heap give different images, since only one depends on the
-  import, and telling that they match would mean tracing sealed data.
-- **May loading hash an image, if attaching mustn't visit its objects?** Taken to be yes, since
-  nothing else would notice that a dependency's bytes have changed. The bytes are hashed once, when
-  they become an `Image`. Attaching that to any number of sessions reads no object.
-- **Must equal exports give the same bytes in every version of this package?** Taken to be yes, since
-  otherwise resealing an unchanged module would get its importers refused. So the digest stays
-  SHA-256, though a faster hash would save much of the time that loading takes.
+- **Must an update cope with images that `seal` didn't make?** Taken to be no, as for reading. It
+  may panic on a forgery that `audit` would refuse. One that passes `audit` can still hold two equal
+  objects, or have them out of order, and relinking doesn't put that right. The alternative is to
+  audit and reseal every module, which would cost more than sealing the library does.
 
 ## Rules that must always hold
 1. A collection never loses or alters anything that I can still reach from a root.
 2. What I read from an image is what I exported.
 3. Equal exports give the same bytes, whatever the order of allocation and whatever garbage was
-   present.
+   present, and in every version of this package.
 4. Sealed objects never change, and never point into the working heap.
-5. An image is refused if any image it depends on is missing or has changed.
+5. An image is refused if any image it depends on is missing or has changed. Attaching never relinks
+   it.
 6. Attaching and collecting never visit a sealed object, and sealing never copies one.
 7. An image stays attached while anything needs it, and the first collection after that detaches
    it.
 8. A session never takes another session's reference, root or module for one of its own.
+9. Whatever I read through a relinked image is what I read through the old one, down through its
+   imports.
+10. A relinked image is byte for byte what sealing the same exports against the current versions
+    gives.
+11. After an update, the current versions can all be attached in one session.
 
 ## Other rules
 - An image imports only the images that its exports point into. To depend on another, export one of
@@ -49,3 +36,10 @@
 - Sealing leaves the session as it was. To use the sealed copy, attach the image.
 - A module's or an export's name can be any text. A caller that makes paths from names has to check
   them.
+- If an update could be refused for several reasons, a name that's there twice comes first, then an
+  old image's import, and then a new version's. Which modules it names depends only on the images.
+- A new version is refused if one of its imports has no current version: one that's waiting, needs
+  rechecking, or is in neither list.
+- A new version may import other modules than the old one did, even one that used to import it.
+- Only the object that a link points to has to keep its export names. The objects that it leads to
+  only have to match, and any object may gain names.
