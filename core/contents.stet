@@ -223,6 +223,8 @@ pub inline fn Contents.field(self, shape: Shape, index: Int) -> Field { shape.fi
 
 pub inline fn Contents.object_bytes(self, shape: Shape) -> [u8] { shape.bytes(@bytes) }
 
+pub fn Contents.before_manifest(self) -> [u8] { @bytes[..@bytes.load_le32(24)] }
+
 pub fn Contents.link_count(self) -> Size { @link_total }
 
 pub fn Contents.link(self, index: Size) -> Link {

@@ -3,12 +3,12 @@ import ./writer { TooLarge, Writer }
 
 const base = Import { name: "Base", digest: [7; 32] }
 
-fn sample(max_size: Size = 1000) -> List<u8> {
+fn sample(max_size: Size = 1000, imported: Import = base, linked: u32 = 40) -> List<u8> {
   var out = Writer(max_size)
   leaf = Field.of_local(out.add(1, [], "hello"))
   pair = Field.of_local(out.add(2, [leaf, Field.of_link(0)], []))
   exports = [Export { name: "leaf", field: leaf }, Export { name: "pair", field: pair }]
-  out.finish("Sample", [base], [Link { from: 0, offset: 40 }], exports)
+  out.finish("Sample", [imported], [Link { from: 0, offset: linked }], exports)
 }
 
 test "an image reads back as it was written" {
@@ -21,6 +21,12 @@ test "an image reads back as it was written" {
   expect image.field(pair, 0) == image.find_export("leaf")
   expect image.object_bytes(image.shape(image.field(pair, 0).offset())) == "hello".bytes
   expect image.find_export(each("", "lea", "leafy", "z")) is none
+}
+
+test "a relinked image is the one that would have been written with those links" {
+  edited = Import { name: "Base", digest: [8; 32] }
+  relinked = writer.relink(Contents.load(sample()), [edited], [Link { from: 0, offset: 52 }])
+  expect relinked == sample(imported: edited, linked: 52)
 }
 
 test "objects on both sides of the short header's limits read back" {

@@ -1,6 +1,6 @@
 // Writes an image's bytes: first the objects, one at a time, and then its tables.
 import cursor
-import ./contents
+import ./contents { Contents }
 import ./format { Export, Field, Import, Link }
 import ./items { Item }
 import ./packed { Packed }
@@ -185,6 +185,19 @@ pub fn Writer.finish(
   out.extend(manifest)
   out.extend(format.digest_of(out))
   proof if (old self).is_sound() { items.still_holds(old @buffer, out, old @items) }
+  out
+}
+
+// Returns a copy of an image whose links lead to other offsets, in other versions of its imports.
+pub fn relink(image: Contents, imports: [Import], links: [Link]) -> List<u8> {
+  require links.size == image.link_count()
+
+  var out = List<u8>()
+  out.reserve_exact(image.bytes.size)
+  out.extend(image.before_manifest())
+  write_links(edit out[image.links_start..][..format.link_size * links.size], links)
+  out.extend(manifest_of(image.name, imports))
+  out.extend(format.digest_of(out))
   out
 }
 
