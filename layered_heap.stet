@@ -16,6 +16,7 @@ import ./core/parts { NamedTerm }
 import ./core/sealing { NamedWord }
 import ./core/space { Space }
 import ./core/terms { Term, World }
+import ./core/updating
 import ./core/word { Address, Word }
 import ./core/writer
 
@@ -120,10 +121,42 @@ pub fn Image.imports(self) -> List<Text> { @contents.imports.map(imported => imp
 
 // Returns the names of the exports, in byte order.
 pub fn Image.export_names(self) -> List<Text> {
-  List.filled_by(@contents.export_count(), index => {
-    @contents.export_name(index).utf8() else panic("an export's name isn't UTF-8")
-  })
+  List.filled_by(@contents.export_count(), index => @contents.export_text(index))
 }
+
+// What an update says about an old module. It gets the first of these that applies.
+pub type Verdict =
+  // These imports have no current version.
+  | waiting(imports: List<Text>)
+  // Each import's current version is the one that it was sealed against.
+  | unchanged
+  // Some of its links into these imports can't be carried over.
+  | recheck(imports: List<Text>)
+  // This is its new image, with every link carried over.
+  | relinked(image: Image)
+
+pub type UpdateError = updating.UpdateError
+
+// Works out what some new versions of modules mean for the rest of a library. It returns a verdict
+// for each old module that wasn't replaced. Those, and the names in each, are in byte order.
+//
+// A module's current version is its new one, or else its unchanged or relinked image. Each new
+// version has to have been sealed against the current versions of its imports.
+pub fn update(library: [Image], new_versions: [Image]) -> Map<Text, Verdict> fails UpdateError {
+  var verdicts = Map<Text, Verdict>()
+  for name, verdict in updating.update(contents_of(library), contents_of(new_versions)) {
+    verdicts[name] = match verdict {
+      :waiting(imports) => :waiting(imports)
+      :unchanged => :unchanged
+      :recheck(imports) => :recheck(imports)
+      :relinked(contents) => :relinked(Image { contents })
+    }
+  }
+
+  verdicts
+}
+
+fn contents_of(images: [Image]) -> List<Frozen<Contents>> { images.map(image => image.contents) }
 
 // Keeps an image attached until it's passed to `close`. If it's dropped instead, the image stays.
 pub unique type Module { slot: u32, session_id: Int }

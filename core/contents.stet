@@ -246,6 +246,10 @@ pub fn Contents.export_name(self, index: Size) -> [u8] {
   @bytes[start..@bytes.load_le32(at + 4)]
 }
 
+pub fn Contents.export_text(self, index: Size) -> Str {
+  @export_name(index).utf8() else panic("an export's name isn't UTF-8")
+}
+
 pub fn Contents.find_export(self, name: Str) -> Field? {
   claim every exports: List<NamedTerm> {
     if @has_exports(exports) {

@@ -1,0 +1,200 @@
+import layered_heap { Image, Module, Session, Value, Verdict, update }
+import ./helpers { layer }
+
+// Builds one module, in a session that has these images.
+type Author { session: Session, modules: Map<Text, Module> = Map() }
+
+fn Author.new(images: [Image] = []) -> Author {
+  var author = Author { session: Session() }
+  for image in images { author.modules[image.name()] = author.session.attach(image) }
+  author
+}
+
+fn Author.atom(edit self, text: Str) -> Value { @session.allocate(0, bytes: text) }
+
+fn Author.pair(edit self, a: Value, b: Value) -> Value { @session.allocate(1, [a, b]) }
+
+fn Author.find(self, module: Str, name: Str) -> Value {
+  @session.lookup(@modules[module], name) else panic("there's no such export")
+}
+
+fn Author.seal(self, name: Str, exports: [(Text, Value)]) -> Image {
+  @session.seal(name, Map.of_pairs(exports))
+}
+
+// Exports ("succ", `zero`) under each of `ones`, and an atom under each name of `atoms`.
+fn nat(
+  ones: [Text] = ["one"],
+  atoms: [(Text, Text)] = [("zero", "zero"), ("spare", "spare")],
+  zero: Str = "zero",
+) -> Image {
+  var author = Author()
+  (head, argument) = (author.atom("succ"), author.atom(zero))
+  one = author.pair(head, argument)
+  var exports = ones.map(name => (name, one))
+  for (name, text) in atoms { exports.push((name, author.atom(text))) }
+  author.seal("Nat", exports)
+}
+
+fn nat_with_add() -> Image {
+  nat(atoms: [("zero", "zero"), ("spare", "spare"), ("add", "add")])
+}
+
+fn sums(base: Image, has_own_succ: Bool = false) -> Image {
+  var author = Author([base])
+  one = author.find("Nat", "one")
+  succ = if has_own_succ { author.atom("succ") } else { author.session.field(one, 0) }
+  (two, plus) = (author.pair(succ, one), author.atom("+"))
+  author.seal("Sums", [("two", two), ("plus", plus)])
+}
+
+fn top(base: Image, middle: Image) -> Image {
+  var author = Author([base, middle])
+  goal = author.pair(author.find("Sums", "two"), Value.of_int(7))
+  author.seal("Top", [("goal", goal)])
+}
+
+fn side(base: Image, middle: Image) -> Image {
+  author = Author([base, middle])
+  author.seal("Side", [("op", author.find("Sums", "plus"))])
+}
+
+fn words() -> Image {
+  var author = Author()
+  a = author.atom("a")
+  author.seal("Words", [("a", a)])
+}
+
+fn library_on(base: Image) -> List<Image> {
+  middle = sums(base)
+  [base, middle, top(base, middle), side(base, middle), words()]
+}
+
+fn summary(verdicts: Map<Text, Verdict>) -> Text {
+  verdicts
+    .map((name, verdict) => match verdict {
+      :waiting(imports) => "{name} waiting ({imports.join(" ")})"
+      :unchanged => "{name} unchanged"
+      :recheck(imports) => "{name} recheck ({imports.join(" ")})"
+      :relinked(_) => "{name} relinked"
+    })
+    .join(", ")
+}
+
+fn relinked(verdicts: Map<Text, Verdict>, name: Str) -> Image {
+  :relinked(image) = verdicts[name] else panic("it wasn't relinked")
+  image
+}
+
+const all_relinked = "Side relinked, Sums relinked, Top relinked, Words unchanged"
+const sums_is_stale = "Side waiting (Sums), Sums recheck (Nat), Top waiting (Sums), Words unchanged"
+
+test "a new export gets the importers relinked, to the bytes that building them again gives" {
+  (library, base) = (library_on(nat()), nat_with_add())
+  verdicts = update(library, [base])
+  expect summary(verdicts) == all_relinked
+  for rebuilt in library_on(base)[1..4] {
+    expect relinked(verdicts, rebuilt.name()).bytes() == rebuilt.bytes()
+  }
+
+  var session = Session()
+  _ = session.attach(base)
+  expect session.attach(library[1]) fails :changed("Nat", "Sums")
+}
+
+test "an export that nothing links to may go" {
+  expect summary(update(library_on(nat()), [nat(atoms: [])])) == all_relinked
+}
+
+test "nothing changes if the new version equals the old, or there's none" {
+  others = "Side unchanged, Sums unchanged, Top unchanged, Words unchanged"
+  expect summary(update(library_on(nat()), [nat()])) == others
+  expect summary(update(library_on(nat()), [])) == "Nat unchanged, {others}"
+  expect update([], []).is_empty() and update([], [nat()]).is_empty()
+}
+
+test "a changed term is rechecked one layer at a time" {
+  (library, base) = (library_on(nat()), nat(zero: "0"))
+  expect summary(update(library, [base])) == sums_is_stale
+  expect summary(update(library, [base, sums(base)]))
+    == "Side relinked, Top recheck (Sums), Words unchanged"
+}
+
+test "a linked object has to keep every name that it had" {
+  renamed = nat(["old_one"], [("zero", "zero"), ("spare", "spare"), ("one", "1")])
+  expect summary(update(library_on(nat()), [renamed])) == sums_is_stale
+  expect summary(update(library_on(nat(["one", "unit"])), [nat()])) == sums_is_stale
+  expect summary(update(library_on(nat()), [nat(["one", "unit"])])) == all_relinked
+}
+
+test "but one that's only reached through it needn't" {
+  base = nat(["one", "unit"])
+  expect summary(update(library_on(base), [nat(), sums(nat())]))
+    == "Side relinked, Top relinked, Words unchanged"
+}
+
+test "a look-alike in another module is no match" {
+  expect summary(update(library_on(nat()), [sums(nat(), has_own_succ: true)]))
+    == "Nat unchanged, Side relinked, Top recheck (Sums), Words unchanged"
+}
+
+fn ring(number: layered_heap.Small, exports_a: Bool = false) -> Image {
+  var author = Author()
+  b = author.session.allocate(2, [Value.of_int(0), Value.of_int(number)])
+  r = author.session.allocate(1, [b])
+  author.session.set_field(b, 0, r)
+  a = author.atom("a")
+  author.seal("Ring", if exports_a { [("r", r), ("a", a)] } else { [("r", r)] })
+}
+
+fn user(base: Image) -> Image {
+  author = Author([base])
+  author.seal("User", [("u", author.session.field(author.find("Ring", "r"), 0))])
+}
+
+test "a link into a cycle is carried over, unless any of the cycle has changed" {
+  (library, larger) = ([ring(5), user(ring(5))], ring(5, exports_a: true))
+  expect relinked(update(library, [larger]), "User").bytes() == user(larger).bytes()
+  expect summary(update(library, [ring(6)])) == "User recheck (Ring)"
+}
+
+test "an update is refused if the images don't fit together" {
+  (library, base) = (library_on(nat()), nat_with_add())
+  expect update(library[1..], []) fails :broken_import("Nat", "Sums")
+  expect update(library[1..], [nat()]) fails :broken_import("Nat", "Sums")
+  expect update([base] + library[1..], []) fails :broken_import("Nat", "Sums")
+  expect update(library, [base, library[1]]) fails :not_current("Nat", "Sums")
+  expect update(library, [base, each(base, nat())]) fails :named_twice("Nat")
+  expect update(library + [words()], []) fails :named_twice("Words")
+}
+
+test "a new version may be sealed against a relinked image" {
+  (library, base) = (library_on(nat()), nat_with_add())
+  middle = relinked(update(library, [base]), "Sums")
+  expect summary(update(library, [base, top(base, middle)]))
+    == "Side relinked, Sums relinked, Words unchanged"
+}
+
+test "but not against a module that has no current version" {
+  (library, base) = (library_on(nat()), nat(zero: "0"))
+  expect update(library, [base, top(base, sums(base))]) fails :not_current("Sums", "Top")
+  expect update([], [library[1]]) fails :not_current("Nat", "Sums")
+}
+
+test "a refusal names the stale module, and not an importer that would have been right" {
+  base = nat_with_add()
+  (middle, upper) = (sums(base), top(base, sums(base)))
+  author = Author([base, middle, upper])
+  above = author.seal("Above", [("it", author.find("Top", "goal"))])
+  expect summary(update(library_on(nat()), [above, base, middle]))
+    == "Side relinked, Top relinked, Words unchanged"
+  expect update(library_on(nat()), [above, middle]) fails :not_current("Nat", "Sums")
+}
+
+test "two modules may swap places, but can't import each other" {
+  (a, b) = (layer("A", "a"), layer("B", "b"))
+  library = [a, layer("B", "b", [a])]
+  a_on_b = layer("A", "a", [b])
+  expect update(library, [a_on_b, b]).is_empty()
+  expect update(library, [a_on_b]) fails :not_current("B", "A")
+}
