@@ -138,6 +138,20 @@ test "a look-alike in another module is no match" {
     == "Nat unchanged, Side relinked, Top recheck (Sums), Words unchanged"
 }
 
+test "nor is one at the same offset in another import, and the imports' order doesn't matter" {
+  (a, b) = (layer("A", "same"), layer("B", "same"))
+  middle = layer("Middle", "middle", [a])
+  library = [a, b, middle, layer("Top", "top", [a, middle])]
+  expect summary(update(library, [layer("Middle", "middle", [b])]))
+    == "A unchanged, B unchanged, Top recheck (Middle)"
+
+  var author = Author([a, b])
+  it = author.session.allocate(2, [author.find("A", "it")], "middle")
+  wider = author.seal("Middle", [("b", author.find("B", "it")), ("it", it)])
+  expect wider.imports() == ["B", "A"]
+  expect summary(update(library, [wider])) == "A unchanged, B unchanged, Top relinked"
+}
+
 fn ring(number: layered_heap.Small, exports_a: Bool = false) -> Image {
   var author = Author()
   b = author.session.allocate(2, [Value.of_int(0), Value.of_int(number)])

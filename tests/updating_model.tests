@@ -1,0 +1,327 @@
+// Compares updates of random libraries with a slow model, which is written from the rules of an
+// update. It reads images through sessions, and relinks a module by building it again.
+import codec
+import layered_heap { Image, Session, Small, Value, Verdict, update }
+import random { Rng }
+
+// What a module is built from.
+type Slot = int(Small) | own(Size) | imported(Value)
+data Node { kind: u8, slots: List<Slot>, bytes: List<u8> }
+data Source { nodes: List<Node> = [], exports: Map<Text, Slot> = Map() }
+
+// One version of each of some modules, all attached. `objects` has those that are in each image.
+type Shelf {
+  session: Session,
+  images: Map<Text, Image> = Map(),
+  exports: Map<Text, Map<Text, Value>> = Map(),
+  objects: Map<Text, List<Value>> = Map(),
+}
+
+fn Shelf.new() -> Shelf { Shelf { session: Session() } }
+
+fn Shelf.add(edit self, image: Image) {
+  (name, module) = (image.name(), @session.attach(image))
+  @images[name] = image
+  @exports[name] = Map.of(image.export_names(), export => {
+    (export, @session.lookup(module, export) else panic("it has that name"))
+  })
+
+  var waiting = @exports[name].values()
+  @objects[name] = []
+  while waiting.pop() is some(value) {
+    if value.to_int() is not none or @home_of(value) is not none { continue }
+    @objects[name].push(value)
+    waiting.extend(@fields_of(value))
+  }
+}
+
+fn Shelf.home_of(self, object: Value) -> Text? {
+  for name, objects in @objects {
+    if objects.has(object) { return name }
+  }
+
+  none
+}
+
+fn Shelf.fields_of(self, object: Value) -> List<Value> {
+  List.filled_by(@session.field_count(object), at => @session.field(object, at))
+}
+
+fn Shelf.seal(edit self, name: Str, source: Source) -> Image {
+  made = source.nodes.map(node => {
+    @session.allocate(node.kind, node.slots.map(_ => Value.of_int(0)), node.bytes)
+  })
+
+  for at, node in source.nodes {
+    for index, slot in node.slots { @session.set_field(made[at], index, value_of(slot, made)) }
+  }
+
+  exports = source.exports.map((export, slot) => (export, value_of(slot, made)))
+  @session.seal(name, Map.of_pairs(exports))
+}
+
+fn value_of(slot: Slot, made: [Value]) -> Value {
+  match slot {
+    :int(n) => Value.of_int(n)
+    :own(at) => made[at]
+    :imported(value) => value
+  }
+}
+
+// Follows both values' fields until they differ, or there's no new pair to compare.
+fn are_matching(before: Shelf, old_value: Value, after: Shelf, new_value: Value) -> Bool {
+  var pairs: List<(Value, Value)> = [(old_value, new_value)], next = 0
+  while next < pairs.size {
+    (a, b) = copy pairs[next]
+    next += 1
+    if a.to_int() != b.to_int() { return false }
+    if a.to_int() is not none { continue }
+    is_alike = before.home_of(a) == after.home_of(b)
+      and before.session.kind(a) == after.session.kind(b)
+      and before.session.bytes(a) == after.session.bytes(b)
+      and before.session.field_count(a) == after.session.field_count(b)
+    if not is_alike { return false }
+    for at, field in before.fields_of(a) { pairs.push_unique((field, after.session.field(b, at))) }
+  }
+
+  true
+}
+
+fn carry(before: Shelf, linked: Value, after: Shelf) -> Value? {
+  home = try before.home_of(linked)
+  found =
+    try (try after.objects.get(home)).first_where(it => are_matching(before, linked, after, it))
+  keeps_names = before.exports[home].all((name, value) => {
+    value != linked or after.exports[home].get(name) == found
+  })
+
+  if keeps_names { found } else { none }
+}
+
+// Returns an old module's source, with its links carried over. A link that can't be becomes a 0,
+// and its import goes in `lost`.
+fn carried_source(before: Shelf, name: Str, after: Shelf, edit lost: Set<Text>) -> Source {
+  own = before.objects[name]
+  var source = Source {}
+  for object in own {
+    slots = before.fields_of(object).map(it => carried_slot(before, own, it, after, edit lost))
+    (kind, bytes) = (before.session.kind(object), before.session.bytes(object))
+    source.nodes.push(Node { kind, slots, bytes })
+  }
+
+  for export, value in before.exports[name] {
+    source.exports[export] = carried_slot(before, own, value, after, edit lost)
+  }
+
+  source
+}
+
+fn carried_slot(
+  before: Shelf,
+  own: [Value],
+  value: Value,
+  after: Shelf,
+  edit lost: Set<Text>,
+) -> Slot {
+  if value.to_int() is some(n) { return :int(n) }
+  if own.find(value) is some(at) { return :own(at) }
+  if carry(before, value, after) is some(found) { return :imported(found) }
+  lost.add(before.home_of(value) else panic("it's sealed"))
+  :int(0)
+}
+
+fn model_verdict(before: Shelf, name: Str, edit after: Shelf) -> Verdict {
+  imports = before.images[name].imports().sorted()
+  absent = imports.filter(it => not after.images.has(it))
+  if not absent.is_empty() { return :waiting(absent) }
+  if imports.all(it => after.images[it].bytes() == before.images[it].bytes()) { return :unchanged }
+
+  var lost = Set<Text>()
+  source = carried_source(before, name, after, edit lost)
+  if lost.is_empty() { :relinked(after.seal(name, source)) } else { :recheck(lost.keys().sorted()) }
+}
+
+// There are few choices, so that many objects turn out to look alike.
+fn random_slot(edit rng: Rng, node_count: Size, shelf: Shelf) -> Slot {
+  sealed = shelf.objects.values().flatten()
+  if not sealed.is_empty() and rng.chance(0.4) { return :imported(sealed[rng.below(sealed.size)]) }
+  if node_count > 0 and rng.chance(0.85) { return :own(rng.below(node_count)) }
+  :int(Small(rng.below(2)))
+}
+
+fn random_node(edit rng: Rng, node_count: Size, shelf: Shelf) -> Node {
+  Node {
+    kind: u8(rng.chance(0.2)),
+    slots: List.filled_by(rng.below(3), _ => random_slot(edit rng, node_count, shelf)),
+    bytes: List.filled(Int(rng.chance(0.3)), u8(rng.below(2))),
+  }
+}
+
+fn random_export(edit rng: Rng) -> Text { "{rng.below(6)}" }
+
+fn random_source(edit rng: Rng, shelf: Shelf) -> Source {
+  (count, may_have_cycles) = (rng.between(1, 6), rng.chance(0.4))
+  var source = Source {}
+  for at in 0..count {
+    source.nodes.push(random_node(edit rng, if may_have_cycles { count } else { at }, shelf))
+  }
+
+  for _ in 0..4 {
+    source.exports[random_export(edit rng)] = random_slot(edit rng, count, shelf)
+  }
+
+  source
+}
+
+// Adds, moves or drops an export, or changes an object.
+fn change(edit rng: Rng, edit source: Source, shelf: Shelf) {
+  (count, export) = (source.nodes.size, random_export(edit rng))
+  match rng.below(4) {
+    0 => source.exports[export] = random_slot(edit rng, count, shelf)
+    1 => _ = source.exports.swap_remove(export)
+    2 if count > 0 => source.nodes[rng.below(count)] = random_node(edit rng, count, shelf)
+    else => {
+      source.nodes.push(random_node(edit rng, count + 1, shelf))
+      source.exports["+{export}"] = :own(count)
+    }
+  }
+}
+
+// A library, some new versions, and what the model makes of them.
+type Case {
+  before: Shelf,
+  after: Shelf,
+  new_versions: List<Image> = [],
+  verdicts: Map<Text, Verdict> = Map(),
+}
+
+fn Case.new(edit rng: Rng) -> Case {
+  var names: List<Text> = ["", "A", "AB", "B", "C", "a", "é"]
+  var case = Case { before: Shelf(), after: Shelf() }
+  rng.shuffle(edit names)
+  for name in names[1..] {
+    source = random_source(edit rng, case.before)
+    case.before.add(case.before.seal(name, source))
+  }
+
+  // Each name comes after its old imports, unless it's moved. Then it has to be a new version, as
+  // must the one that's wholly new, and it may import what used to import it.
+  rotated = names.remove(rng.below(names.size))
+  names.insert(rng.below(names.size + 1), rotated)
+  for at, name in names {
+    is_early = case.before.images.get(name) is some(image)
+      and image.imports().any(imported => names[at..].has(imported))
+    if is_early or not case.before.images.has(name) or rng.chance(if at < 2 { 0.7 } else { 0.2 }) {
+      case.replace(edit rng, name)
+    } else {
+      case.judge(name)
+    }
+  }
+
+  case
+}
+
+fn Case.replace(edit self, edit rng: Rng, name: Str) {
+  var source = Source {}, lost = Set<Text>()
+  if @before.images.has(name) { source = carried_source(@before, name, @after, edit lost) }
+  for _ in 0..rng.below(5) { change(edit rng, edit source, @after) }
+  image = @after.seal(name, source)
+  @after.add(image)
+  @new_versions.push(image)
+}
+
+fn Case.judge(edit self, name: Str) {
+  verdict = model_verdict(@before, name, edit @after)
+  if verdict is :unchanged { @after.add(@before.images[name]) }
+  if verdict is :relinked(image) { @after.add(image) }
+  @verdicts[name] = verdict
+}
+
+fn describe(verdict: Verdict) -> Text {
+  match verdict {
+    :waiting(imports) => "waiting {imports}"
+    :unchanged => "unchanged"
+    :recheck(imports) => "recheck {imports}"
+    :relinked(image) => "relinked {codec.hex(image.bytes())}"
+  }
+}
+
+fn shuffled(edit rng: Rng, take images: List<Image>) -> List<Image> {
+  rng.shuffle(edit images)
+  images
+}
+
+test "an update gives the model's verdicts and images" (seed: u64) {
+  var rng = random.new(seed)
+  for _ in 0..10 {
+    case = Case(edit rng)
+    library = shuffled(edit rng, case.before.images.values())
+    verdicts = update(library, shuffled(edit rng, case.new_versions))
+    expect verdicts.keys() == case.verdicts.keys().sorted()
+    for name, verdict in verdicts {
+      expect describe(verdict) == describe(case.verdicts[name])
+
+      // `after` has attached these very bytes, along with all the other current versions.
+      if verdict is :relinked(image) {
+        expect image.export_names() == case.before.images[name].export_names()
+        expect case.before.exports[name].all((export, value) => {
+          are_matching(case.before, value, case.after, case.after.exports[name][export])
+        })
+      }
+    }
+  }
+}
+
+test "the random libraries get each verdict often" {
+  var rng = random.new(1), counts = Map<Text, Int>()
+  for _ in 0..100 {
+    for _, verdict in Case(edit rng).verdicts { counts.increment(describe(verdict).cut(' ').0) }
+  }
+
+  expect counts.size == 4 and counts.all((_, count) => count >= 20)
+}
+
+// Returns a version of most of the modules, which is sometimes from the wrong shelf, or there
+// twice.
+fn mixed_up(edit rng: Rng, right: [Image], wrong: [Image]) -> List<Image> {
+  var images = right.filter(_ => rng.chance(0.95))
+  for image in wrong {
+    if not rng.chance(0.1) { continue }
+    if rng.chance(0.8) { images.retain(other => other.name() != image.name()) }
+    images.push(image)
+  }
+
+  images
+}
+
+// Returns the current versions, or else the refusal.
+fn outcome(library: [Image], new_versions: [Image]) -> (List<Image>, Text) {
+  verdicts = update(library, new_versions) catch e { return ([], "{e}") }
+  var current = new_versions + library.filter(it => verdicts.get(it.name()) is some(:unchanged))
+  for _, verdict in verdicts {
+    if verdict is :relinked(image) { current.push(image) }
+  }
+
+  (current, verdicts.map((name, verdict) => "{name} {describe(verdict)}").join("\n"))
+}
+
+test "whatever is mixed up, order doesn't matter, and the current versions can be attached" (
+  seed: u64,
+) {
+  var rng = random.new(seed)
+  for _ in 0..10 {
+    case = Case(edit rng)
+    old_images = case.before.images.values()
+    library = mixed_up(edit rng, old_images, case.new_versions)
+    new_versions = mixed_up(edit rng, case.new_versions, old_images)
+    (current, answer) = outcome(library, new_versions)
+    expect outcome(shuffled(edit rng, library), shuffled(edit rng, new_versions)).1 == answer
+
+    var session = Session()
+    for image in current {
+      _ = session.attach_with_imports(image, name => current.first_where(it => it.name() == name))
+    }
+
+    expect session.attached_names() == current.map(image => Text(image.name())).sorted()
+  }
+}
