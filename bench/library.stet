@@ -1,5 +1,6 @@
 // Builds a proof library one module at a time, and then checks some late modules from the saved
-// bytes. It prints what it found to standard output, and how long each job took to standard error.
+// bytes, or else updates the library. It prints what it found to standard output, and how long each
+// job took to standard error.
 import codec
 import io
 import layered_heap { Image, Module, Root, Session, Value }
@@ -132,6 +133,8 @@ type Run {
   theorem_names: List<Text> = List.filled_by(40_001, theorem_name),
   // This sums all that was read, and all that the collections reported.
   checksum: Int = 0,
+  // This gives the lowest module one more lemma, which comes first and so moves its other objects.
+  has_new_lemma: Bool = false,
 }
 
 // Does the work of one file in a fresh session. Returns its image, and the modules that it opened.
@@ -167,6 +170,8 @@ fn Run.make_module(
 
   var exports = Map<Text, Value>()
   for at, root in roots { exports[@theorem_names[at]] = session.get(root) }
+  if @has_new_lemma and number == 0 { exports["a_new_lemma"] = author.term(edit session, 32) }
+
   @watch.lap("caller: name exports")
   image = session.seal(module_name(number), exports)
   @watch.lap(if is_recursive(number) { "seal, recursive" } else { "seal" })
@@ -258,14 +263,43 @@ fn run(module_count: Size, check_count: Size) {
 
   Console.print("{objects.with_commas()} sealed objects in {size.with_commas()} bytes")
   Console.print("checksum {state.checksum}, images {codec.hex(digests.digest()[..8])}")
-  for job, total in state.watch.totals {
-    milliseconds = (total.float_seconds() * 1000.0).to_fixed(1)
-    _ = Stderr.write("{job.pad_end(24)}{milliseconds.pad_start(9)} ms\n")
+  for job, total in state.watch.totals { report_time(job, total) }
+}
+
+// Adds a lemma to the lowest module, and expects an update to give what building it all again does.
+fn run_update(module_count: Size) {
+  var first = Run { watch: Stopwatch { last: Clock.monotonic() } }
+  library = first.build(module_count)
+  var second = Run { watch: Stopwatch { last: Clock.monotonic() }, has_new_lemma: true }
+  rebuilt = second.build(module_count)
+
+  start = Clock.monotonic()
+  verdicts = layered_heap.update(library.values(), [rebuilt[module_name(0)]])
+  elapsed = Clock.monotonic() - start
+  same = verdicts.count((name, verdict) => {
+    verdict is :relinked(image) and image.bytes() == rebuilt[name].bytes()
+  })
+
+  Console.print("{same} of {verdicts.size} modules relinked to the bytes of a rebuild")
+  for job, total in first.watch.totals {
+    if job.starts_with("seal") { report_time(job, total) }
   }
+
+  report_time("update", elapsed)
+}
+
+fn report_time(job: Str, total: Duration) {
+  milliseconds = (total.float_seconds() * 1000.0).to_fixed(1)
+  _ = Stderr.write("{job.pad_end(24)}{milliseconds.pad_start(9)} ms\n")
 }
 
 fn main() -> u8 {
-  [first, second] = Env.args() else return io.report(2, "usage: library MODULES CHECKS")
+  [first, second] = Env.args() else return io.report(2, "usage: library MODULES (CHECKS | update)")
+  if second == "update" and first.to_int() is some(modules) and 1 <= modules <= 1 << 20 {
+    run_update(modules)
+    return 0
+  }
+
   if first.to_int() is some(modules) and second.to_int() is some(checks) {
     if 0 <= checks <= modules <= 1 << 20 {
       run(modules, checks)

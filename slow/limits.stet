@@ -1,4 +1,4 @@
-// Tries the largest objects and images, and very deep or wide modules. It needs about 9 GB of
+// Tries the largest objects and images, and very deep or wide modules. It needs about 12 GB of
 // memory, so it's run by hand, in an optimized build.
 import layered_heap { Image, Session, Value }
 
@@ -46,6 +46,62 @@ fn widest_object() {
   verify("the widest object is sealed", session.kind(last) == 1)
 }
 
+// Seals 15 of the largest objects and a link, with `extra` beside them if it isn't empty.
+fn huge_module(base: Image, extra: Str) -> Image {
+  var session = Session(), list = export_of(edit session, base)
+  bytes = List.filled(layered_heap.max_bytes, u8(7))
+  for kind in 0..15 { list = session.allocate(u8(kind), [list], bytes) }
+  seal_with(edit session, "Huge", list, extra)
+}
+
+fn wide_module(extra: Str) -> Image {
+  var session = Session()
+  leaf = session.allocate(1)
+  wide = session.allocate(2, List.filled(layered_heap.max_fields, leaf))
+  seal_with(edit session, "Wide", wide, extra)
+}
+
+fn small_module(extra: Str) -> Image {
+  var session = Session()
+  leaf = session.allocate(1)
+  seal_with(edit session, "Small", leaf, extra)
+}
+
+fn seal_with(edit session: Session, name: Str, value: Value, extra: Str) -> Image {
+  var exports = exports_of(value)
+  if not extra.is_empty() { exports[extra] = session.allocate(0, bytes: extra) }
+  session.seal(name, exports)
+}
+
+// Seals a module that only exports what the last of these does.
+fn above(images: [Image]) -> Image {
+  var session = Session()
+  exported = images.map(image => export_of(edit session, image))
+  session.seal("Above", exports_of(exported[images.size - 1]))
+}
+
+fn relinks_to(library: [Image], new_version: Image, rebuilt: Image) -> Bool {
+  verdicts = layered_heap.update(library, [new_version])
+  verdicts[rebuilt.name()] is :relinked(image) and image.digest() == rebuilt.digest()
+}
+
+fn largest_updates() {
+  (small, larger) = (small_module(""), small_module("a"))
+  huge = huge_module(small, "")
+  verify("a huge image is relinked", relinks_to([small, huge], larger, huge_module(larger, "")))
+
+  edited = huge_module(small, "a")
+  library = [small, huge, above([small, huge])]
+  verify("two huge images are matched", relinks_to(library, edited, above([small, edited])))
+}
+
+fn widest_update() {
+  (wide, edited) = (wide_module(""), wide_module("a"))
+  verify("the widest objects are matched", relinks_to([wide, above([wide])], edited, above([
+    edited,
+  ])))
+}
+
 fn deepest_term() {
   var session = Session()
   bottom = session.allocate(0, [Value.of_int(0)])
@@ -87,4 +143,6 @@ fn main() {
   deepest_term()
   most_exports()
   most_layers()
+  largest_updates()
+  widest_update()
 }
