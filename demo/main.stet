@@ -35,13 +35,19 @@ fn find(session: Session, module: Module, name: Str) -> Value {
   session.lookup(module, name) else fail NoSuchName { name }
 }
 
-fn build_numbers(folder: Path, zero_name: Str) {
+fn numbers_image(zero_name: Str, has_lemma: Bool = false) -> Image {
   var session = Session()
   zero = session.allocate(constant, bytes: zero_name)
   succ = session.allocate(constant, bytes: "succ")
   one = session.allocate(application, [succ, zero])
   _ = session.allocate(constant, bytes: "a failed attempt, which no export reaches")
-  save(folder, session.seal("Numbers", Map.of_pairs([("succ", succ), ("one", one)])))
+  var exports: Map<Text, Value> = Map.of_pairs([("succ", succ), ("one", one)])
+  if has_lemma {
+    is_positive = session.allocate(constant, bytes: "positive")
+    exports["lemma"] = session.allocate(application, [is_positive, one])
+  }
+
+  session.seal("Numbers", exports)
 }
 
 fn build_sums(folder: Path) {
@@ -77,16 +83,38 @@ fn check_file(folder: Path) {
   Console.print("the goal is still {show(session, session.get(goal))}")
 }
 
+// Saves a new version of Numbers, and any image that could be relinked to it.
+fn update_numbers(folder: Path, numbers: Image) {
+  library = ["Numbers", "Sums"].map(name => read_image(folder, name) else fail NoSuchName { name })
+  verdicts = layered_heap.update(library, [numbers])
+  save(folder, numbers)
+  for name, verdict in verdicts {
+    match verdict {
+      :waiting(imports) => Console.print("{name} is waiting for {imports.join(" and ")}")
+      :unchanged => Console.print("{name} is unchanged")
+      :recheck(imports) => Console.print("{name} needs rechecking against {imports.join(" and ")}")
+      :relinked(image) => {
+        Console.print("{name} is relinked, and needs no checking")
+        save(folder, image)
+      }
+    }
+  }
+}
+
 fn main() -> u8 {
   [argument] = Env.args() else return io.report(2, "usage: demo FOLDER")
   folder: Path = "{argument}"
   io.make_folders(folder)
-  build_numbers(folder, "zero")
+  save(folder, numbers_image("zero"))
   build_sums(folder)
   check_file(folder)
 
-  // Numbers is edited, and Sums isn't rebuilt.
-  build_numbers(folder, "nought")
+  // Numbers gains a lemma, and still has every term that Sums uses.
+  update_numbers(folder, numbers_image("zero", has_lemma: true))
+  check_file(folder)
+
+  // One of those terms is edited, and Sums isn't rebuilt.
+  update_numbers(folder, numbers_image("nought"))
   check_file(folder) catch layered_heap.AttachError(e) { Console.print("refused: {e}") }
   0
 }
