@@ -10,6 +10,8 @@ pub type Matches { offsets: List<u32> }
 
 // `links` has, for each link of `before`, the link of `after` that leads to a matching object.
 pub fn Matches.new(before: Contents, after: Contents, links: [Field?]) -> Matches {
+  claim result.are_right(before, after, links)
+
   no_such_link = Field.of_link(after.link_count())
   (old_starts, new_starts) = (starts_of(before), starts_of(after))
   var graph = Graph {}
@@ -22,7 +24,33 @@ pub fn Matches.new(before: Contents, after: Contents, links: [Field?]) -> Matche
   for at, start in new_starts { new_in_class[classes[old_starts.size + at]] = start }
   var offsets = List.filled(before.links_start / 4, u32(0))
   for at, start in old_starts { offsets[start / 4] = new_in_class[classes[at]] }
-  Matches { offsets }
+
+  // A wrong match would silently turn one theorem into another, and checking costs little.
+  matches = Matches { offsets }
+  if not matches.are_right(before, after, links) { panic("two objects were wrongly matched") }
+  matches
+}
+
+// Says whether each object is like its match, and each of its fields leads to a match. If so, they
+// agree however far they're followed.
+pub fn Matches.are_right(self, before: Contents, after: Contents, links: [Field?]) -> Bool {
+  for at, found in @offsets {
+    if found == 0 { continue }
+    (a, b) = (before.shape(u32(4 * at)), after.shape(found))
+    if a.kind != b.kind or a.field_count != b.field_count { return false }
+    if before.object_bytes(a) != after.object_bytes(b) { return false }
+    for position in 0..a.field_count {
+      if @field_for(before.field(a, position), links) != after.field(b, position) { return false }
+    }
+  }
+
+  true
+}
+
+// Returns what a match has to hold in place of this old field.
+fn Matches.field_for(self, field: Field, links: [Field?]) -> Field? {
+  if field.is_int() { return field }
+  if field.is_link() { links[field.link_index()] } else { Field.of_local(try @get(field.offset())) }
 }
 
 // Returns the offset of the match of the old object at this offset.

@@ -17,6 +17,14 @@ fn matches_of(old_objects: [Object], new_objects: [Object]) -> List<u32?> {
   starts_of(before).map(start => matches.get(start))
 }
 
+// Says whether the check accepts that the first objects match, and no others.
+fn passes_check(old_objects: [Object], new_objects: [Object]) -> Bool {
+  before = image_of(old_objects)
+  var matches = Matches { offsets: List.filled(before.links_start / 4, u32(0)) }
+  matches.offsets[28 / 4] = 28
+  matches.are_right(before, image_of(new_objects), [Field.of_link(1), none])
+}
+
 fn int(n: u32) -> Field { Field { bits: 2 * n + 1 } }
 
 fn holding(field: Field) -> Object { Object { fields: [field] } }
@@ -42,6 +50,14 @@ test "a match has the same kind, bytes, number of fields and integers" {
   )
 
   expect matches_of([object], [object]) == [28] and matches_of([object], [other]) == [none]
+  expect passes_check([object], [object]) and not passes_check([object], [other])
+}
+
+test "the check also refuses a match whose fields lead to no match" {
+  child = holding(Field.of_local(36))
+  expect not passes_check([child, Object {}], [child, Object {}])
+  expect passes_check([holding(Field.of_link(0))], [holding(Field.of_link(1))])
+  expect not passes_check([holding(Field.of_link(each(0, 1)))], [holding(Field.of_link(0))])
 }
 
 test "links are compared by what they lead to, and not by their numbers" {
