@@ -143,20 +143,70 @@ pub type UpdateError = updating.UpdateError
 // A module's current version is its new one, or else its unchanged or relinked image. Each new
 // version has to have been sealed against the current versions of its imports.
 pub fn update(library: [Image], new_versions: [Image]) -> Map<Text, Verdict> fails UpdateError {
-  var verdicts = Map<Text, Verdict>()
-  for name, verdict in updating.update(contents_of(library), contents_of(new_versions)) {
-    verdicts[name] = match verdict {
-      :waiting(imports) => :waiting(imports)
-      :unchanged => :unchanged
-      :recheck(imports) => :recheck(imports)
-      :relinked(contents) => :relinked(Image { contents })
+  claim if succeeds {
+    result.keys().strictly_sorted((a, b) => a < b) and every name: Text {
+      result.has(name) == (has_module(library, name) and not has_module(new_versions, name))
     }
+  }
+
+  // Relinking changes no object, export or name, and `Image.load` will take the bytes back.
+  claim if succeeds {
+    every image in library {
+      if result.get(image.name()) is some(:relinked(relinked)) and image.is_well_formed() {
+        relinked.is_well_formed() and updating.is_relinked(image.contents, relinked.contents)
+      }
+    }
+  }
+
+  // One session can hold all the current versions. By the claims on Attachments, each of those was
+  // then sealed against the others.
+  claim if succeeds {
+    any full: Attachments {
+      (every image in new_versions { full.version_of(image.name()) == image.digest() })
+        and every image in library {
+          (if result.get(image.name()) is some(:unchanged) {
+            full.version_of(image.name()) == image.digest()
+          })
+            and if result.get(image.name()) is some(:relinked(relinked)) {
+              full.version_of(relinked.name()) == relinked.digest()
+            }
+        }
+    }
+  }
+
+  found = updating.update(contents_of(library), contents_of(new_versions))
+  var verdicts = Map<Text, Verdict>()
+  for at, name in found.keys() {
+    invariant verdicts.keys() == found.keys()[..at]
+    invariant every done, verdict in verdicts {
+      found.get(done) is some(inner) and identical(verdict, Verdict.of_core(inner))
+    }
+
+    verdicts[name] = Verdict.of_core(found[name])
   }
 
   verdicts
 }
 
-fn contents_of(images: [Image]) -> List<Frozen<Contents>> { images.map(image => image.contents) }
+fn Verdict.of_core(verdict: updating.Verdict) -> Verdict {
+  match verdict {
+    :waiting(imports) => :waiting(imports)
+    :unchanged => :unchanged
+    :recheck(imports) => :recheck(imports)
+    :relinked(contents) => :relinked(Image { contents })
+  }
+}
+
+fn contents_of(images: [Image]) -> List<Frozen<Contents>> {
+  claim every name: Text {
+    updating.has_module(result, name) == has_module(images, name)
+  }
+
+  claim result.size == images.size
+    and every at, image in images { identical(result[at], image.contents) }
+
+  images.map(image => image.contents)
+}
 
 // Keeps an image attached until it's passed to `close`. If it's dropped instead, the image stays.
 pub unique type Module { slot: u32, session_id: Int }

@@ -152,6 +152,14 @@ pub spec fn is_image_of(image: [u8], name: Str, imports: [Import]) -> Bool {
   has_signature(image) and is_intact(image) and describes(image, name, imports)
 }
 
+// Two images have the same header, objects, exports and exports' names.
+pub spec fn differ_only_in_links(a: [u8], b: [u8]) -> Bool {
+  has_ordered_parts(a)
+    and a.load_le32(24) <= b.size
+    and a[..a.load_le32(12)] == b[..a.load_le32(12)]
+    and a[a.load_le32(16)..a.load_le32(24)] == b[a.load_le32(16)..a.load_le32(24)]
+}
+
 // Each different value once, in the order that they're first met.
 pub spec fn first_uses<T: Exact + Equal>(values: [T]) -> [T] {
   claim result.size <= values.size and every value in values { result.has(value) }

@@ -3,7 +3,7 @@
 //
 // That order suits the new versions too, whatever they import. An old object only points into the
 // old imports, so a new one that points anywhere else can't be its match.
-import ./attachments { AttachError, Attachment, Attachments }
+import ./attachments { AttachError, Attachments }
 import ./contents { Contents }
 import ./format { Field, Import, Link }
 import ./loading
@@ -40,43 +40,111 @@ type Library = Map<Text, Frozen<Contents>>
 // Returns a verdict for each old module that has no new version, in byte order of their names.
 pub fn update(old_images: [Frozen<Contents>], new_images: [Frozen<Contents>]) -> Map<Text, Verdict>
     fails UpdateError {
+  claim if succeeds {
+    result.keys().strictly_sorted((a, b) => a < b) and every name: Text {
+      result.has(name) == (has_module(old_images, name) and not has_module(new_images, name))
+    }
+  }
+
+  claim if succeeds {
+    every image in old_images {
+      if result.get(image.name) is some(:relinked(relinked)) { is_relinked(image, relinked) }
+    }
+  }
+
+  claim if succeeds {
+    any full: Attachments {
+      (every image in new_images { full.version_of(image.name) == image.digest })
+        and every image in old_images {
+          if result.get(image.name)?.current_version(image) is some(current) {
+            full.version_of(current.name) == current.digest
+          }
+        }
+    }
+  }
+
   (library, new_versions) = (by_name(old_images), by_name(new_images))
   attached = attach_together(library) catch e {
     (module, needed_by) = modules_in(e)
     fail :broken_import(module, needed_by)
   }
 
-  var successors: List<Successor?> = List.filled(attached.slot_count(), none)
+  judged = judge_all(library, attached, new_versions)
   var verdicts = Map<Text, Verdict>(), current = copy new_versions
-  for slot in attached.used_slots() {
-    module = attached.at(slot)
-    name = module.contents.name
-    if new_versions.get(name) is some(image) {
-      successors[slot] = replacement_for(module, image, successors)
-      continue
+  names = library.keys().filter(name => not new_versions.has(name))
+  prove names.strictly_sorted((a, b) => a < b)
+  prove every name: Text {
+    names.has(name) == (library.has(name) and not new_versions.has(name))
+  }
+
+  for at, name in names {
+    invariant verdicts.keys() == names[..at]
+    invariant every done, verdict in verdicts { identical(judged.get(done), some(verdict)) }
+    invariant every done, image in new_versions { identical(current.get(done), some(image)) }
+    invariant every done, image in library {
+      if verdicts.get(done)?.current_version(image) is some(version) {
+        identical(current.get(done), some(version))
+      }
     }
 
-    verdict = verdict_for(module, successors)
-    if verdict.current_version(module.contents) is some(image) {
-      successors[slot] = Successor { image }
-      current[name] = image
-    }
-
-    verdicts[name] = verdict
+    verdicts[name] = judged[name]
+    if judged[name].current_version(library[name]) is some(version) { current[name] = version }
   }
 
   // Only a new version can be refused here, since the others were made to fit.
-  _ = attach_together(current) catch e {
+  _full = attach_together(current) catch e {
     (module, needed_by) = modules_in(e)
     fail :not_current(module, needed_by)
   }
 
-  Map.of(verdicts.keys().sorted(), name => (name, verdicts[name]))
+  prove every image in new_images { _full.version_of(image.name) == image.digest }
+  prove every image in old_images {
+    if verdicts.get(image.name)?.current_version(image) is some(version) {
+      _full.version_of(version.name) == version.digest
+    }
+  }
+
+  verdicts
 }
 
+pub spec fn has_module(images: [Frozen<Contents>], name: Str) -> Bool {
+  any image in images { image.name == name }
+}
+
+// `after` is `before` with other offsets in its links, and other digests for its imports.
+pub spec fn is_relinked(before: Contents, after: Contents) -> Bool {
+  if before.is_read_from(before.bytes) and format.has_signature(before.bytes) {
+    after.is_read_from(after.bytes)
+      and format.is_image_of(after.bytes, after.name, after.imports)
+      and after.name == before.name
+      and after.imports.map(it => it.name) == before.imports.map(it => it.name)
+      and format.differ_only_in_links(before.bytes, after.bytes)
+  }
+}
+
+spec fn are_relinked(library: Library, verdicts: Map<Text, Verdict>) -> Bool {
+  every name, verdict in verdicts {
+    if verdict is :relinked(after) {
+      library.get(name) is some(before) and is_relinked(before, after)
+    }
+  }
+}
+
+// The names are in byte order, so that nothing afterward depends on the list's.
 fn by_name(images: [Frozen<Contents>]) -> Library fails UpdateError {
+  claim if succeeds {
+    result.keys().strictly_sorted((a, b) => a < b)
+      and (every image in images { identical(result.get(image.name), some(image)) })
+      and (every name, image in result { image.name == name })
+      and every name: Text { result.has(name) == has_module(images, name) }
+  }
+
   var library = Library()
-  for image in images.sorted_by(image => image.name[..]) {
+  sorted = images.sorted_by(image => image.name)
+  for at, image in sorted {
+    invariant library.keys() == sorted[..at].map(it => it.name)
+    invariant every done in sorted[..at] { identical(library.get(done.name), some(done)) }
+
     if library.has(image.name) { fail :named_twice(image.name) }
     library[image.name] = image
   }
@@ -86,6 +154,10 @@ fn by_name(images: [Frozen<Contents>]) -> Library fails UpdateError {
 
 // Attaches each image after its imports. It fails if one of those is missing or has changed.
 fn attach_together(library: Library) -> Attachments fails AttachError {
+  claim if succeeds {
+    every _, image in library { result.version_of(image.name) == image.digest }
+  }
+
   var attached = Attachments()
   for _, image in library {
     absent = loading.absent_imports(attached, image, name => library.get(name))
@@ -94,6 +166,32 @@ fn attach_together(library: Library) -> Attachments fails AttachError {
   }
 
   attached
+}
+
+// `attached` has the old library. The verdicts come in the order that it was attached in.
+fn judge_all(library: Library, attached: Attachments, new_versions: Library) -> Map<Text, Verdict>
+    fails UpdateError {
+  claim if succeeds { are_relinked(library, result) }
+
+  var successors: List<Successor?> = List.filled(attached.slot_count(), none)
+  var verdicts = Map<Text, Verdict>()
+  for slot in attached.used_slots() {
+    invariant are_relinked(library, verdicts)
+
+    name = attached.at(slot).contents.name
+    (before, import_slots) = (library[name], attached.at(slot).import_slots)
+    if new_versions.get(name) is some(after) {
+      successors[slot] = replacement_for(before, after, import_slots, successors)
+      continue
+    }
+
+    verdict = verdict_for(before, import_slots, successors)
+    if verdict.current_version(before) is some(image) { successors[slot] = Successor { image } }
+
+    verdicts[name] = verdict
+  }
+
+  verdicts
 }
 
 fn modules_in(error: AttachError) -> (Text, Text) {
@@ -121,7 +219,7 @@ fn Successor.carry(self, offset: u32) -> u32? {
   if @renamed.has(offset) { none } else { @match_of(offset) }
 }
 
-fn Verdict.current_version(self, old_image: Frozen<Contents>) -> Frozen<Contents>? {
+pub fn Verdict.current_version(self, old_image: Frozen<Contents>) -> Frozen<Contents>? {
   match self {
     :unchanged => old_image
     :relinked(image) => image
@@ -130,12 +228,17 @@ fn Verdict.current_version(self, old_image: Frozen<Contents>) -> Frozen<Contents
 }
 
 // `successors` has the current version of the old module in each slot, if it has one.
-fn verdict_for(module: Attachment, successors: [Successor?]) -> Verdict {
-  image = module.contents
+fn verdict_for(image: Contents, import_slots: [u32], successors: [Successor?]) -> Verdict {
+  claim if result is :relinked(relinked) { is_relinked(image, relinked) }
+
   var imports = List<Import>(), absent = List<Text>()
-  for at, slot in module.import_slots {
-    name = image.imports[at].name
-    if successors[slot] is some(successor) {
+  for at, imported in image.imports {
+    invariant if absent.is_empty() {
+      imports.map(it => it.name) == image.imports[..at].map(it => it.name)
+    }
+
+    name = imported.name
+    if successors[import_slots[at]] is some(successor) {
       imports.push(Import { name, digest: successor.image.digest })
     } else {
       absent.push(name)
@@ -148,7 +251,7 @@ fn verdict_for(module: Attachment, successors: [Successor?]) -> Verdict {
   var links = List<Link>(), lost = Set<u32>()
   for index in 0..image.link_count() {
     link = image.link(index)
-    if successors[module.import_slots[link.from]]?.carry(link.offset) is some(offset) {
+    if successors[import_slots[link.from]]?.carry(link.offset) is some(offset) {
       links.push(Link { from: link.from, offset })
     } else {
       lost.add(link.from)
@@ -165,12 +268,12 @@ fn verdict_for(module: Attachment, successors: [Successor?]) -> Verdict {
 }
 
 fn replacement_for(
-  module: Attachment,
+  before: Contents,
   image: Frozen<Contents>,
+  import_slots: [u32],
   successors: [Successor?],
 ) -> Successor fails UpdateError {
-  before = module.contents
-  links = matching_links(module, image, successors)
+  links = matching_links(before, image, import_slots, successors)
   if image.digest == before.digest { return Successor { image } }
 
   matches = Matches(before, image, links)
@@ -188,9 +291,12 @@ fn replacement_for(
 }
 
 // Returns, for each of an old module's links, the link of its new version that leads to a match.
-fn matching_links(module: Attachment, after: Contents, successors: [Successor?]) -> List<Field?>
-    fails UpdateError {
-  before = module.contents
+fn matching_links(
+  before: Contents,
+  after: Contents,
+  import_slots: [u32],
+  successors: [Successor?],
+) -> List<Field?> fails UpdateError {
   var position_by_name = Map<Text, u32>(), positions = List<u32?>()
   for at, imported in after.imports { position_by_name[imported.name] = u32(at) }
   for at, imported in before.imports {
@@ -198,7 +304,7 @@ fn matching_links(module: Attachment, after: Contents, successors: [Successor?])
 
     // Offsets in any other version would mean nothing, and the blame could fall on an importer.
     if position is some(found)
-        and successors[module.import_slots[at]]?.image.digest != after.imports[found].digest {
+        and successors[import_slots[at]]?.image.digest != after.imports[found].digest {
       fail :not_current(imported.name, after.name)
     }
 
@@ -209,7 +315,7 @@ fn matching_links(module: Attachment, after: Contents, successors: [Successor?])
   for index in 0..after.link_count() { field_by_link[after.link(index)] = Field.of_link(index) }
   List.filled_by(before.link_count(), index => {
     link = before.link(index)
-    offset = try successors[module.import_slots[link.from]]?.match_of(link.offset)
+    offset = try successors[import_slots[link.from]]?.match_of(link.offset)
     field_by_link.get(Link { from: try positions[link.from], offset })
   })
 }

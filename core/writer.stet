@@ -191,6 +191,11 @@ pub fn Writer.finish(
 // Returns a copy of an image whose links lead to other offsets, in other versions of its imports.
 pub fn relink(image: Contents, imports: [Import], links: [Link]) -> List<u8> {
   require links.size == image.link_count()
+  claim if image.is_read_from(image.bytes) and format.has_signature(image.bytes) {
+    format.is_image_of(result, image.name, imports)
+      and format.differ_only_in_links(image.bytes, result)
+      and parts.has_links(result, image.links_start, links)
+  }
 
   var out = List<u8>()
   out.reserve_exact(image.bytes.size)

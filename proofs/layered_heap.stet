@@ -130,3 +130,7 @@ spec fn Session.holds_one_more(self, earlier: Session, module: Module, image: Im
         == earlier.attached.holds_on(slot) + if slot == module.slot { 1 } else { 0 }
     }
 }
+
+spec fn has_module(images: [Image], name: Str) -> Bool {
+  any image in images { image.name() == name }
+}
