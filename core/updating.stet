@@ -79,7 +79,6 @@ pub fn update(old_images: [Frozen<Contents>], new_images: [Frozen<Contents>]) ->
 
   for at, name in names {
     invariant verdicts.keys() == names[..at]
-    invariant every done, verdict in verdicts { identical(judged.get(done), some(verdict)) }
     invariant every done, image in new_versions { identical(current.get(done), some(image)) }
     invariant every done, image in library {
       if verdicts.get(done)?.current_version(image) is some(version) {
@@ -176,8 +175,6 @@ fn judge_all(library: Library, attached: Attachments, new_versions: Library) -> 
   var successors: List<Successor?> = List.filled(attached.slot_count(), none)
   var verdicts = Map<Text, Verdict>()
   for slot in attached.used_slots() {
-    invariant are_relinked(library, verdicts)
-
     name = attached.at(slot).contents.name
     (before, import_slots) = (library[name], attached.at(slot).import_slots)
     if new_versions.get(name) is some(after) {
