@@ -34,8 +34,8 @@ fn main() {
 }
 ```
 
-demo/main.stet is a longer example, with a folder of images and a dependency that changes. Build it
-with `stet build demo/main.stet -o tmp/demo`, and run `tmp/demo tmp/library`.
+demo/main.stet is a longer example, with a folder of images and a dependency that's updated. Build
+it with `stet build demo/main.stet -o tmp/demo`, and run `tmp/demo tmp/library`.
 
 ## The calls
 | To | Call on a Session |
@@ -66,6 +66,50 @@ with `stet build demo/main.stet -o tmp/demo`, and run `tmp/demo tmp/library`.
 The package does no input or output. `Session()` draws one random number, only to tell itself from
 other sessions. `Session.numbered(n)` takes your number instead, so it needs no grant and works in
 a parallel loop. Give each session a different one.
+
+## Updating a library
+When a module changes, attaching refuses every image that depends on it. `update(library,
+new_versions)` takes two lists of images, and finds which of those modules really need checking
+again. It changes no image and needs no session. New versions may include wholly new modules.
+
+```stet
+for name, verdict in layered_heap.update(library, [new_numbers]) {
+  match verdict {
+    :waiting(imports) => Console.print("{name} is waiting for {imports.join(", ")}")
+    :unchanged => {}
+    :recheck(imports) => Console.print("check {name} again, against {imports.join(", ")}")
+    :relinked(image) => io.save("{name}.image", image.bytes())
+  }
+}
+```
+
+A module's **current version** is the new one that you gave, or else its unchanged or relinked
+image. Each old module that you didn't replace gets the first verdict that applies. Verdicts, and
+the names in each, are in byte order.
+
+| Verdict | When |
+|-|-|
+| `waiting(imports)` | Those imports have no current version |
+| `unchanged` | Each import's current version is the one that it was sealed against |
+| `recheck(imports)` | Some of its links into those imports can't be carried over |
+| `relinked(image)` | Every link was carried over. The image is what sealing the same exports against the current versions gives |
+
+Once you've rechecked a module, repeat the update with the same old library, and add that module to
+the new versions.
+
+- **A link is carried over** to the matching object in its import's current version. Two objects
+  match if they're in modules of the same name, have the same kind, bytes and number of fields, and
+  each pair of fields holds equal integers or matching objects, cycles included. If the import
+  exported the linked object, it also has to export the match under every one of the same names.
+- **An update keeps terms, and can't know what else a checker read.** An image doesn't record that
+  its checker looked at an integer export, found that a name was absent, used a term that the
+  exports don't reach, or got an object through another module's name for it. If your checker's
+  answer depends on such things, decide for yourself when to run it again.
+- **The whole update is refused** with `named_twice` if either list has a name twice, with
+  `broken_import` if an old image's import is missing from the old library or differs from the one
+  there, and with `not_current` if a new version wasn't sealed against the current versions of its
+  imports. No answer or refusal depends on the order of either list.
+- **An update reads objects,** so `audit` a stranger's images first.
 
 ## What's proved, and what's tested
 Apart from the one that `Image.load` doesn't panic, each proof is about calls that return. Those
@@ -109,6 +153,11 @@ they use are in proofs/layered_heap.stet.
 - Only a collection detaches an image. It does so exactly if no `Module` holds the image, no root or
   surviving object points into it, and no image that stays imports it.
 
+**Proved, of updating**
+- An update gives a verdict to just the old modules that weren't replaced, in byte order.
+- Relinking an image that `seal` made keeps its name, objects and exports, byte for byte, and the
+  names of its imports. `Image.load` accepts the result. Where its links lead is only tested.
+
 That different bytes have different digests is taken on trust from SHA-256.
 
 **Only tested**
@@ -119,6 +168,10 @@ That different bytes have different digests is taken on trust from SHA-256.
   import their own name. Random sessions are compared with a model that never moves or frees
   anything. Scripts in test/ seal images on both sides of 64 MiB, and compare much larger runs with
   the answers that the package gave before it was tuned.
+- Which verdict a module gets, when an update is refused, that the lists' order doesn't matter, and
+  that a relinked image reads as the old one did and has the bytes that sealing would give. Random
+  libraries are compared with a model that builds each module again. Scripts in test/ compare 999
+  relinked modules with rebuilt ones, and update chains and cycles of a million objects.
 - Attaching, collecting and linking visit no sealed object.
 - `audit` refuses forgeries that are unsafe to read, and accepts what `seal` made.
 - Regular series of objects or links, such as aligned ranges, don't crowd sealing's hash tables.
@@ -130,6 +183,11 @@ session's, that a field exists, and that an object being changed isn't sealed. E
 mistakes is a panic. It's proved that no call leaves out the check of a reference, root or module.
 Sessions are told apart by ids of 62 bits, from which their references and roots are numbered, so
 two could only be confused if their ids fell very close together.
+
+**Checked on every update:** that the current versions can all be attached together, which is how a
+stale new version is refused. It's proved that no update leaves that out. Each object of a changed
+module is also compared with the match that was found for it, and its fields within that module have
+to lead to matches too, or else the update panics.
 
 ## Speed
 Build the benchmark with `stet build bench/library.stet -o tmp/library-bench`, and run
@@ -154,9 +212,13 @@ These times are from a noisy virtual machine with four cores, and the peak memor
 - **Roots that you leave alone cost almost nothing.** A collection doesn't trace earlier survivors
   again until you change or release one of their roots, or set a field in one of them. It still
   frees all of the garbage.
+- **An update's time is about in step with the library's size.** `tmp/library-bench 1000 update`
+  adds a lemma to the lowest module, and relinks the other 999 in 0.2 s. Each module that you
+  replace is compared in full with its old version, which takes 0.2 to 0.5 s for a million objects.
 - **Limit the time that a stranger's terms get.** Sealing's hashes have no secret key, so objects
   that are chosen to collide take time that grows with the square of their number.
 
 bench/main.stet times a few very large modules, and takes arguments such as `10 30000`.
-bench/unusual.stet times tiny sessions, large objects and roots that keep changing. slow/limits.stet
+bench/unusual.stet times tiny sessions, large objects and roots that keep changing.
+bench/updating.stet times updates of modules with as many objects as its argument. slow/limits.stet
 tries the largest image and objects. Each is built in the same way.
