@@ -1,10 +1,13 @@
 # Notes
 
 ## Open questions about the spec
-- **Must an update cope with images that `seal` didn't make?** Taken to be no, as for reading. It
-  may panic on a forgery that `audit` would refuse. One that passes `audit` can still hold two equal
-  objects, or have them out of order, and relinking doesn't put that right. The alternative is to
-  audit and reseal every module, which would cost more than sealing the library does.
+- **What should a step do if a version that was handed in earlier depends on the one that it
+  replaces?** The ticket only refuses a step for its own imports, but accepting this one would break
+  rule 11. So it's refused with `not_current`, as repeating the update would be, and `needed_by` is
+  the earlier version. To get past that, open another update without it. The alternative is to drop
+  the earlier version, and give its module a verdict again.
+- **May a step replace a version that was itself handed in, or given on opening?** Taken to be yes,
+  since it "becomes the module's current version". The alternative is to refuse it as `named_twice`.
 
 ## Rules that must always hold
 1. A collection never loses or alters anything that I can still reach from a root.
@@ -22,7 +25,11 @@
    imports.
 10. A relinked image is byte for byte what sealing the same exports against the current versions
     gives.
-11. After an update, the current versions can all be attached in one session.
+11. After an update, and after each step of an open one, the current versions can all be attached in
+    one session.
+12. Handing in the modules that need rechecking, in whichever order, gives the verdicts and images
+    that repeating the update gives.
+13. A refused step changes nothing.
 
 ## Other rules
 - An image imports only the images that its exports point into. To depend on another, export one of
@@ -43,3 +50,10 @@
 - A new version may import other modules than the old one did, even one that used to import it.
 - Only the object that a link points to has to keep its export names. The objects that it leads to
   only have to match, and any object may gain names.
+- An update needn't cope with images that `seal` didn't make. It may panic on a forgery that `audit`
+  would refuse, and relinking doesn't merge or reorder the objects of one that passes.
+- A step may replace an unchanged or a relinked module too. Its importers are then judged again from
+  their old images, so they can go back to waiting, or to unchanged.
+- A relinked verdict has changed if its image has.
+- If a step could be refused for several reasons, it names the first of its own imports that isn't
+  current. Failing that, it names the first in byte order of the new versions that it would outdate.
