@@ -15,6 +15,7 @@ import ./core/loading
 import ./core/parts { NamedTerm }
 import ./core/sealing { NamedWord }
 import ./core/space { Space }
+import ./core/stepping { Progress }
 import ./core/terms { Term, World }
 import ./core/updating
 import ./core/word { Address, Word }
@@ -174,7 +175,25 @@ pub fn update(library: [Image], new_versions: [Image]) -> Map<Text, Verdict> fai
     }
   }
 
-  found = updating.update(contents_of(library), contents_of(new_versions))
+  verdicts_of(updating.update(contents_of(library), contents_of(new_versions)).verdicts)
+}
+
+// An update that stays open, so that it can take more new versions, one at a time.
+pub type Update { progress: Progress }
+
+// Opens an update. Its verdicts, or its refusal, are those that `update` gives.
+pub fn Update.new(library: [Image], new_versions: [Image]) -> Update fails UpdateError {
+  Update { progress: Progress(contents_of(library), contents_of(new_versions)) }
+}
+
+// Returns the verdict of each old module that hasn't been replaced so far, in byte order.
+pub fn Update.verdicts(self) -> Map<Text, Verdict> { verdicts_of(@progress.verdicts()) }
+
+fn verdicts_of(found: Map<Text, updating.Verdict>) -> Map<Text, Verdict> {
+  claim result.keys() == found.keys() and every name, verdict in result {
+    found.get(name) is some(inner) and identical(verdict, Verdict.of_core(inner))
+  }
+
   var verdicts = Map<Text, Verdict>()
   for at, name in found.keys() {
     invariant verdicts.keys() == found.keys()[..at]

@@ -37,30 +37,43 @@ pub type Verdict =
 
 type Library = Map<Text, Frozen<Contents>>
 
-// Returns a verdict for each old module that has no new version, in byte order of their names.
-pub fn update(old_images: [Frozen<Contents>], new_images: [Frozen<Contents>]) -> Map<Text, Verdict>
+// All that an update has worked out.
+pub data Outcome {
+  // The old modules. Each has a later slot than its imports.
+  library: Attachments,
+  // The current version of the old module in each of those slots, if it has one.
+  successors: List<Successor?>,
+  // Each old module that has no new version has one of these.
+  verdicts: Map<Text, Verdict>,
+  // The current version of each module, old or wholly new.
+  current: Attachments,
+}
+
+// The verdicts are in byte order of their names.
+pub fn update(old_images: [Frozen<Contents>], new_images: [Frozen<Contents>]) -> Outcome
     fails UpdateError {
   claim if succeeds {
-    result.keys().strictly_sorted((a, b) => a < b) and every name: Text {
-      result.has(name) == (has_module(old_images, name) and not has_module(new_images, name))
+    result.verdicts.keys().strictly_sorted((a, b) => a < b) and every name: Text {
+      result.verdicts.has(name)
+        == (has_module(old_images, name) and not has_module(new_images, name))
     }
   }
 
   claim if succeeds {
     every image in old_images {
-      if result.get(image.name) is some(:relinked(relinked)) { is_relinked(image, relinked) }
+      if result.verdicts.get(image.name) is some(:relinked(relinked)) {
+        is_relinked(image, relinked)
+      }
     }
   }
 
   claim if succeeds {
-    any full: Attachments {
-      (every image in new_images { full.version_of(image.name) == image.digest })
-        and every image in old_images {
-          if result.get(image.name)?.current_version(image) is some(current) {
-            full.version_of(current.name) == current.digest
-          }
+    (every image in new_images { result.current.version_of(image.name) == image.digest })
+      and every image in old_images {
+        if result.verdicts.get(image.name)?.current_version(image) is some(version) {
+          result.current.version_of(version.name) == version.digest
         }
-    }
+      }
   }
 
   (library, new_versions) = (by_name(old_images), by_name(new_images))
@@ -69,7 +82,7 @@ pub fn update(old_images: [Frozen<Contents>], new_images: [Frozen<Contents>]) ->
     fail :broken_import(module, needed_by)
   }
 
-  judged = judge_all(library, attached, new_versions)
+  (judged, successors) = judge_all(library, attached, new_versions)
   var verdicts = Map<Text, Verdict>(), current = copy new_versions
   names = library.keys().filter(name => not new_versions.has(name))
   prove names.strictly_sorted((a, b) => a < b)
@@ -91,19 +104,19 @@ pub fn update(old_images: [Frozen<Contents>], new_images: [Frozen<Contents>]) ->
   }
 
   // Only a new version can be refused here, since the others were made to fit.
-  _full = attach_together(current) catch e {
+  full = attach_together(current) catch e {
     (module, needed_by) = modules_in(e)
     fail :not_current(module, needed_by)
   }
 
-  prove every image in new_images { _full.version_of(image.name) == image.digest }
+  prove every image in new_images { full.version_of(image.name) == image.digest }
   prove every image in old_images {
     if verdicts.get(image.name)?.current_version(image) is some(version) {
-      _full.version_of(version.name) == version.digest
+      full.version_of(version.name) == version.digest
     }
   }
 
-  verdicts
+  Outcome { library: attached, successors, verdicts, current: full }
 }
 
 pub spec fn has_module(images: [Frozen<Contents>], name: Str) -> Bool {
@@ -168,9 +181,12 @@ fn attach_together(library: Library) -> Attachments fails AttachError {
 }
 
 // `attached` has the old library. The verdicts come in the order that it was attached in.
-fn judge_all(library: Library, attached: Attachments, new_versions: Library) -> Map<Text, Verdict>
-    fails UpdateError {
-  claim if succeeds { are_relinked(library, result) }
+fn judge_all(
+  library: Library,
+  attached: Attachments,
+  new_versions: Library,
+) -> (Map<Text, Verdict>, List<Successor?>) fails UpdateError {
+  claim if succeeds { are_relinked(library, result.0) }
 
   var successors: List<Successor?> = List.filled(attached.slot_count(), none)
   var verdicts = Map<Text, Verdict>()
@@ -188,7 +204,7 @@ fn judge_all(library: Library, attached: Attachments, new_versions: Library) -> 
     verdicts[name] = verdict
   }
 
-  verdicts
+  (verdicts, successors)
 }
 
 fn modules_in(error: AttachError) -> (Text, Text) {
@@ -199,7 +215,7 @@ fn modules_in(error: AttachError) -> (Text, Text) {
 }
 
 // The current version of an old module.
-type Successor {
+pub type Successor {
   image: Frozen<Contents>,
   // This is none if each old object is at the offset that it had.
   matches: Matches? = none,

@@ -1,4 +1,4 @@
-import layered_heap { Image, Module, Session, Value }
+import layered_heap { Image, Module, Session, Value, Verdict }
 
 // Seals a module whose one export is named "it".
 pub fn seal_one(session: Session, name: Str, value: Value) -> Image {
@@ -34,4 +34,41 @@ pub fn library(name: Str, object_count: Size) -> Image {
   var session = Session()
   top = chain(edit session, object_count, Value.of_int(0))
   seal_one(session, name, top)
+}
+
+// Builds one module, in a session that has these images.
+pub type Author { pub session: Session, modules: Map<Text, Module> = Map() }
+
+pub fn Author.new(images: [Image] = []) -> Author {
+  var author = Author { session: Session() }
+  for image in images { author.modules[image.name()] = author.session.attach(image) }
+  author
+}
+
+pub fn Author.atom(edit self, text: Str) -> Value { @session.allocate(0, bytes: text) }
+
+pub fn Author.pair(edit self, a: Value, b: Value) -> Value { @session.allocate(1, [a, b]) }
+
+pub fn Author.find(self, module: Str, name: Str) -> Value {
+  @session.lookup(@modules[module], name) else panic("there's no such export")
+}
+
+pub fn Author.seal(self, name: Str, exports: [(Text, Value)]) -> Image {
+  @session.seal(name, Map.of_pairs(exports))
+}
+
+pub fn summary(verdicts: Map<Text, Verdict>) -> Text {
+  verdicts
+    .map((name, verdict) => match verdict {
+      :waiting(imports) => "{name} waiting ({imports.join(" ")})"
+      :unchanged => "{name} unchanged"
+      :recheck(imports) => "{name} recheck ({imports.join(" ")})"
+      :relinked(_) => "{name} relinked"
+    })
+    .join(", ")
+}
+
+pub fn relinked(verdicts: Map<Text, Verdict>, name: Str) -> Image {
+  :relinked(image) = verdicts[name] else panic("it wasn't relinked")
+  image
 }

@@ -1,26 +1,5 @@
-import layered_heap { Image, Module, Session, Value, Verdict, update }
-import ./helpers { layer }
-
-// Builds one module, in a session that has these images.
-type Author { session: Session, modules: Map<Text, Module> = Map() }
-
-fn Author.new(images: [Image] = []) -> Author {
-  var author = Author { session: Session() }
-  for image in images { author.modules[image.name()] = author.session.attach(image) }
-  author
-}
-
-fn Author.atom(edit self, text: Str) -> Value { @session.allocate(0, bytes: text) }
-
-fn Author.pair(edit self, a: Value, b: Value) -> Value { @session.allocate(1, [a, b]) }
-
-fn Author.find(self, module: Str, name: Str) -> Value {
-  @session.lookup(@modules[module], name) else panic("there's no such export")
-}
-
-fn Author.seal(self, name: Str, exports: [(Text, Value)]) -> Image {
-  @session.seal(name, Map.of_pairs(exports))
-}
+import layered_heap { Image, Session, Value, update }
+import ./helpers { Author, layer, relinked, summary }
 
 // Exports ("succ", `zero`) under each of `ones`, and an atom under each name of `atoms`.
 fn nat(
@@ -68,22 +47,6 @@ fn words() -> Image {
 fn library_on(base: Image) -> List<Image> {
   middle = sums(base)
   [base, middle, top(base, middle), side(base, middle), words()]
-}
-
-fn summary(verdicts: Map<Text, Verdict>) -> Text {
-  verdicts
-    .map((name, verdict) => match verdict {
-      :waiting(imports) => "{name} waiting ({imports.join(" ")})"
-      :unchanged => "{name} unchanged"
-      :recheck(imports) => "{name} recheck ({imports.join(" ")})"
-      :relinked(_) => "{name} relinked"
-    })
-    .join(", ")
-}
-
-fn relinked(verdicts: Map<Text, Verdict>, name: Str) -> Image {
-  :relinked(image) = verdicts[name] else panic("it wasn't relinked")
-  image
 }
 
 const all_relinked = "Side relinked, Sums relinked, Top relinked, Words unchanged"
