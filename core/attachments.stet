@@ -305,6 +305,19 @@ pub fn Attachments.detach_unneeded(edit self, is_pointed_into: [Bool]) -> List<T
   names.sorted()
 }
 
+// Detaches the image with this name, if there is one, whatever holds it has. It panics if an
+// attached image imports it.
+pub fn Attachments.remove(edit self, name: Str) {
+  claim every other: Text {
+    @version_of(other) == if other == name { none } else { (old self).version_of(other) }
+  }
+
+  slot = @slot_by_name.get(name) else return
+  if @users[slot].importers > 0 { panic("an image was removed before its importers") }
+  @users[slot].holds = 0
+  _ = @detach(slot)
+}
+
 fn Users.are_none(self) -> Bool { @holds == 0 and @importers == 0 }
 
 spec fn lists_unneeded(

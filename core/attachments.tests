@@ -1,3 +1,5 @@
+import sim
+import tasks
 import ./format { Link }
 import ./writer { Writer }
 
@@ -46,4 +48,26 @@ test "a forged image that imports one module twice is detached along with it" {
   for slot in slots { attached.let_go(slot) }
   expect attached.detach_unneeded([false, true]).is_empty()
   expect attached.detach_unneeded([false, false]) == ["A", "B"] and attached.names().is_empty()
+}
+
+test "an image that's removed makes way for another version, and its imports stay" {
+  a = image("A", 1)
+  var attached = Attachments()
+  for it in [a, image("B", 1, [a]), image("B", 1, [a])] { _ = attached.attach(it) }
+  attached.remove("C")
+  attached.remove("B")
+  expect attached.names() == ["A"]
+  attached.remove("A")
+  _ = attached.attach(image("A", 2))
+  expect attached.version_of("A") == image("A", 2).digest
+}
+
+test "an image can't be removed from under its importer" {
+  sim.allow_panics(1)
+  expect tasks.isolated(() => {
+    a = image("A", 1)
+    var attached = Attachments()
+    for it in [a, image("B", 1, [a])] { _ = attached.attach(it) }
+    attached.remove("A")
+  }) fails tasks.StopReport { .. }
 }
