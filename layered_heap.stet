@@ -189,6 +189,15 @@ pub fn Update.new(library: [Image], new_versions: [Image]) -> Update fails Updat
 // Returns the verdict of each old module that hasn't been replaced so far, in byte order.
 pub fn Update.verdicts(self) -> Map<Text, Verdict> { verdicts_of(@progress.verdicts()) }
 
+// Makes this image its module's current version, whether that's an old module or a wholly new one.
+// It returns the other modules' verdicts that this changed, in byte order.
+//
+// It fails with `not_current`, and changes nothing, if the image wasn't sealed against the current
+// versions of its imports, or if an earlier new version depends on the one that it would replace.
+pub fn Update.hand_in(edit self, image: Image) -> Map<Text, Verdict> fails UpdateError {
+  verdicts_of(@progress.hand_in(image.contents))
+}
+
 fn verdicts_of(found: Map<Text, updating.Verdict>) -> Map<Text, Verdict> {
   claim result.keys() == found.keys() and every name, verdict in result {
     found.get(name) is some(inner) and identical(verdict, Verdict.of_core(inner))

@@ -164,6 +164,8 @@ pub fn Attachments.at(self, slot: u32) -> read Attachment {
 
 pub fn Attachments.slot_count(self) -> Size { @slots.size }
 
+pub fn Attachments.slot_of(self, name: Str) -> u32? { @slot_by_name.get(name) }
+
 pub fn Attachments.used_slots(self) -> List<u32> { @slot_by_name.values() }
 
 pub fn Attachments.names(self) -> List<Text> { @slot_by_name.keys().sorted() }

@@ -199,7 +199,7 @@ fn judge_all(
     }
 
     verdict = verdict_for(before, import_slots, successors)
-    if verdict.current_version(before) is some(image) { successors[slot] = Successor { image } }
+    if verdict.current_version(before) is some(image) { successors[slot] = Successor(image) }
 
     verdicts[name] = verdict
   }
@@ -223,6 +223,9 @@ pub type Successor {
   renamed: Set<u32> = Set(),
 }
 
+// This is for an image that has each old object at the offset that it had.
+pub fn Successor.new(take image: Frozen<Contents>) -> Successor { Successor { image } }
+
 fn Successor.match_of(self, offset: u32) -> u32? {
   if @matches is some(matches) { matches.get(offset) } else { offset }
 }
@@ -241,7 +244,7 @@ pub fn Verdict.current_version(self, old_image: Frozen<Contents>) -> Frozen<Cont
 }
 
 // `successors` has the current version of the old module in each slot, if it has one.
-fn verdict_for(image: Contents, import_slots: [u32], successors: [Successor?]) -> Verdict {
+pub fn verdict_for(image: Contents, import_slots: [u32], successors: [Successor?]) -> Verdict {
   claim if result is :relinked(relinked) { is_relinked(image, relinked) }
 
   var imports = List<Import>(), absent = List<Text>()
@@ -280,14 +283,14 @@ fn verdict_for(image: Contents, import_slots: [u32], successors: [Successor?]) -
   :relinked(Frozen.of(relinked))
 }
 
-fn replacement_for(
+pub fn replacement_for(
   before: Contents,
   image: Frozen<Contents>,
   import_slots: [u32],
   successors: [Successor?],
 ) -> Successor fails UpdateError {
   links = matching_links(before, image, import_slots, successors)
-  if image.digest == before.digest { return Successor { image } }
+  if image.digest == before.digest { return Successor(image) }
 
   matches = Matches(before, image, links)
   var renamed = Set<u32>()

@@ -1,5 +1,5 @@
-import layered_heap { Image, Update, Value }
-import ./helpers { Author, summary }
+import layered_heap { Image, Update, Value, Verdict }
+import ./helpers { Author, relinked, summary }
 
 fn atom_module(module: Str, name: Str, text: Str) -> Image {
   var author = Author()
@@ -70,4 +70,76 @@ test "opening is refused as an update is" {
   expect Update(library, [base, base]) fails :named_twice("Nat")
   expect Update(library[1..2], []) fails :broken_import("Nat", "Sums")
   expect Update(library, [base, original()["Sums"]]) fails :not_current("Nat", "Sums")
+}
+
+const at_the_end = "Far relinked, Side relinked, Words unchanged"
+
+fn are_rebuilt(verdicts: Map<Text, Verdict>) -> Bool {
+  ["Far", "Side"].all(name => relinked(verdicts, name).bytes() == rebuilt()[name].bytes())
+}
+
+test "each step returns the verdicts that it changed" {
+  var update = opened()
+  changed = update.hand_in(rebuilt()["Sums"])
+  expect summary(changed) == "Both waiting (Odd), Far relinked, Side relinked"
+  expect are_rebuilt(changed)
+  expect summary(update.hand_in(rebuilt()["Odd"])) == "Both recheck (Odd)"
+  expect update.hand_in(rebuilt()["Both"]).is_empty()
+  expect summary(update.verdicts()) == at_the_end and are_rebuilt(update.verdicts())
+}
+
+test "the steps can come in the other order" {
+  var update = opened()
+  expect summary(update.hand_in(rebuilt()["Odd"])) == "Both waiting (Sums)"
+  changed = update.hand_in(rebuilt()["Sums"])
+  expect summary(changed) == "Both recheck (Odd), Far relinked, Side relinked"
+  expect are_rebuilt(changed)
+}
+
+test "a stale or an early version is refused, and the update goes on" {
+  var update = opened()
+  expect update.hand_in(original()["Sums"]) fails :not_current("Nat", "Sums")
+  expect summary(update.verdicts()) == on_opening
+  _ = update.hand_in(rebuilt()["Odd"])
+  expect update.hand_in(rebuilt()["Both"]) fails :not_current("Sums", "Both")
+  _ = update.hand_in(rebuilt()["Sums"])
+  expect update.hand_in(rebuilt()["Both"]).is_empty()
+  expect summary(update.verdicts()) == at_the_end and are_rebuilt(update.verdicts())
+}
+
+test "a waiting module can be replaced by one that doesn't need its imports" {
+  var update = opened()
+  expect update.hand_in(atom_module("Both", "pair", "none")).is_empty()
+  expect summary(update.hand_in(rebuilt()["Sums"])) == "Far relinked, Side relinked"
+}
+
+test "a wholly new module has to come before its importer" {
+  words = original()["Words"]
+  extra = numbered("Extra", "e", [words], "a", 1)
+  odd = numbered("Odd", "three", [words, extra], "e", 3)
+  var update = opened()
+  expect update.hand_in(odd) fails :not_current("Extra", "Odd")
+  expect update.hand_in(extra).is_empty()
+  expect summary(update.hand_in(odd)) == "Both waiting (Sums)"
+}
+
+test "a module that's waiting for the same imports isn't among the changes" {
+  var update = opened()
+  expect summary(update.hand_in(built("0", plus: "add")["Sums"]))
+    == "Both waiting (Odd), Side recheck (Sums)"
+  expect update.verdicts()["Far"] is :waiting(imports) and imports == ["Side"]
+}
+
+fn stack_on(base: Image, used: Str) -> List<Image> {
+  middle = numbered("Sums", "two", [base], used, 2)
+  [base, middle, alias("Top", "goal", [base, middle], "two")]
+}
+
+test "a link to another object at the same offset is no match" {
+  var author = Author()
+  (a, b) = (author.atom("a"), author.atom("b"))
+  newer = stack_on(author.seal("Nat", [("a", a), ("b", b)]), "a")
+  var update = Update(stack_on(atom_module("Nat", "b", "b"), "b"), newer[..2])
+  expect summary(update.verdicts()) == "Top recheck (Sums)"
+  expect update.hand_in(newer[2]).is_empty() and update.verdicts().is_empty()
 }
