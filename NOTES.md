@@ -56,4 +56,5 @@
   their old images, so they can go back to waiting, or to unchanged.
 - A relinked verdict has changed if its image has.
 - If a step could be refused for several reasons, it names the first of its own imports that isn't
-  current. Failing that, it names the first in byte order of the new versions that it would outdate.
+  current. Failing that, it names the first in byte order of the earlier new versions that import
+  its module, either directly or through unchanged and relinked ones.

@@ -143,3 +143,43 @@ test "a link to another object at the same offset is no match" {
   expect summary(update.verdicts()) == "Top recheck (Sums)"
   expect update.hand_in(newer[2]).is_empty() and update.verdicts().is_empty()
 }
+
+test "an unchanged module can be replaced, and put back" {
+  var update = Update(original().values(), [])
+  expect summary(update.hand_in(rebuilt()["Nat"]))
+    == "Both waiting (Odd Sums), Far waiting (Side), Odd recheck (Nat), Side waiting (Sums), "
+      + "Sums recheck (Nat)"
+  expect summary(update.verdicts()) == on_opening
+  expect summary(update.hand_in(original()["Nat"]))
+    == "Both unchanged, Far unchanged, Odd unchanged, Side unchanged, Sums unchanged"
+}
+
+test "handing in the current version only takes its verdict away" {
+  var update = opened()
+  side = relinked(update.hand_in(rebuilt()["Sums"]), "Side")
+  for image in [side, side, original()["Words"]] { expect update.hand_in(image).is_empty() }
+  expect summary(update.verdicts()) == "Both waiting (Odd), Far relinked, Odd recheck (Nat)"
+}
+
+test "a module that's relinked again is among the changes, with its newer image" {
+  var update = opened()
+  _ = update.hand_in(rebuilt()["Sums"])
+  shorter = atom_module("Sums", "plus", "+")
+  changed = update.hand_in(shorter)
+  expect summary(changed) == "Far relinked, Side relinked"
+  expect relinked(changed, "Side").bytes() == numbered("Side", "op", [shorter], "plus", 0).bytes()
+}
+
+test "a step can't outdate an earlier new version, even through a relinked module" {
+  var update = opened()
+  for name in ["Sums", "Far"] { _ = update.hand_in(rebuilt()[name]) }
+  standing = summary(update.verdicts())
+  expect update.hand_in(atom_module("Sums", "plus", "+")) fails :not_current("Side", "Far")
+  expect update.hand_in(atom_module("Side", "op", "")) fails :not_current("Side", "Far")
+  expect update.hand_in(original()["Nat"]) fails :not_current("Nat", "Sums")
+  expect summary(update.verdicts()) == standing
+
+  // Once Far is replaced by a version that imports nothing, it's no longer in the way.
+  expect update.hand_in(atom_module("Far", "f", "")).is_empty()
+  expect summary(update.hand_in(atom_module("Sums", "plus", "add"))) == "Side recheck (Sums)"
+}

@@ -1,7 +1,7 @@
 // Compares updates of random libraries with a slow model, which is written from the rules of an
 // update. It reads images through sessions, and relinks a module by building it again.
 import codec
-import layered_heap { Image, Session, Small, Value, Verdict, update }
+import layered_heap { Image, Session, Small, Update, Value, Verdict, update }
 import random { Rng }
 
 // What a module is built from.
@@ -323,5 +323,148 @@ test "whatever is mixed up, order doesn't matter, and the current versions can b
     }
 
     expect session.attached_names() == current.map(image => Text(image.name())).sorted()
+  }
+}
+
+// Works out the verdicts from scratch for these new versions, by going over every module until
+// nothing more can be attached. Returns false if that leaves out one of the new versions.
+fn Case.start_over(edit self, new_versions: [Image]) -> Bool {
+  @after = Shelf()
+  @new_versions = copy new_versions
+  @verdicts = Map()
+  others = @before.images.keys().filter(name => new_versions.all(it => it.name() != name))
+  loop {
+    count = @after.images.size
+    for image in new_versions {
+      if not @after.images.has(image.name()) {
+        @after.add(image) catch _ {}
+      }
+    }
+
+    for name in others {
+      if not @after.images.has(name) { @judge(name) }
+    }
+
+    if @after.images.size == count { break }
+  }
+
+  new_versions.all(image => @after.images.has(image.name()))
+}
+
+// Few modules lack a current version, so this favors them.
+fn Case.random_name(self, edit rng: Rng) -> Text {
+  names = @before.images.keys()
+  if rng.choice(names.filter(it => not @after.images.has(it))) is some(name) and rng.chance(0.5) {
+    return name
+  }
+
+  if rng.chance(0.1) { "wholly new" } else { names[rng.below(names.size)] }
+}
+
+// Seals another version of a module, against the current versions that don't depend on it.
+fn Case.next_version(self, edit rng: Rng, name: Str) -> Image {
+  var shelf = Shelf(), source = Source {}, lost = Set<Text>()
+  for other, image in @after.images {
+    if other != name {
+      shelf.add(image) catch _ {}
+    }
+  }
+
+  if @before.images.has(name) and rng.chance(0.7) {
+    source = carried_source(@before, name, shelf, edit lost)
+  }
+
+  for _ in 0..rng.below(5) { change(edit rng, edit source, shelf) }
+  shelf.seal(name, source)
+}
+
+fn lines_of(verdicts: Map<Text, Verdict>) -> List<Text> {
+  verdicts.map((name, verdict) => "{name}: {describe(verdict)}")
+}
+
+fn Case.lines(self) -> List<Text> {
+  lines_of(Map.of(@verdicts.keys().sorted(), name => (name, @verdicts[name])))
+}
+
+fn refusal_of(edit open: Update, image: Image) -> (Text, Text) {
+  _ = open.hand_in(image) catch :not_current(module, needed_by) { return (module, needed_by) }
+  panic("the step wasn't refused")
+}
+
+// Takes random steps, with fresh images and with ones that were current earlier, and compares each
+// with the model and with a repeated update. It counts the kinds of step in `counts`.
+fn take_random_steps(edit rng: Rng, edit counts: Map<Text, Int>) {
+  var case = Case(edit rng)
+  library = case.before.images.values()
+  if rng.chance(0.5) { expect case.start_over([]) }
+  var open = Update(library, case.new_versions), seen = copy library
+  for _ in 0..12 {
+    seen.extend(case.after.images.values())
+    image = if rng.chance(0.7) {
+      name = case.random_name(edit rng)
+      case.next_version(edit rng, name)
+    } else {
+      seen[rng.below(seen.size)]
+    }
+
+    (earlier, earlier_lines) = (copy case.new_versions, case.lines())
+    kind = if case.verdicts.get(image.name()) is some(it) { describe(it) } else { "new" }
+    new_versions = earlier.filter(it => it.name() != image.name()) + [image]
+    if case.start_over(new_versions) {
+      changed = lines_of(open.hand_in(image))
+      expect changed == case.lines().filter(line => not earlier_lines.has(line))
+      expect lines_of(update(library, new_versions)) == case.lines()
+      counts.increment(kind.cut(' ').0)
+    } else {
+      expect update(library, new_versions) fails :not_current(_, _)
+      is_stale = not case.after.images.has(image.name())
+      (module, needed_by) = refusal_of(edit open, image)
+      expect (needed_by == image.name()) == is_stale
+      expect new_versions.any(it => it.name() == needed_by and it.imports().has(module))
+      expect case.start_over(earlier)
+      counts.increment(if is_stale { "stale" } else { "in the way" })
+    }
+
+    expect lines_of(open.verdicts()) == case.lines()
+  }
+}
+
+test "each step of an open update does what the model and a repeated update do" (seed: u64) {
+  var rng = random.new(seed), counts = Map<Text, Int>()
+  take_random_steps(edit rng, edit counts)
+}
+
+test "the random steps replace each kind of module, and are refused for each reason" {
+  var rng = random.new(1), counts = Map<Text, Int>()
+  for _ in 0..200 { take_random_steps(edit rng, edit counts) }
+  expect counts.size == 7 and counts.all((_, count) => count >= 40)
+}
+
+// Hands in a new version of each module that needs rechecking, until none does. A module's new
+// version depends only on its name and on the current versions of its old imports.
+fn recheck_all(edit case: Case, edit order: Rng) -> List<Text> {
+  library = case.before.images.values()
+  var open = Update(library, case.new_versions)
+  loop {
+    due = case.verdicts.filter((_, verdict) => verdict is :recheck(_)).keys()
+    name = order.choice(due) else return lines_of(open.verdicts())
+    var lost = Set<Text>()
+    source = carried_source(case.before, name, case.after, edit lost)
+    image = case.after.seal(name, source)
+    _ = open.hand_in(image)
+    expect case.start_over(case.new_versions + [image])
+    expect lines_of(open.verdicts()) == lines_of(update(library, case.new_versions))
+  }
+}
+
+test "rechecking to the end gives the same library in any order" (seed: u64) {
+  var order = random.new(seed)
+  for stream in 0..5 {
+    var first_rng = random.stream(seed, stream), second_rng = random.stream(seed, stream)
+    var first = Case(edit first_rng), second = Case(edit second_rng)
+    expect recheck_all(edit first, edit order) == recheck_all(edit second, edit order)
+    expect first.before.images.all((name, _) => {
+      first.after.images[name].bytes() == second.after.images[name].bytes()
+    })
   }
 }
