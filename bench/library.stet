@@ -3,7 +3,7 @@
 // job took to standard error.
 import codec
 import io
-import layered_heap { Image, Module, Root, Session, Value }
+import layered_heap { Image, Module, Root, Session, Update, Value }
 import random { Rng }
 import sha256
 import unix { Stderr }
@@ -135,6 +135,8 @@ type Run {
   checksum: Int = 0,
   // This gives the lowest module one more lemma, which comes first and so moves its other objects.
   has_new_lemma: Bool = false,
+  // This gives the lowest module other theorems, so that all the rest need rechecking.
+  has_other_theorems: Bool = false,
 }
 
 // Does the work of one file in a fresh session. Returns its image, and the modules that it opened.
@@ -150,7 +152,8 @@ fn Run.make_module(
   })
 
   @watch.lap("attach")
-  var author = Author { rng: random.stream(3, number), imported: [] }
+  seed: u64 = if @has_other_theorems and number == 0 { 4 } else { 3 }
+  var author = Author { rng: random.stream(seed, number), imported: [] }
   counts = imports.map(theorem_count)
   for _ in 0..if modules.is_empty() { 0 } else { lookups_per_module } {
     at = author.rng.below(modules.size)
@@ -288,15 +291,58 @@ fn run_update(module_count: Size) {
   report_time("update", elapsed)
 }
 
+// Replaces every module, once after a lemma is added and once after the lowest theorems change.
+fn run_steps(module_count: Size) {
+  watch = Stopwatch { last: Clock.monotonic() }
+  var first = Run { watch }
+  library = first.build(module_count).values()
+  var second = Run { watch, has_new_lemma: true }, third = Run { watch, has_other_theorems: true }
+  compare_steps("added", library, second.build(module_count).values())
+  compare_steps("changed", library, third.build(module_count).values())
+}
+
+// Hands in the new versions one by one, and expects that to take at most twice as long as a single
+// update. A busy machine can slow just one of the two, so it has three tries.
+fn compare_steps(what: Str, library: [Image], new_versions: [Image]) {
+  for _ in 0..3 {
+    start = Clock.monotonic()
+    _ = layered_heap.update(library, new_versions)
+    middle = Clock.monotonic()
+    rechecks = hand_in_all(library, new_versions)
+    (at_once, in_steps) = (middle - start, Clock.monotonic() - middle)
+    report_time("{what}, at once", at_once)
+    report_time("{what}, in steps", in_steps)
+    if in_steps <= at_once * 2 {
+      return Console.print("{what}: {rechecks} of {new_versions.size} modules needed rechecking")
+    }
+  }
+
+  panic("the steps took over twice as long as a single update")
+}
+
+// Returns how many of the modules needed rechecking.
+fn hand_in_all(library: [Image], new_versions: [Image]) -> Int {
+  var update = Update(library, []), rechecks = 0
+  for image in new_versions {
+    rechecks += update.hand_in(image).count((_, verdict) => verdict is :recheck(_))
+  }
+
+  if not update.verdicts().is_empty() { panic("a module that was handed in still has a verdict") }
+  rechecks
+}
+
 fn report_time(job: Str, total: Duration) {
   milliseconds = (total.float_seconds() * 1000.0).to_fixed(1)
   _ = Stderr.write("{job.pad_end(24)}{milliseconds.pad_start(9)} ms\n")
 }
 
 fn main() -> u8 {
-  [first, second] = Env.args() else return io.report(2, "usage: library MODULES (CHECKS | update)")
-  if second == "update" and first.to_int() is some(modules) and 1 <= modules <= 1 << 20 {
-    run_update(modules)
+  [first, second] =
+    Env.args() else return io.report(2, "usage: library MODULES (CHECKS | update | steps)")
+  if (second == "update" or second == "steps")
+      and first.to_int() is some(modules)
+      and 1 <= modules <= 1 << 20 {
+    if second == "update" { run_update(modules) } else { run_steps(modules) }
     return 0
   }
 

@@ -1,7 +1,7 @@
 // Updates libraries whose shapes could make the time grow faster than the size. It takes a number
 // of objects, prints how long each update took, and panics if any verdict is wrong.
 import io
-import layered_heap { Image, Session, Value, Verdict }
+import layered_heap { Image, Session, Update, Value, Verdict }
 
 // How the changed module's objects are joined. Unless they're numbered, all but the first look
 // alike.
@@ -47,9 +47,13 @@ fn users_of(base: Image, count: Size, user_count: Size) -> List<Image> {
 fn timed_update(what: Str, library: [Image], new_versions: [Image]) -> Map<Text, Verdict> {
   start = Clock.monotonic()
   verdicts = layered_heap.update(library, new_versions)
+  report_time(what, start)
+  verdicts
+}
+
+fn report_time(what: Str, start: MonotonicTime) {
   milliseconds = ((Clock.monotonic() - start).float_seconds() * 1000.0).to_fixed(1)
   Console.print("{what.pad_end(24)}{milliseconds.pad_start(9)} ms")
-  verdicts
 }
 
 fn expect_relinked(verdicts: Map<Text, Verdict>, rebuilt: [Image]) {
@@ -105,12 +109,70 @@ fn update_tall_stack(height: Size) {
   expect_relinked(timed_update("tall stack", library, rebuilt[..1]), rebuilt[1..])
 }
 
+// Each step makes just one other module need rechecking, so it mustn't visit all the rest.
+fn recheck_tall_stack(height: Size) {
+  library = stack_on([base_of(:chain, 1, "old", false)], height)
+  rebuilt = stack_on([base_of(:chain, 1, "new", false)], height)
+  start = Clock.monotonic()
+  var update = Update(library, rebuilt[..1])
+  for at in 1..height {
+    changed = update.hand_in(rebuilt[at])
+    if changed.size != 1 or changed[rebuilt[at + 1].name()] is not :recheck(_) {
+      panic("a step didn't make just the next module need rechecking")
+    }
+  }
+
+  report_time("tall stack, in steps", start)
+}
+
+// One step relinks every other module, and the next puts them all back. The last module imports all
+// the others, so it mustn't be judged again for each.
+fn step_under_tall_stack(height: Size) {
+  library = with_roof(stack_on([base_of(:chain, 1, "old", false)], height))
+  rebuilt = with_roof(stack_on([base_of(:chain, 1, "old", true)], height))
+  start = Clock.monotonic()
+  var update = Update(library, [])
+  expect_relinked(update.hand_in(rebuilt[0]), rebuilt[1..])
+  if update.hand_in(library[0]).count((_, verdict) => verdict is :unchanged) != height + 1 {
+    panic("putting the old version back didn't leave every module unchanged")
+  }
+
+  report_time("tall stack, and back", start)
+}
+
+fn with_roof(images: [Image]) -> List<Image> {
+  var session = Session()
+  tops = images.map(image => {
+    module = session.attach(image)
+    session.lookup(module, "it") else panic("the export is missing")
+  })
+
+  roof = session.allocate(3, tops)
+  images + [session.seal("Roof", Map.of_pairs([("it", roof)]))]
+}
+
+// Every module imports the base, and each is handed in with no other verdict changing.
+fn recheck_many_users(count: Size) {
+  (base, changed) = (base_of(:chain, count, "old", false), base_of(:chain, count, "new", false))
+  (library, rebuilt) = ([base] + users_of(base, count, count), users_of(changed, count, count))
+  start = Clock.monotonic()
+  var update = Update(library, [changed])
+  for image in rebuilt {
+    if not update.hand_in(image).is_empty() { panic("a step changed an unrelated verdict") }
+  }
+
+  report_time("many users, in steps", start)
+}
+
 fn main() -> u8 {
   [argument] = Env.args() else return io.report(2, "usage: updating OBJECTS")
   if argument.to_int() is some(count) and 100 <= count <= layered_heap.max_fields {
     for shape in Shape.all { update_one_module(shape, count) }
     update_many_links(count)
     update_tall_stack(count / 10)
+    recheck_tall_stack(count / 10)
+    step_under_tall_stack(count / 10)
+    recheck_many_users(count / 10)
     return 0
   }
 
