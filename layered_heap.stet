@@ -183,11 +183,29 @@ pub type Update { progress: Progress }
 
 // Opens an update. Its verdicts, or its refusal, are those that `update` gives.
 pub fn Update.new(library: [Image], new_versions: [Image]) -> Update fails UpdateError {
+  claim if succeeds {
+    every image in new_versions { result.version_of(image.name()) == image.digest() }
+  }
+
+  claim if succeeds {
+    every name: Text {
+      (result.verdict_of(name) is not none)
+        == (has_module(library, name) and not has_module(new_versions, name))
+    }
+  }
+
+  claim if succeeds and every image in library { image.is_well_formed() } { result.is_sound() }
+
   Update { progress: Progress(contents_of(library), contents_of(new_versions)) }
 }
 
 // Returns the verdict of each old module that hasn't been replaced so far, in byte order.
-pub fn Update.verdicts(self) -> Map<Text, Verdict> { verdicts_of(@progress.verdicts()) }
+pub fn Update.verdicts(self) -> Map<Text, Verdict> {
+  claim result.keys().strictly_sorted((a, b) => a < b)
+  claim every name: Text { result.get(name) == @verdict_of(name) }
+
+  verdicts_of(@progress.verdicts())
+}
 
 // Makes this image its module's current version, whether that's an old module or a wholly new one.
 // It returns the other modules' verdicts that this changed, in byte order.
@@ -195,6 +213,36 @@ pub fn Update.verdicts(self) -> Map<Text, Verdict> { verdicts_of(@progress.verdi
 // It fails with `not_current`, and changes nothing, if the image wasn't sealed against the current
 // versions of its imports, or if an earlier new version depends on the one that it would replace.
 pub fn Update.hand_in(edit self, image: Image) -> Map<Text, Verdict> fails UpdateError {
+  claim if fails { identical(self, old self) }
+  claim if succeeds {
+    (every needed in image.contents.imports { (old self).version_of(needed.name) == needed.digest })
+      and @version_of(image.name()) == image.digest()
+      and @verdict_of(image.name()) is none
+  }
+
+  // A caller who only looks at what the steps return misses nothing.
+  claim if succeeds {
+    result.keys().strictly_sorted((a, b) => a < b) and every name: Text {
+      result.get(name)
+        == if @verdict_of(name) == (old self).verdict_of(name) { none } else { @verdict_of(name) }
+    }
+  }
+
+  // No other module gains or loses a verdict, and no other new version stops being current.
+  claim every name: Text {
+    name == image.name() or (@verdict_of(name) is none) == ((old self).verdict_of(name) is none)
+  }
+
+  claim every name: Text {
+    if name != image.name()
+        and @verdict_of(name) is none
+        and (old self).version_of(name) is some(digest) {
+      @version_of(name) == digest
+    }
+  }
+
+  claim if (old self).is_sound() { @is_sound() }
+
   verdicts_of(@progress.hand_in(image.contents))
 }
 

@@ -6,36 +6,113 @@
 import sorted { SortedMap }
 import ./attachments { Attachments }
 import ./contents { Contents }
-import ./updating { Outcome, Successor, UpdateError, Verdict }
+import ./format { Digest }
+import ./updating { Library, Outcome, Successor, UpdateError, Verdict }
 
-// The first four fields are an Outcome's, though the verdicts are in no particular order.
+// The first five fields are an Outcome's, though the verdicts are in no particular order.
 pub type Progress {
-  library: Attachments,
+  library: Library,
+  attached: Attachments,
   successors: List<Successor?>,
   verdicts: Map<Text, Verdict>,
   current: Attachments,
   importers: Importers,
 }
 
+pub spec fn Progress.verdict_of(self, name: Str) -> Verdict? { @verdicts.get(name) }
+
+pub spec fn Progress.version_of(self, name: Str) -> Digest? { @current.version_of(name) }
+
+// Each unchanged or relinked image is attached along with the other current versions.
+pub spec fn Progress.is_sound(self) -> Bool {
+  is_sealed(@library)
+    and every name, verdict in @verdicts { fits(name, verdict, @library, @current) }
+}
+
+spec fn is_sealed(library: Library) -> Bool {
+  every name, image in library {
+    image.name == name and image.is_read_from(image.bytes) and format.has_signature(image.bytes)
+  }
+}
+
+spec fn fits(name: Str, verdict: Verdict, library: Library, current: Attachments) -> Bool {
+  library.get(name) is some(before)
+    and (if verdict is :relinked(after) { updating.is_relinked(before, after) })
+    and if verdict.current_version(before) is some(image) {
+      current.version_of(name) == image.digest
+    }
+}
+
 pub fn Progress.new(old_images: [Frozen<Contents>], new_images: [Frozen<Contents>]) -> Progress
     fails UpdateError {
-  Outcome { library, successors, verdicts, current } = updating.update(old_images, new_images)
+  claim if succeeds and every image in old_images {
+    image.is_read_from(image.bytes) and format.has_signature(image.bytes)
+  } {
+    result.is_sound()
+  }
+
+  claim if succeeds {
+    every image in new_images { result.version_of(image.name) == image.digest }
+  }
+
+  claim if succeeds {
+    every name: Text {
+      (result.verdict_of(name) is not none)
+        == (updating.has_module(old_images, name) and not updating.has_module(new_images, name))
+    }
+  }
+
+  Outcome { library, attached, successors, verdicts, current } =
+    updating.update(old_images, new_images)
   var importers = Importers {}
   for image in new_images { importers.add(image) }
   for image in old_images {
     if verdicts.has(image.name) { importers.add(image) }
   }
 
-  Progress { library, successors, verdicts, current, importers }
+  Progress { library, attached, successors, verdicts, current, importers }
 }
 
 pub fn Progress.verdicts(self) -> Map<Text, Verdict> {
+  claim result.keys().strictly_sorted((a, b) => a < b)
+  claim every name: Text { result.get(name) == @verdict_of(name) }
+
   Map.of(@verdicts.keys().sorted(), name => (name, @verdicts[name]))
 }
 
 // Returns the other modules' verdicts that have changed, in byte order.
 pub fn Progress.hand_in(edit self, image: Frozen<Contents>) -> Map<Text, Verdict>
     fails UpdateError {
+  claim if fails { identical(self, old self) }
+  claim if succeeds {
+    every needed in image.imports { (old self).version_of(needed.name) == needed.digest }
+  }
+
+  claim if succeeds {
+    @version_of(image.name) == image.digest and @verdict_of(image.name) is none
+  }
+
+  claim if succeeds {
+    result.keys().strictly_sorted((a, b) => a < b) and every name: Text {
+      result.get(name)
+        == if @verdict_of(name) == (old self).verdict_of(name) { none } else { @verdict_of(name) }
+    }
+  }
+
+  claim every name: Text {
+    name == image.name or (@verdict_of(name) is none) == ((old self).verdict_of(name) is none)
+  }
+
+  claim every name: Text {
+    if name != image.name
+        and @verdict_of(name) is none
+        and (old self).version_of(name) is some(digest) {
+      @version_of(name) == digest
+    }
+  }
+
+  claim if (old self).is_sound() { @is_sound() }
+
   for needed in image.imports {
     if @current.version_of(needed.name) != needed.digest {
       fail :not_current(needed.name, image.name)
@@ -48,28 +125,25 @@ pub fn Progress.hand_in(edit self, image: Frozen<Contents>) -> Map<Text, Verdict
   }
 
   dependents = @dependents_of(image.name)
-  if @library.slot_of(image.name) is some(slot) {
-    before = @library.at(slot)
-    @successors[slot] =
-      updating.replacement_for(before.contents, image, before.import_slots, @successors)
+  if @attached.slot_of(image.name) is some(slot) {
+    (before, import_slots) = (@library[image.name], @attached.at(slot).import_slots)
+    @successors[slot] = updating.replacement_for(before, image, import_slots, @successors)
   }
 
   // Nothing is refused from here on.
-  var pending = Pending()
-  for name in reverse dependents {
-    @current.remove(name)
-    @successors[@old_slot(name)] = none
-    @add_importers(name, edit pending)
-  }
-
+  @withdraw(dependents)
   @replace(image)
-  @add_importers(image.name, edit pending)
-  @record(@judge(pending))
+  importers = @importers.of(image.name) + dependents.flat_map(name => @importers.of(name))
+  @record(@judge(dependents + importers))
 }
 
 // Returns the modules whose current versions depend on this one's, each after its imports. It fails
 // if one of them is a new version, since only an old image can be relinked.
 fn Progress.dependents_of(self, module: Str) -> List<Text> fails UpdateError {
+  claim if succeeds {
+    every name in result { @verdicts.has(name) }
+  }
+
   var found = Set<Text>(), unvisited: List<Text> = [module], conflicts = List<(Text, Text)>()
   while unvisited.pop() is some(name) {
     for importer in @importers.of(name) {
@@ -85,10 +159,31 @@ fn Progress.dependents_of(self, module: Str) -> List<Text> fails UpdateError {
   found.keys().sorted_by(name => @old_slot(name))
 }
 
+// Takes away these modules' current versions, starting from the last.
+fn Progress.withdraw(edit self, modules: [Text]) {
+  claim identical(@library, old @library) and identical(@verdicts, old @verdicts)
+  claim every name: Text {
+    modules.has(name) or @version_of(name) == (old self).version_of(name)
+  }
+
+  for name in reverse modules {
+    @current.remove(name)
+    @successors[@old_slot(name)] = none
+  }
+}
+
 // Puts a new version in place of its module's verdict, or of an earlier new version.
 fn Progress.replace(edit self, image: Frozen<Contents>) {
+  claim identical(@library, old @library)
+  claim @version_of(image.name) == image.digest and @verdict_of(image.name) is none
+  claim every name: Text {
+    name == image.name
+      or (@version_of(name) == (old self).version_of(name)
+        and identical(@verdict_of(name), (old self).verdict_of(name)))
+  }
+
   if @verdicts.swap_remove(image.name) is not none {
-    @importers.remove(@library.at(@old_slot(image.name)).contents)
+    @importers.remove(@library[image.name])
   } else if @current.slot_of(image.name) is some(slot) {
     @importers.remove(@current.at(slot).contents)
   }
@@ -101,22 +196,61 @@ fn Progress.replace(edit self, image: Frozen<Contents>) {
 // The names of some old modules that have to be judged again, by their slots.
 type Pending = SortedMap<u32, Text>
 
-fn Progress.add_importers(self, module: Str, edit pending: Pending) {
-  for importer in @importers.of(module) { _ = pending.put(@old_slot(importer), importer) }
+spec fn Progress.is_pending(self, name: Str, pending: Pending) -> Bool {
+  @attached.slot_of(name) is some(slot) and pending.get(slot) == name
+}
+
+fn Progress.add_pending(self, modules: [Text], edit pending: Pending) {
+  proved require pending.is_valid()
+  claim pending.is_valid() and every name: Text {
+    if modules.has(name) or @is_pending(name, old pending) { @is_pending(name, pending) }
+  }
+
+  for at, module in modules {
+    invariant pending.is_valid() and every name: Text {
+      if modules[..at].has(name) or @is_pending(name, old pending) { @is_pending(name, pending) }
+    }
+
+    _ = pending.put(@old_slot(module), module)
+  }
 }
 
 // Judges these modules, none of which has a current version, and the importers of any that get one.
 // It goes in order of their slots, so each is judged once, after all of its imports.
-fn Progress.judge(edit self, take pending: Pending) -> Map<Text, Verdict> {
-  var judged = Map<Text, Verdict>()
+fn Progress.judge(edit self, modules: [Text]) -> Map<Text, Verdict> {
+  claim identical(@library, old @library) and identical(@verdicts, old @verdicts)
+  claim every name: Text {
+    if (old self).version_of(name) is some(digest) { @version_of(name) == digest }
+  }
+
+  claim every name in modules { result.has(name) }
+  claim if is_sealed(@library) {
+    every name, verdict in result { fits(name, verdict, @library, @current) }
+  }
+
+  var judged = Map<Text, Verdict>(), pending = Pending()
+  @add_pending(modules, edit pending)
   while pending.pop_first() is some(entry) {
+    invariant identical(@library, old @library)
+      and identical(@verdicts, old @verdicts)
+      and identical(@attached, old @attached)
+    invariant every name: Text {
+      if (old self).version_of(name) is some(digest) { @version_of(name) == digest }
+    }
+
+    invariant pending.is_valid()
+    invariant every name in modules { judged.has(name) or @is_pending(name, pending) }
+    invariant if is_sealed(@library) {
+      every name, verdict in judged { fits(name, verdict, @library, @current) }
+    }
+
     (slot, name) = (entry.key, entry.value)
-    before = @library.at(slot)
-    verdict = updating.verdict_for(before.contents, before.import_slots, @successors)
-    if verdict.current_version(before.contents) is some(image) {
+    before = @library[name]
+    verdict = updating.verdict_for(before, @attached.at(slot).import_slots, @successors)
+    if verdict.current_version(before) is some(image) {
       make_current(edit @current, image)
       @successors[slot] = Successor(image)
-      @add_importers(name, edit pending)
+      @add_pending(@importers.of(name), edit pending)
     }
 
     judged[name] = verdict
@@ -127,8 +261,38 @@ fn Progress.judge(edit self, take pending: Pending) -> Map<Text, Verdict> {
 
 // Stores these verdicts, and returns those that differ from what was there, in byte order.
 fn Progress.record(edit self, judged: Map<Text, Verdict>) -> Map<Text, Verdict> {
+  claim identical(@library, old @library) and identical(@current, old @current)
+  claim result.keys().strictly_sorted((a, b) => a < b)
+  claim every name: Text {
+    @verdicts.has(name) == (old @verdicts).has(name)
+      and @verdicts.get(name) == (judged.get(name) else (old @verdicts).get(name))
+      and result.get(name)
+        == if @verdicts.get(name) == (old @verdicts).get(name) { none } else { @verdicts.get(name) }
+  }
+
   var changed = Map<Text, Verdict>()
-  for name in judged.keys().sorted() {
+  names = judged.keys().sorted()
+  prove names.strictly_sorted((a, b) => a < b)
+  prove every name: Text { names.has(name) == judged.has(name) }
+  for at, name in names {
+    invariant identical(@library, old @library) and identical(@current, old @current)
+    invariant changed.keys().strictly_sorted((a, b) => a < b)
+    invariant every done in changed.keys() {
+      every later in names[at..] { done < later }
+    }
+
+    invariant every other: Text {
+      @verdicts.has(other) == (old @verdicts).has(other)
+        and @verdicts.get(other)
+          == if names[..at].has(other) { judged.get(other) } else { (old @verdicts).get(other) }
+        and changed.get(other)
+          == if @verdicts.get(other) == (old @verdicts).get(other) {
+            none
+          } else {
+            @verdicts.get(other)
+          }
+    }
+
     if judged[name] == @verdicts[name] { continue }
     @verdicts[name] = judged[name]
     changed[name] = judged[name]
@@ -138,7 +302,7 @@ fn Progress.record(edit self, judged: Map<Text, Verdict>) -> Map<Text, Verdict> 
 }
 
 fn Progress.old_slot(self, name: Str) -> u32 {
-  @library.slot_of(name) else panic("only an old module has a verdict")
+  @attached.slot_of(name) else panic("only an old module has a verdict")
 }
 
 fn make_current(edit current: Attachments, image: Frozen<Contents>) {

@@ -35,12 +35,13 @@ pub type Verdict =
   | recheck(imports: List<Text>)
   | relinked(image: Frozen<Contents>)
 
-type Library = Map<Text, Frozen<Contents>>
+pub type Library = Map<Text, Frozen<Contents>>
 
 // All that an update has worked out.
 pub data Outcome {
-  // The old modules. Each has a later slot than its imports.
-  library: Attachments,
+  library: Library,
+  // The same old modules. Each has a later slot than its imports.
+  attached: Attachments,
   // The current version of the old module in each of those slots, if it has one.
   successors: List<Successor?>,
   // Each old module that has no new version has one of these.
@@ -74,6 +75,11 @@ pub fn update(old_images: [Frozen<Contents>], new_images: [Frozen<Contents>]) ->
           result.current.version_of(version.name) == version.digest
         }
       }
+  }
+
+  claim if succeeds {
+    (every image in old_images { identical(result.library.get(image.name), some(image)) })
+      and every name: Text { result.library.has(name) == has_module(old_images, name) }
   }
 
   (library, new_versions) = (by_name(old_images), by_name(new_images))
@@ -116,7 +122,7 @@ pub fn update(old_images: [Frozen<Contents>], new_images: [Frozen<Contents>]) ->
     }
   }
 
-  Outcome { library: attached, successors, verdicts, current: full }
+  Outcome { library, attached, successors, verdicts, current: full }
 }
 
 pub spec fn has_module(images: [Frozen<Contents>], name: Str) -> Bool {

@@ -134,3 +134,15 @@ spec fn Session.holds_one_more(self, earlier: Session, module: Module, image: Im
 spec fn has_module(images: [Image], name: Str) -> Bool {
   any image in images { image.name() == name }
 }
+
+spec fn Update.verdict_of(self, name: Str) -> Verdict? {
+  Verdict.of_core(try @progress.verdict_of(name))
+}
+
+// Returns the digest of a module's current version. Those are all kept in one Attachments, so by
+// its claims, each was sealed against the others.
+spec fn Update.version_of(self, name: Str) -> [u8; 32]? { @progress.version_of(name) }
+
+// If a module is unchanged or relinked, `version_of` gives that very image's digest. A relinked one
+// has the old image's name, objects and exports.
+spec fn Update.is_sound(self) -> Bool { @progress.is_sound() }
