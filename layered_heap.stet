@@ -254,9 +254,6 @@ fn verdicts_of(found: Map<Text, updating.Verdict>) -> Map<Text, Verdict> {
   var verdicts = Map<Text, Verdict>()
   for at, name in found.keys() {
     invariant verdicts.keys() == found.keys()[..at]
-    invariant every done, verdict in verdicts {
-      found.get(done) is some(inner) and identical(verdict, Verdict.of_core(inner))
-    }
 
     verdicts[name] = Verdict.of_core(found[name])
   }

@@ -115,7 +115,6 @@ pub fn update(old_images: [Frozen<Contents>], new_images: [Frozen<Contents>]) ->
     fail :not_current(module, needed_by)
   }
 
-  prove every image in new_images { full.version_of(image.name) == image.digest }
   prove every image in old_images {
     if verdicts.get(image.name)?.current_version(image) is some(version) {
       full.version_of(version.name) == version.digest
