@@ -8,6 +8,10 @@
   the earlier version, and give its module a verdict again.
 - **May a step replace a version that was itself handed in, or given on opening?** Taken to be yes,
   since it "becomes the module's current version". The alternative is to refuse it as `named_twice`.
+- **Does the limit on the steps' time cover a library in which every module was edited?** Taken to
+  be no. If each of the 1,000 gains a lemma, each step has to return a newly relinked image of all
+  that depends on it, and that takes nine times as long as a single update. The alternative is for a
+  step to say `relinked` without the image, which would be made when it's asked for.
 
 ## Rules that must always hold
 1. A collection never loses or alters anything that I can still reach from a root.

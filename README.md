@@ -94,9 +94,6 @@ the names in each, are in byte order.
 | `recheck(imports)` | Some of its links into those imports can't be carried over |
 | `relinked(image)` | Every link was carried over. The image is what sealing the same exports against the current versions gives |
 
-Once you've rechecked a module, repeat the update with the same old library, and add that module to
-the new versions.
-
 - **A link is carried over** to the matching object in its import's current version. Two objects
   match if they're in modules of the same name, have the same kind, bytes and number of fields, and
   each pair of fields holds equal integers or matching objects, cycles included. If the import
@@ -110,6 +107,44 @@ the new versions.
   there, and with `not_current` if a new version wasn't sealed against the current versions of its
   imports. No answer or refusal depends on the order of either list.
 - **An update reads objects,** so `audit` a stranger's images first.
+
+### Rechecking to the end
+`Update(library, new_versions)` opens an update that you can go on with. It has the same verdicts
+and refusals as `update`, and `verdicts()` returns them as they stand. `hand_in(image)` makes one
+more new version current, of an old module or a wholly new one. That module then has no verdict, and
+you get back the other verdicts that changed, in byte order.
+
+Here `shelf` has the library's images by name, and `check` is your checker, which seals a module
+against the images on the shelf.
+
+```stet
+fn recheck_library(edit shelf: Map<Text, Image>, edited: Image) {
+  var update = Update(shelf.values(), [edited])
+  shelf[edited.name()] = edited
+  var changes = update.verdicts(), due = List<Text>()
+  loop {
+    for name, verdict in changes {
+      match verdict {
+        :waiting(_) | :unchanged => {}
+        :recheck(_) => due.push(name)
+        :relinked(image) => shelf[name] = image
+      }
+    }
+
+    next = due.pop() else return
+    shelf[next] = check(next, shelf)
+    changes = update.hand_in(shelf[next])
+  }
+}
+```
+
+- **A step gives what repeating `update` would,** with that image among the new versions. A verdict
+  has changed even if only its names or its image have.
+- **A step is refused** with `not_current` if the image wasn't sealed against the current versions
+  of its imports. It's also refused if an earlier new version depends on the version that it would
+  replace, and then `needed_by` is that earlier one. A refused step changes nothing.
+- **Verdicts only know the old images' imports.** If checking a module needs another one that has no
+  current version yet, put it off until that one has.
 
 ## What's proved, and what's tested
 Apart from the one that `Image.load` doesn't panic, each proof is about calls that return. Those
@@ -157,6 +192,10 @@ they use are in proofs/layered_heap.stet.
 - An update gives a verdict to just the old modules that weren't replaced, in byte order.
 - Relinking an image that `seal` made keeps its name, objects and exports, byte for byte, and the
   names of its imports. `Image.load` accepts the result. Where its links lead is only tested.
+- An open update has verdicts for just the old modules that haven't been replaced so far. A step
+  returns exactly the other modules' verdicts that it changed. Both come in byte order.
+- A refused step changes nothing. An accepted one was sealed against the current versions of its
+  imports, becomes current, and leaves every other module's new version current.
 
 That different bytes have different digests is taken on trust from SHA-256.
 
@@ -172,6 +211,8 @@ That different bytes have different digests is taken on trust from SHA-256.
   that a relinked image reads as the old one did and has the bytes that sealing would give. Random
   libraries are compared with a model that builds each module again. Scripts in test/ compare 999
   relinked modules with rebuilt ones, and update chains and cycles of a million objects.
+- That a step gives the verdicts and images of a repeated update, in whichever order, and is refused
+  just when that would be. Random steps are compared with both `update` and the model.
 - Attaching, collecting and linking visit no sealed object.
 - `audit` refuses forgeries that are unsafe to read, and accepts what `seal` made.
 - Regular series of objects or links, such as aligned ranges, don't crowd sealing's hash tables.
@@ -184,10 +225,11 @@ mistakes is a panic. It's proved that no call leaves out the check of a referenc
 Sessions are told apart by ids of 62 bits, from which their references and roots are numbered, so
 two could only be confused if their ids fell very close together.
 
-**Checked on every update:** that the current versions can all be attached together, which is how a
-stale new version is refused. It's proved that no update leaves that out. Each object of a changed
-module is also compared with the match that was found for it, and its fields within that module have
-to lead to matches too, or else the update panics.
+**Checked on every update and every step:** that the current versions can all be attached together,
+which is how a stale new version is refused. It's proved that no update or step leaves that out, for
+images that `seal` made. Each object of a changed module is also compared with the match that was
+found for it, and its fields within that module have to lead to matches too, or else the call
+panics.
 
 ## Speed
 Build the benchmark with `stet build bench/library.stet -o tmp/library-bench`, and run
@@ -215,10 +257,17 @@ These times are from a noisy virtual machine with four cores, and the peak memor
 - **An update's time is about in step with the library's size.** `tmp/library-bench 1000 update`
   adds a lemma to the lowest module, and relinks the other 999 in 0.2 s. Each module that you
   replace is compared in full with its old version, which takes 0.2 to 0.5 s for a million objects.
+- **A step compares one module, and only visits the verdicts that it may change.** After the lowest
+  module's theorems change, `tmp/library-bench 1000 steps` hands in all 1,000 in 8 to 10 s, and a
+  single update that replaces them all takes about as long. If each is just what relinking gave, the
+  steps take 0.1 s. test/steps.sh fails if they take over twice as long as the single update.
+- **If you've edited many modules, give them all on opening.** A step that replaces a current
+  version relinks all that depends on it, to return those images. With a lemma added to every one of
+  the 1,000 modules, handing them in one by one takes 70 s, against 8 s at once.
 - **Limit the time that a stranger's terms get.** Sealing's hashes have no secret key, so objects
   that are chosen to collide take time that grows with the square of their number.
 
 bench/main.stet times a few very large modules, and takes arguments such as `10 30000`.
 bench/unusual.stet times tiny sessions, large objects and roots that keep changing.
-bench/updating.stet times updates of modules with as many objects as its argument. slow/limits.stet
+bench/updating.stet times updates and steps, with as many objects as its argument. slow/limits.stet
 tries the largest image and objects. Each is built in the same way.

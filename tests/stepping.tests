@@ -183,3 +183,39 @@ test "a step can't outdate an earlier new version, even through a relinked modul
   expect update.hand_in(atom_module("Far", "f", "")).is_empty()
   expect summary(update.hand_in(atom_module("Sums", "plus", "add"))) == "Side recheck (Sums)"
 }
+
+// Stands for a checker, and seals a module against the images on the shelf.
+fn check(name: Str, shelf: Map<Text, Image>) -> Image {
+  match name {
+    "Sums" => sums(shelf["Nat"], "+")
+    "Odd" => numbered("Odd", "three", [shelf["Nat"]], "one", 3)
+    "Both" => both([shelf["Nat"], shelf["Sums"], shelf["Odd"]])
+    else => panic("this module doesn't need rechecking")
+  }
+}
+
+// This is the loop in README.md.
+fn recheck_library(edit shelf: Map<Text, Image>, edited: Image) {
+  var update = Update(shelf.values(), [edited])
+  shelf[edited.name()] = edited
+  var changes = update.verdicts(), due = List<Text>()
+  loop {
+    for name, verdict in changes {
+      match verdict {
+        :waiting(_) | :unchanged => {}
+        :recheck(_) => due.push(name)
+        :relinked(image) => shelf[name] = image
+      }
+    }
+
+    next = due.pop() else return
+    shelf[next] = check(next, shelf)
+    changes = update.hand_in(shelf[next])
+  }
+}
+
+test "the README's loop ends with the library that a rebuild gives" {
+  var shelf = original()
+  recheck_library(edit shelf, rebuilt()["Nat"])
+  expect rebuilt().all((name, image) => shelf[name].bytes() == image.bytes())
+}
