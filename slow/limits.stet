@@ -80,8 +80,14 @@ fn above(images: [Image]) -> Image {
   session.seal("Above", exports_of(exported[images.size - 1]))
 }
 
+// Tries both a single update and a step of an open one.
 fn relinks_to(library: [Image], new_version: Image, rebuilt: Image) -> Bool {
-  verdicts = layered_heap.update(library, [new_version])
+  if not has_relinked(layered_heap.update(library, [new_version]), rebuilt) { return false }
+  var update = layered_heap.Update(library, [])
+  has_relinked(update.hand_in(new_version), rebuilt)
+}
+
+fn has_relinked(verdicts: Map<Text, layered_heap.Verdict>, rebuilt: Image) -> Bool {
   verdicts[rebuilt.name()] is :relinked(image) and image.digest() == rebuilt.digest()
 }
 
