@@ -307,17 +307,20 @@ pub fn Attachments.detach_unneeded(edit self, is_pointed_into: [Bool]) -> List<T
   names.sorted()
 }
 
-// Detaches the image with this name, if there is one, whatever holds it has. It panics if an
-// attached image imports it.
+// Detaches the image with this name, if there is one, whatever holds it has.
 pub fn Attachments.remove(edit self, name: Str) {
+  require not @is_imported(name)
   claim every other: Text {
     @version_of(other) == if other == name { none } else { (old self).version_of(other) }
   }
 
   slot = @slot_by_name.get(name) else return
-  if @users[slot].importers > 0 { panic("an image was removed before its importers") }
   @users[slot].holds = 0
   _ = @detach(slot)
+}
+
+pub fn Attachments.is_imported(self, name: Str) -> Bool {
+  @slot_by_name.get(name) is some(slot) and @users[slot].importers > 0
 }
 
 fn Users.are_none(self) -> Bool { @holds == 0 and @importers == 0 }
