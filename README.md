@@ -106,7 +106,8 @@ the names in each, are in byte order.
   `broken_import` if an old image's import is missing from the old library or differs from the one
   there, and with `not_current` if a new version wasn't sealed against the current versions of its
   imports. No answer or refusal depends on the order of either list.
-- **An update reads objects,** so `audit` a stranger's images first.
+- **An update is only for images that `seal` made.** It may panic on a forgery, even one that passes
+  `audit`.
 
 ### Rechecking to the end
 `Update(library, new_versions)` opens an update that you can go on with. It has the same verdicts
@@ -147,29 +148,28 @@ fn recheck_library(edit shelf: Map<Text, Image>, edited: Image) {
   current version yet, put it off until that one has.
 
 ## What's proved, and what's tested
-Apart from the one that `Image.load` doesn't panic, each proof is about calls that return. Those
-about working objects and sealing take it that a session is only given its own values and roots,
-which is checked at run time. The claims are on the calls in layered_heap.stet, and the words that
-they use are in proofs/layered_heap.stet.
+Only `Image.load` is proved never to panic. The other proofs say what's true when a call returns.
+They assume that a session is only given its own values and roots, which is checked at run time.
+That different bytes have different digests is taken on trust from SHA-256. The claims are on the
+calls in layered_heap.stet, and the words that they use are in proofs/layered_heap.stet.
 
 **Proved, of the working heap**
 - An object reads back as it was allocated, or as `set_field` last left it. A root holds what it was
   last given. No call makes or changes any other object or root, except that `collect` moves them.
-- The references that a call returns are live. Only a collection ends one, and one that has ended
-  never becomes live again.
+- No call returns an expired reference. Only a collection makes one expire, and then it stays
+  expired.
 - After a collection, whichever fields you follow from a root lead to the same kinds, bytes,
-  integers and sealed objects as before, and two paths meet just if they did before. That includes
-  cycles, and the survivors that are left in place.
+  integers and sealed objects as before, even around cycles. A shared object is still shared, and
+  separate objects are still separate.
 - A collection frees every object that no root reaches.
 
 **Proved, of sealing**
-- If the exports reach no cycle, the image is byte for byte the one that FORMAT.md gives for them,
+- If no export reaches a cycle, the image is byte for byte the one that FORMAT.md describes,
   at any size. So equal exports give the same bytes, the imports are just the images that are
   pointed into, and no sealed object is copied.
-- If the exports reach no cycle, what you read is what you exported. `lookup` finds each export and
-  no other name, and `kind`, `field_count`, `field` and `bytes` give what was there, down to the
-  objects of imports. Each of those is read at the offset that it had, in an image with the name and
-  the digest that it had.
+- If no export reaches a cycle, what you read is what you exported. `lookup` finds each export and
+  no other name, and `kind`, `field_count`, `field` and `bytes` give what was there. What pointed
+  into an import still leads to the same place, in the same version of that import.
 - Cycles or not, `Image.load` accepts what `seal` made, and gives the same image again.
 - No export, and no field of a sealed object, is ever a working object, whatever bytes the image
   has. No call changes or replaces an attached image.
@@ -179,34 +179,38 @@ they use are in proofs/layered_heap.stet.
   signature and end in the digest of the rest. It accepts all such bytes whose header and manifest
   follow FORMAT.md, with the name and the imports that are written there.
 - An attached image's imports are always attached too, with the digests that it recorded, and so are
-  theirs. `attach` succeeds exactly when that allows it, and no other version of the image is
-  attached. A refusal changes nothing.
+  theirs. `attach` succeeds exactly when the image's imports are attached in those versions, and no
+  other version of the image itself is. A refusal changes nothing.
 - `attach_with_imports` attaches the image and all that it depends on, with those digests, or else
   changes nothing. It succeeds if the images that are attached and those that `find` gives fit
-  together. These are proved with each `find` in the demo and the benchmarks, and not for every
-  possible one. That it succeeds is only proved where `find` has no effects.
+  together. This is proved for the `find` functions in this project, and not for yours. That it
+  succeeds is only proved for those that do no input or output.
 - Only a collection detaches an image. It does so exactly if no `Module` holds the image, no root or
   surviving object points into it, and no image that stays imports it.
 
 **Proved, of updating**
-- An update gives a verdict to just the old modules that weren't replaced, in byte order.
-- Relinking an image that `seal` made keeps its name, objects and exports, byte for byte, and the
-  names of its imports. `Image.load` accepts the result. Where its links lead is only tested.
-- An open update has verdicts for just the old modules that haven't been replaced so far. A step
-  returns exactly the other modules' verdicts that it changed. Both come in byte order.
-- A refused step changes nothing. An accepted one was sealed against the current versions of its
-  imports, becomes current, and leaves every other module's new version current.
 
-That different bytes have different digests is taken on trust from SHA-256.
+These proofs cover the bookkeeping. It's only tested that a verdict is the right one, that a
+relinked image's links lead to the right objects, and that a good update or step is accepted.
+- Each old module has a verdict until it's replaced, and no other module has one. Verdicts come in
+  byte order.
+- Relinking an image that `seal` made keeps its name, objects and exports, byte for byte, and the
+  names of its imports. `Image.load` accepts the result.
+- A step returns exactly the other modules' verdicts that it changed. That it changes all those that
+  it should is only tested.
+- A refused step changes nothing.
+- A step only accepts an image that was sealed against the current versions of its imports. The
+  image becomes current, and other modules' new versions stay current. That a module doesn't count
+  as current while it's waiting or needs rechecking is only tested.
 
 **Only tested**
-- Sealing exports that reach a cycle: that they read back, that equal ones give the same bytes, and
-  that the right imports are recorded. Random graphs are built in scrambled ways, and their images
-  are compared with those of a plain sealer, with short and long headers.
-- That proper calls do return, and that `seal` refuses just the images that are too large or would
-  import their own name. Random sessions are compared with a model that never moves or frees
-  anything. Scripts in test/ seal images on both sides of 64 MiB, and compare much larger runs with
-  the answers that the package gave before it was tuned.
+- Sealing a module in which even one export reaches a cycle: that its exports read back, that equal
+  ones give the same bytes, and that the right imports are recorded. Random graphs are built in
+  scrambled ways, and their images are compared with a plain sealer's, for small and large objects.
+- That a correct call doesn't panic or hang, and that `seal` refuses just the images that are too
+  large or would import their own name. Random sessions are compared with a model that never moves
+  or frees anything. Scripts in test/ seal images on both sides of 64 MiB, and compare much larger
+  runs with the answers that the package gave before it was tuned.
 - Which verdict a module gets, when an update is refused, that the lists' order doesn't matter, and
   that a relinked image reads as the old one did and has the bytes that sealing would give. Random
   libraries are compared with a model that builds each module again. Scripts in test/ compare 999
@@ -222,14 +226,14 @@ That different bytes have different digests is taken on trust from SHA-256.
 **Checked on every call:** that a reference hasn't expired, that a reference, root or module is this
 session's, that a field exists, and that an object being changed isn't sealed. Each of those
 mistakes is a panic. It's proved that no call leaves out the check of a reference, root or module.
-Sessions are told apart by ids of 62 bits, from which their references and roots are numbered, so
-two could only be confused if their ids fell very close together.
+That the check tells sessions apart is only tested. It relies on their ids of 62 bits being far
+apart, which is all but certain. But if you give two sessions the same number, one's reference may
+read the wrong object in the other, with no panic.
 
 **Checked on every update and every step:** that the current versions can all be attached together,
 which is how a stale new version is refused. It's proved that no update or step leaves that out, for
-images that `seal` made. Each object of a changed module is also compared with the match that was
-found for it, and its fields within that module have to lead to matches too, or else the call
-panics.
+images that `seal` made. Each match that's found in a changed module is also checked, and a wrong
+one is a panic. That check trusts the matches that were found in the module's imports.
 
 ## Speed
 Build the benchmark with `stet build bench/library.stet -o tmp/library-bench`, and run
