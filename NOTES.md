@@ -1,17 +1,7 @@
 # Notes
 
 ## Open questions about the spec
-- **What should a step do if a version that was handed in earlier depends on the one that it
-  replaces?** The ticket only refuses a step for its own imports, but accepting this one would break
-  rule 11. So it's refused with `not_current`, as repeating the update would be, and `needed_by` is
-  the earlier version. To get past that, open another update without it. The alternative is to drop
-  the earlier version, and give its module a verdict again.
-- **May a step replace a version that was itself handed in, or given on opening?** Taken to be yes,
-  since it "becomes the module's current version". The alternative is to refuse it as `named_twice`.
-- **Does the limit on the steps' time cover a library in which every module was edited?** Taken to
-  be no. If each of the 1,000 gains a lemma, each step has to return a newly relinked image of all
-  that depends on it, and that takes nine times as long as a single update. The alternative is for a
-  step to say `relinked` without the image, which would be made when it's asked for.
+None.
 
 ## Rules that must always hold
 1. A collection never loses or alters anything that I can still reach from a root.
@@ -58,6 +48,8 @@
   would refuse, and relinking doesn't merge or reorder the objects of one that passes.
 - A step may replace an unchanged or a relinked module too. Its importers are then judged again from
   their old images, so they can go back to waiting, or to unchanged.
+- A module may be handed in again, whether its earlier new version came in a step or on opening.
+- No limit on the steps' time covers a library in which every module was edited.
 - A relinked verdict has changed if its image has.
 - If a step could be refused for several reasons, it names the first of its own imports that isn't
   current. Failing that, it names the first in byte order of the earlier new versions that import

@@ -1,4 +1,4 @@
-import layered_heap { Image, Module, Session, Value, Verdict }
+import layered_heap { Image, Module, Session, Small, Value, Verdict }
 
 // Seals a module whose one export is named "it".
 pub fn seal_one(session: Session, name: Str, value: Value) -> Image {
@@ -55,6 +55,21 @@ pub fn Author.find(self, module: Str, name: Str) -> Value {
 
 pub fn Author.seal(self, name: Str, exports: [(Text, Value)]) -> Image {
   @session.seal(name, Map.of_pairs(exports))
+}
+
+// Seals a Nat that exports an atom with these bytes as t, and "f" as f.
+pub fn nat_with(bytes_of_t: Str) -> Image {
+  var author = Author()
+  (t, f) = (author.atom(bytes_of_t), author.atom("f"))
+  author.seal("Nat", [("t", t), ("f", f)])
+}
+
+// Seals a module that exports the pair of an import's export and a number. That import is the last
+// of `below`.
+pub fn numbered(module: Str, name: Str, below: [Image], used: Str, n: Small) -> Image {
+  var author = Author(below)
+  pair = author.pair(author.find(below[below.size - 1].name(), used), Value.of_int(n))
+  author.seal(module, [(name, pair)])
 }
 
 pub fn summary(verdicts: Map<Text, Verdict>) -> Text {

@@ -1,5 +1,5 @@
 import layered_heap { Image, Update, Value, Verdict }
-import ./helpers { Author, relinked, summary }
+import ./helpers { Author, nat_with, numbered, relinked, summary }
 
 fn atom_module(module: Str, name: Str, text: Str) -> Image {
   var author = Author()
@@ -12,14 +12,6 @@ fn nat(zero: Str) -> Image {
   (head, argument) = (author.atom("succ"), author.atom(zero))
   one = author.pair(head, argument)
   author.seal("Nat", [("one", one)])
-}
-
-// Seals a module that exports the pair of an import's export and a number. That import is the last
-// of `below`.
-fn numbered(module: Str, name: Str, below: [Image], used: Str, n: layered_heap.Small) -> Image {
-  var author = Author(below)
-  pair = author.pair(author.find(below[below.size - 1].name(), used), Value.of_int(n))
-  author.seal(module, [(name, pair)])
 }
 
 fn sums(base: Image, plus: Str) -> Image {
@@ -182,6 +174,29 @@ test "a step can't outdate an earlier new version, even through a relinked modul
   // Once Far is replaced by a version that imports nothing, it's no longer in the way.
   expect update.hand_in(atom_module("Far", "f", "")).is_empty()
   expect summary(update.hand_in(atom_module("Sums", "plus", "add"))) == "Side recheck (Sums)"
+}
+
+// Returns Nat, Odd, Sums and Both. The last imports the middle two, and they import Nat.
+fn diamond_on(base: Image) -> List<Image> {
+  (odd, middle) = (numbered("Odd", "o", [base], "t", 1), numbered("Sums", "s", [base], "t", 2))
+  var author = Author([base, odd, middle])
+  b = author.pair(author.find("Odd", "o"), author.find("Sums", "s"))
+  [base, odd, middle, author.seal("Both", [("b", b)])]
+}
+
+fn numbered_with_c(module: Str, name: Str, n: layered_heap.Small) -> Image {
+  var author = Author([nat_with("t")])
+  (pair, c) = (author.pair(author.find("Nat", "t"), Value.of_int(n)), author.atom("c"))
+  author.seal(module, [(name, pair), ("c", c)])
+}
+
+test "a refusal names the same earlier version, whichever was handed in first" {
+  var update = Update(diamond_on(nat_with("t")), [])
+  var edited = [numbered_with_c("Odd", "o", 1), numbered_with_c("Sums", "s", 2)]
+  if each(false, true) { edited.reverse() }
+  for image in edited { _ = update.hand_in(image) }
+  expect update.hand_in(nat_with("true")) fails :not_current("Nat", "Odd")
+  expect summary(update.verdicts()) == "Both relinked, Nat unchanged"
 }
 
 // Stands for a checker, and seals a module against the images on the shelf.
