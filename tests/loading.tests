@@ -1,5 +1,5 @@
 import layered_heap { Image, Session }
-import ./helpers { export_of, layer }
+import ./helpers { export_of, layer, nat_with, numbered }
 
 // Top imports Left and Right, and they both import Base.
 fn diamond() -> (Image, Map<Text, Image>) {
@@ -59,4 +59,24 @@ test "images from different builds that import each other are refused" {
   a = layer("A", "a", [layer("B", "b")])
   var session = Session()
   expect session.attach_with_imports(a, _ => b) fails :changed("B", "A")
+}
+
+fn user_of(nat: Image) -> Image { numbered("User", "u", [nat], "t", 1) }
+
+// Returns the words of the refusal, if there is one.
+fn answer_to(edit session: Session, image: Image, offered: Image) -> Text {
+  _ = session.attach_with_imports(image, _ => offered) catch e { return "{e}" }
+  "accepted"
+}
+
+const another_version = "User was sealed against another version of Nat"
+
+test "a closed version is used until a collection, and the refusal blames neither side" {
+  (old_nat, new_nat) = (nat_with("t"), nat_with("true"))
+  var session = Session()
+  session.close(session.attach(old_nat))
+  expect answer_to(edit session, user_of(new_nat), new_nat) == another_version
+  session.collect()
+  expect answer_to(edit session, user_of(old_nat), new_nat) == another_version
+  expect answer_to(edit session, user_of(new_nat), new_nat) == "accepted"
 }
