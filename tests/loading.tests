@@ -80,3 +80,19 @@ test "a closed version is used until a collection, and the refusal blames neithe
   expect answer_to(edit session, user_of(old_nat), new_nat) == another_version
   expect answer_to(edit session, user_of(new_nat), new_nat) == "accepted"
 }
+
+type Presence = held | closed | collected
+
+test "an image has to fit the attached version, or else the offered one, whichever is newer" {
+  versions = [nat_with("t"), nat_with("true")]
+  (attached, offered, wanted) = (each(0..2), each(0..2), each(0..2))
+  presence = each(Presence.all)
+  var session = Session()
+  module = session.attach(versions[attached])
+  if presence != :held { session.close(module) }
+  if presence == :collected { session.collect() }
+
+  used = if presence == :collected { offered } else { attached }
+  expect answer_to(edit session, user_of(versions[wanted]), versions[offered])
+    == if used == wanted { "accepted" } else { another_version }
+}
