@@ -28,8 +28,6 @@ None.
 ## Other rules
 - An image imports only the images that its exports point into. To depend on another, export one of
   its objects.
-- A session has at most one version of each module's name. To switch versions, let go of the old one
-  and collect first.
 - Sealing is refused if the image would depend, however indirectly, on one with its own name, since
   no session could attach it.
 - A module's name is part of its image, so the same exports under two names give different bytes.

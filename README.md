@@ -55,6 +55,11 @@ it with `stet build demo/main.stet -o tmp/demo`, and run `tmp/demo tmp/library`.
 - **An image is detached** by the first collection at which no `Module` holds it, nothing live points
   into it, and no image that stays imports it. `is_collection_due` only looks at the working heap,
   so to get a closed image's memory back, call `collect` yourself.
+- **An attached version is used ahead of any that you offer, even once it's closed.** A session has
+  one version of each module, and `attach_with_imports` only asks `find` for those that it lacks. So
+  "User was sealed against another version of Nat" may mean that either one is out of date. To
+  switch versions, close each `Module` of the old one and of the images that depend on it, release
+  the roots that lead into any of them, and call `collect`. Or start a new session.
 - **Equal exports give the same bytes,** however they were allocated or shared, and however their
   cycles are unrolled. An imported object is equal only to itself. FORMAT.md describes the bytes.
 - **`Image.load` hashes the bytes,** so damage is refused. A hash can't show who made an image, and

@@ -677,6 +677,8 @@ pub fn Session.attach(edit self, image: Image) -> Module fails AttachError {
 
 // Attaches an image, along with all that it depends on. It calls `find` once with the name of each
 // of those that isn't attached yet. If any is missing or has changed, it attaches nothing.
+//
+// An attached version is used ahead of any that `find` has, even once it's closed.
 pub fn Session.attach_with_imports<E>(
   edit self,
   image: Image,

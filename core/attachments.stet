@@ -13,7 +13,8 @@ pub AttachError is Shown {
   fn text(self) -> Text {
     match self {
       :missing(module, needed_by) => "{needed_by} imports {module}, which is missing"
-      :changed(module, needed_by) => "{module} has changed since {needed_by} was sealed"
+      // Nothing says which of the two versions is newer.
+      :changed(module, needed_by) => "{needed_by} was sealed against another version of {module}"
       :name_taken(module) => "another version of {module} is attached"
     }
   }

@@ -21,6 +21,6 @@ test "the demo's sessions share their images, until one changes" {
     "the goal is still (odd (succ zero))",
     "sealed Numbers: 3 objects, 123 bytes",
     "Sums needs rechecking against Numbers",
-    "refused: Numbers has changed since Sums was sealed",
+    "refused: Sums was sealed against another version of Numbers",
   ]
 }
