@@ -124,7 +124,15 @@ Here `shelf` has the library's images by name, and `check` is your checker, whic
 against the images on the shelf.
 
 ```stet
-fn recheck_library(edit shelf: Map<Text, Image>, edited: Image) {
+import local/layered_heap { Image, Update }
+
+pub type Shelf = Map<Text, Image>
+
+pub fn recheck_library<E>(
+  edit shelf: Shelf,
+  edited: Image,
+  check: fn(Str, Shelf) -> Image fails E,
+) {
   var update = Update(shelf.values(), [edited])
   shelf[edited.name()] = edited
   var changes = update.verdicts(), due = List<Text>()

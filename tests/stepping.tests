@@ -1,4 +1,5 @@
 import layered_heap { Image, Update, Value, Verdict }
+import ../examples/recheck { recheck_library }
 import ./helpers { Author, nat_with, numbered, relinked, summary }
 
 fn atom_module(module: Str, name: Str, text: Str) -> Image {
@@ -209,28 +210,8 @@ fn check(name: Str, shelf: Map<Text, Image>) -> Image {
   }
 }
 
-// This is the loop in README.md.
-fn recheck_library(edit shelf: Map<Text, Image>, edited: Image) {
-  var update = Update(shelf.values(), [edited])
-  shelf[edited.name()] = edited
-  var changes = update.verdicts(), due = List<Text>()
-  loop {
-    for name, verdict in changes {
-      match verdict {
-        :waiting(_) | :unchanged => {}
-        :recheck(_) => due.push(name)
-        :relinked(image) => shelf[name] = image
-      }
-    }
-
-    next = due.pop() else return
-    shelf[next] = check(next, shelf)
-    changes = update.hand_in(shelf[next])
-  }
-}
-
 test "the README's loop ends with the library that a rebuild gives" {
   var shelf = original()
-  recheck_library(edit shelf, rebuilt()["Nat"])
+  recheck_library(edit shelf, rebuilt()["Nat"], check)
   expect rebuilt().all((name, image) => shelf[name].bytes() == image.bytes())
 }

@@ -1,0 +1,27 @@
+// README.md shows this file, from its import on.
+import layered_heap { Image, Update }
+
+pub type Shelf = Map<Text, Image>
+
+pub fn recheck_library<E>(
+  edit shelf: Shelf,
+  edited: Image,
+  check: fn(Str, Shelf) -> Image fails E,
+) {
+  var update = Update(shelf.values(), [edited])
+  shelf[edited.name()] = edited
+  var changes = update.verdicts(), due = List<Text>()
+  loop {
+    for name, verdict in changes {
+      match verdict {
+        :waiting(_) | :unchanged => {}
+        :recheck(_) => due.push(name)
+        :relinked(image) => shelf[name] = image
+      }
+    }
+
+    next = due.pop() else return
+    shelf[next] = check(next, shelf)
+    changes = update.hand_in(shelf[next])
+  }
+}
