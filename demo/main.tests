@@ -24,3 +24,10 @@ test "the demo's sessions share their images, until one changes" {
     "refused: Sums was sealed against another version of Numbers",
   ]
 }
+
+test "the demo leaves a library that can be updated" {
+  env = FakeEnv { arguments: ["library"] }
+  _ = with Console = FakeStdout.new(), Log = FakeLog.new(), Env = take env { main() }
+  library = io.list_names("library").map(name => Image.load(io.read("library/{name}")))
+  expect layered_heap.update(library, []).keys() == ["Numbers", "Sums"]
+}

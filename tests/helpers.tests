@@ -87,3 +87,7 @@ pub fn relinked(verdicts: Map<Text, Verdict>, name: Str) -> Image {
   :relinked(image) = verdicts[name] else panic("it wasn't relinked")
   image
 }
+
+pub fn are_same(a: Map<Text, Image>, b: Map<Text, Image>) -> Bool {
+  a.size == b.size and a.all((name, image) => b.get(name)?.bytes() == image.bytes())
+}
