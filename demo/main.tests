@@ -25,9 +25,30 @@ test "the demo's sessions share their images, until one changes" {
   ]
 }
 
-test "the demo leaves a library that can be updated" {
+fn run_demo() {
   env = FakeEnv { arguments: ["library"] }
   _ = with Console = FakeStdout.new(), Log = FakeLog.new(), Env = take env { main() }
-  library = io.list_names("library").map(name => Image.load(io.read("library/{name}")))
-  expect layered_heap.update(library, []).keys() == ["Numbers", "Sums"]
+}
+
+fn saved_library() -> List<Image> {
+  io.list_names("library").sorted().map(name => Image.load(io.read("library/{name}")))
+}
+
+test "the demo leaves a library that can be updated" {
+  run_demo()
+  expect layered_heap.update(saved_library(), []).keys() == ["Numbers", "Sums"]
+}
+
+data Edit { keeps_zero: Bool, has_lemma: Bool }
+
+test "each edit brings the whole folder up to date, or leaves it as it was" (edits: [Edit; 4]) {
+  run_demo()
+  for change in edits {
+    before = saved_library().map(image => image.digest())
+    numbers = numbers_image(if change.keeps_zero { "zero" } else { "nought" }, change.has_lemma)
+    with Console = FakeStdout.new() { update_numbers("library", numbers) }
+    after = saved_library().map(image => image.digest())
+    expect if change.keeps_zero { after.has(numbers.digest()) } else { after == before }
+    expect layered_heap.update(saved_library(), []).keys() == ["Numbers", "Sums"]
+  }
 }

@@ -8,6 +8,8 @@ pub fn recheck_library<E>(
   edited: Image,
   check: fn(Str, Shelf) -> Image fails E,
 ) {
+  claim if fails { identical(shelf, old shelf) }
+
   var update = Update(shelf.values(), [edited])
   shelf[edited.name()] = edited
   var changes = update.verdicts(), due = List<Text>()
