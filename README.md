@@ -78,12 +78,13 @@ new_versions)` takes two lists of images, and finds which of those modules reall
 again. It changes no image and needs no session. New versions may include wholly new modules.
 
 ```stet
+var unsaved: List<Image> = [new_numbers]
 for name, verdict in layered_heap.update(library, [new_numbers]) {
   match verdict {
     :waiting(imports) => Console.print("{name} is waiting for {imports.join(", ")}")
     :unchanged => {}
     :recheck(imports) => Console.print("check {name} again, against {imports.join(", ")}")
-    :relinked(image) => io.save("{name}.image", image.bytes())
+    :relinked(image) => unsaved.push(image)
   }
 }
 ```
@@ -99,6 +100,10 @@ the names in each, are in byte order.
 | `recheck(imports)` | Some of its links into those imports can't be carried over |
 | `relinked(image)` | Every link was carried over. The image is what sealing the same exports against the current versions gives |
 
+- **Keep the old images until every module has a current version.** An update compares against the
+  whole old library. If you overwrite part of it and then a check fails, the rest was sealed against
+  versions that are gone, so it can't be attached, and every later update is refused. Saving the new
+  images can stop halfway too, so to survive that, save them in a new folder and then switch to it.
 - **A link is carried over** to the matching object in its import's current version. Two objects
   match if they're in modules of the same name, have the same kind, bytes and number of fields, and
   each pair of fields holds equal integers or matching objects, cycles included. If the import
@@ -121,7 +126,8 @@ more new version current, of an old module or a wholly new one. That module then
 you get back the other verdicts that changed, in byte order.
 
 Here `shelf` has the library's images by name, and `check` is your checker, which seals a module
-against the images on the shelf.
+against the current versions that it's given. The shelf is only changed at the very end, so if a
+check fails, you still have the old images that running the loop again needs.
 
 ```stet
 import local/layered_heap { Image, Update }
@@ -135,22 +141,25 @@ pub fn recheck_library<E>(
 ) {
   claim if fails { identical(shelf, old shelf) }
 
-  var update = Update(shelf.values(), [edited])
-  shelf[edited.name()] = edited
+  var update = Update(shelf.values(), [edited]), current = Shelf()
+  current[edited.name()] = edited
   var changes = update.verdicts(), due = List<Text>()
   loop {
     for name, verdict in changes {
       match verdict {
-        :waiting(_) | :unchanged => {}
+        :waiting(_) => {}
+        :unchanged => current[name] = shelf[name]
         :recheck(_) => due.push(name)
-        :relinked(image) => shelf[name] = image
+        :relinked(image) => current[name] = image
       }
     }
 
-    next = due.pop() else return
-    shelf[next] = check(next, shelf)
-    changes = update.hand_in(shelf[next])
+    next = due.pop() else break
+    current[next] = check(next, current)
+    changes = update.hand_in(current[next])
   }
+
+  shelf = current
 }
 ```
 

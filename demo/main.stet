@@ -1,5 +1,5 @@
-// A tiny proof library. Each function below is a separate session, and they share only the files in
-// the folder that's given as an argument.
+// A tiny proof library. Each function below is a separate session, and they share only images,
+// which are kept in the folder that's given as an argument.
 import io
 import layered_heap { Image, Module, Session, Value }
 
@@ -14,9 +14,12 @@ fn show(session: Session, term: Value) -> Text {
   "({parts.join(" ")})"
 }
 
-fn save(folder: Path, image: Image) {
-  io.save("{folder}/{image.name()}.image", image.bytes())
-  Console.print("sealed {image.name()}: {image.object_count()} objects, {image.bytes().size} bytes")
+fn save(folder: Path, images: [Image]) {
+  for image in images {
+    (name, bytes) = (image.name(), image.bytes())
+    io.save("{folder}/{name}.image", bytes)
+    Console.print("sealed {name}: {image.object_count()} objects, {bytes.size} bytes")
+  }
 }
 
 fn read_image(folder: Path, name: Str) -> Image? {
@@ -50,16 +53,16 @@ fn numbers_image(zero_name: Str, has_lemma: Bool = false) -> Image {
   session.seal("Numbers", exports)
 }
 
-fn build_sums(folder: Path) {
+fn sums_image(base: Image) -> Image {
   var session = Session()
-  numbers = import_module(edit session, folder, "Numbers")
+  numbers = session.attach(base)
   one = find(session, numbers, "one")
   two = session.allocate(application, [find(session, numbers, "succ"), one])
   plus = session.allocate(constant, bytes: "+")
   sum = session.allocate(application, [plus, one, one])
   equals = session.allocate(constant, bytes: "=")
   theorem = session.allocate(application, [equals, sum, two])
-  save(folder, session.seal("Sums", Map.of_pairs([("one_plus_one", theorem)])))
+  session.seal("Sums", Map.of_pairs([("one_plus_one", theorem)]))
 }
 
 fn check_file(folder: Path) {
@@ -83,11 +86,12 @@ fn check_file(folder: Path) {
   Console.print("the goal is still {show(session, session.get(goal))}")
 }
 
-// Saves a new version of Numbers, and any image that could be relinked to it.
+// Saves a new version of Numbers, and the images that are relinked to it, but only if every module
+// has a current version. Until then, the next update needs all of the old images.
 fn update_numbers(folder: Path, numbers: Image) {
   library = ["Numbers", "Sums"].map(name => read_image(folder, name) else fail NoSuchName { name })
-  verdicts = layered_heap.update(library, [numbers])
-  save(folder, numbers)
+  var newer: List<Image> = [numbers]
+  verdicts = layered_heap.update(library, newer)
   for name, verdict in verdicts {
     match verdict {
       :waiting(imports) => Console.print("{name} is waiting for {imports.join(" and ")}")
@@ -95,18 +99,31 @@ fn update_numbers(folder: Path, numbers: Image) {
       :recheck(imports) => Console.print("{name} needs rechecking against {imports.join(" and ")}")
       :relinked(image) => {
         Console.print("{name} is relinked, and needs no checking")
-        save(folder, image)
+        newer.push(image)
       }
     }
   }
+
+  if verdicts.all((_, verdict) => verdict is :unchanged | :relinked(_)) {
+    save(folder, newer)
+  } else {
+    Console.print("the folder keeps its old images")
+  }
+}
+
+// Tries the folder's Sums with a version of Numbers that hasn't been saved.
+fn attach_sums_to(folder: Path, numbers: Image) {
+  var session = Session()
+  _ = session.attach(numbers)
+  _ = import_module(edit session, folder, "Sums")
 }
 
 fn main() -> u8 {
   [argument] = Env.args() else return io.report(2, "usage: demo FOLDER")
   folder: Path = "{argument}"
   io.make_folders(folder)
-  save(folder, numbers_image("zero"))
-  build_sums(folder)
+  numbers = numbers_image("zero")
+  save(folder, [numbers, sums_image(numbers)])
   check_file(folder)
 
   // Numbers gains a lemma, and still has every term that Sums uses.
@@ -114,7 +131,8 @@ fn main() -> u8 {
   check_file(folder)
 
   // One of those terms is edited, and Sums isn't rebuilt.
-  update_numbers(folder, numbers_image("nought"))
-  check_file(folder) catch layered_heap.AttachError(e) { Console.print("refused: {e}") }
+  edited = numbers_image("nought")
+  update_numbers(folder, edited)
+  attach_sums_to(folder, edited) catch layered_heap.AttachError(e) { Console.print("refused: {e}") }
   0
 }

@@ -13,14 +13,14 @@ test "the demo's sessions share their images, until one changes" {
     "attached Numbers and Sums: (= (+ (succ zero) (succ zero)) (succ (succ zero)))",
     "kept 2 objects, and detached Sums",
     "the goal is still (odd (succ zero))",
-    "sealed Numbers: 5 objects, 156 bytes",
     "Sums is relinked, and needs no checking",
+    "sealed Numbers: 5 objects, 156 bytes",
     "sealed Sums: 5 objects, 201 bytes",
     "attached Numbers and Sums: (= (+ (succ zero) (succ zero)) (succ (succ zero)))",
     "kept 2 objects, and detached Sums",
     "the goal is still (odd (succ zero))",
-    "sealed Numbers: 3 objects, 123 bytes",
     "Sums needs rechecking against Numbers",
+    "the folder keeps its old images",
     "refused: Sums was sealed against another version of Numbers",
   ]
 }

@@ -10,20 +10,23 @@ pub fn recheck_library<E>(
 ) {
   claim if fails { identical(shelf, old shelf) }
 
-  var update = Update(shelf.values(), [edited])
-  shelf[edited.name()] = edited
+  var update = Update(shelf.values(), [edited]), current = Shelf()
+  current[edited.name()] = edited
   var changes = update.verdicts(), due = List<Text>()
   loop {
     for name, verdict in changes {
       match verdict {
-        :waiting(_) | :unchanged => {}
+        :waiting(_) => {}
+        :unchanged => current[name] = shelf[name]
         :recheck(_) => due.push(name)
-        :relinked(image) => shelf[name] = image
+        :relinked(image) => current[name] = image
       }
     }
 
-    next = due.pop() else return
-    shelf[next] = check(next, shelf)
-    changes = update.hand_in(shelf[next])
+    next = due.pop() else break
+    current[next] = check(next, current)
+    changes = update.hand_in(current[next])
   }
+
+  shelf = current
 }
