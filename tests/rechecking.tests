@@ -40,3 +40,11 @@ test "a check that fails leaves the old images, and the loop can be run again" {
   recheck_library(edit shelf, nat_with("true"), (name, current) => check(name, current, alias))
   expect are_same(shelf, built("true", alias))
 }
+
+test "a module is put off until the one that it reads a term through is current" {
+  alias = each("Alias", "Zed")
+  var shelf = built("t", alias)
+  expect shelf["User"].imports() == ["Nat"]
+  recheck_library(edit shelf, nat_with("true"), (name, current) => check(name, current, alias))
+  expect are_same(shelf, built("true", alias))
+}
