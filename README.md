@@ -126,40 +126,75 @@ more new version current, of an old module or a wholly new one. That module then
 you get back the other verdicts that changed, in byte order.
 
 Here `shelf` has the library's images by name, and `check` is your checker, which seals a module
-against the current versions that it's given. The shelf is only changed at the very end, so if a
-check fails, you still have the old images that running the loop again needs.
+against the current versions that it's given. For every module, `source_imports` lists those that its
+source imports, which means all that `check` asks for by name. The shelf is only changed at the very
+end, so after any failure you still have the old images that running the loop again needs.
 
 ```stet
 import local/layered_heap { Image, Update }
 
 pub type Shelf = Map<Text, Image>
 
+// These modules need rechecking, but each one's source imports a module that never became current.
+pub data PutOff { modules: List<Text> }
+
 pub fn recheck_library<E>(
   edit shelf: Shelf,
   edited: Image,
+  source_imports: Map<Text, List<Text>>,
   check: fn(Str, Shelf) -> Image fails E,
 ) {
   claim if fails { identical(shelf, old shelf) }
 
-  var update = Update(shelf.values(), [edited]), current = Shelf()
-  current[edited.name()] = edited
-  var changes = update.verdicts(), due = List<Text>()
+  var update = Update(shelf.values(), [edited]), changes = update.verdicts()
+  var work = Work { imports_left: source_imports }
+  work.make_current(edited)
   loop {
     for name, verdict in changes {
       match verdict {
         :waiting(_) => {}
-        :unchanged => current[name] = shelf[name]
-        :recheck(_) => due.push(name)
-        :relinked(image) => current[name] = image
+        :unchanged => work.make_current(shelf[name])
+        :recheck(_) => work.due.push(name)
+        :relinked(image) => work.make_current(image)
       }
     }
 
-    next = due.pop() else break
-    current[next] = check(next, current)
-    changes = update.hand_in(current[next])
+    next = work.next_to_check() else break
+    checked = check(next, work.current)
+    changes = update.hand_in(checked)
+    work.make_current(checked)
   }
 
-  shelf = current
+  modules = update.verdicts().filter((_, verdict) => verdict is :recheck(_)).keys()
+  if not modules.is_empty() { fail PutOff { modules } }
+  shelf = work.current
+}
+
+type Work {
+  current: Shelf = Map(),
+  due: List<Text> = [],
+  // Each source's imports, less those that have been looked at.
+  imports_left: Map<Text, List<Text>>,
+  // The modules that are put off, by the import that they need next.
+  put_off: Map<Text, List<Text>> = Map(),
+}
+
+fn Work.make_current(edit self, image: Image) {
+  @current[image.name()] = image
+  @due.append(@put_off.swap_remove(image.name()) else [])
+}
+
+// Returns a module that's due, and whose source's imports are all current.
+fn Work.next_to_check(edit self) -> Text? {
+  loop {
+    name = try @due.pop()
+    needed = @imports_left[name].pop() else return name
+    if @current.has(needed) {
+      @due.push(name)
+    } else {
+      @put_off.get_or_insert(needed, []).push(name)
+    }
+  }
 }
 ```
 
@@ -168,8 +203,9 @@ pub fn recheck_library<E>(
 - **A step is refused** with `not_current` if the image wasn't sealed against the current versions
   of its imports. It's also refused if an earlier new version depends on the version that it would
   replace, and then `needed_by` is that earlier one. A refused step changes nothing.
-- **Verdicts only know the old images' imports.** If checking a module needs another one that has no
-  current version yet, put it off until that one has.
+- **Verdicts only know the old images' imports,** and a source may import more. So the loop puts a
+  module off until those are all current. If modules remain and none can be checked, it fails with
+  `PutOff`, which names those that it put off, in byte order.
 
 ## What's proved, and what's tested
 Only `Image.load` is proved never to panic. The other proofs say what's true when a call returns.

@@ -55,6 +55,10 @@ fn random_sources(edit rng: Rng) -> Sources {
   sources
 }
 
+fn imports_of(sources: Sources) -> Map<Text, List<Text>> {
+  Map.of_pairs(sources.map((name, source) => (name, source.imports)))
+}
+
 // Changes or adds an export in one of the lower modules, and returns that module's name.
 fn edit_one(edit rng: Rng, edit sources: Sources) -> Text {
   name = pick(edit rng, sources.keys()[..3])
@@ -112,7 +116,7 @@ test "the loop gets through any library, and each check sees its imports' final 
     var sources = random_sources(edit rng), shelf = built(sources), seen = Map<Text, Shelf>()
     edited_name = edit_one(edit rng, edit sources)
     edited = check(edited_name, sources[edited_name], shelf)
-    recheck_library(edit shelf, edited, (name, current) => {
+    recheck_library(edit shelf, edited, imports_of(sources), (name, current) => {
       expect not seen.has(name)
       seen[name] = current
       check(name, sources[name], current)

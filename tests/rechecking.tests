@@ -1,6 +1,6 @@
 import layered_heap { Image, Session, Value }
-import ../examples/recheck { Shelf, recheck_library }
-import ./helpers { are_same, nat_with }
+import ../examples/recheck { PutOff, Shelf, recheck_library }
+import ./helpers { are_same, nat_with, numbered }
 
 fn look_up(edit session: Session, shelf: Shelf, module: Str, name: Str) -> Value {
   attached = session.attach_with_imports(shelf[module], needed => shelf.get(needed))
@@ -26,18 +26,29 @@ fn built(t: Str, alias: Str) -> Shelf {
   shelf
 }
 
+fn source_imports(alias: Str) -> Map<Text, List<Text>> {
+  Map.of_pairs([("Nat", []), (alias, ["Nat"]), ("User", [alias])])
+}
+
+fn recheck_with_new_nat(edit shelf: Shelf, imports: Map<Text, List<Text>>, alias: Str) {
+  recheck_library(edit shelf, nat_with("true"), imports, (name, current) => {
+    check(name, current, alias)
+  })
+}
+
 data BadProof {}
 
 test "a check that fails leaves the old images, and the loop can be run again" {
-  alias = "Zed"
-  var shelf = built("t", alias)
-  expect recheck_library(edit shelf, nat_with("true"), (name, current) => {
+  alias = each("Alias", "Zed")
+  var shelf = built("t", alias), checked = List<Text>()
+  expect recheck_library(edit shelf, nat_with("true"), source_imports(alias), (name, current) => {
+    checked.push(name)
     if name == "User" { fail BadProof {} }
     check(name, current, alias)
   }) fails BadProof {}
 
-  expect are_same(shelf, built("t", alias))
-  recheck_library(edit shelf, nat_with("true"), (name, current) => check(name, current, alias))
+  expect checked == [alias, "User"] and are_same(shelf, built("t", alias))
+  recheck_with_new_nat(edit shelf, source_imports(alias), alias)
   expect are_same(shelf, built("true", alias))
 }
 
@@ -45,6 +56,33 @@ test "a module is put off until the one that it reads a term through is current"
   alias = each("Alias", "Zed")
   var shelf = built("t", alias)
   expect shelf["User"].imports() == ["Nat"]
-  recheck_library(edit shelf, nat_with("true"), (name, current) => check(name, current, alias))
+  recheck_with_new_nat(edit shelf, source_imports(alias), alias)
   expect are_same(shelf, built("true", alias))
+}
+
+test "if a source imports a module that doesn't exist, the loop names it and changes nothing" {
+  alias = each("Alias", "Zed")
+  var shelf = built("t", alias), imports = source_imports(alias)
+  imports["User"].insert(each(0, 1), "Absent")
+  expect recheck_with_new_nat(edit shelf, imports, alias) fails PutOff { modules: ["User"] }
+  expect are_same(shelf, built("t", alias))
+}
+
+test "if sources import each other, all that were put off are named, but none that's waiting" {
+  var shelf = built("t", "Zed"), imports = source_imports("Zed")
+  shelf["Top"] = numbered("Top", "it", [shelf["Nat"], shelf["User"]], "u", 2)
+  imports["Top"] = ["User"]
+  imports["Zed"].push(each("Zed", "User", "Top"))
+  before = copy shelf
+  expect recheck_with_new_nat(edit shelf, imports, "Zed") fails PutOff { modules: ["User", "Zed"] }
+  expect are_same(shelf, before)
+}
+
+test "a check that seals the wrong module doesn't lose the right one" {
+  var shelf = built("t", "Alias")
+  expect recheck_library(edit shelf, nat_with("true"), source_imports("Alias"), (_, current) => {
+    check("Alias", current, "Alias")
+  }) fails PutOff { modules: ["User"] }
+
+  expect are_same(shelf, built("t", "Alias"))
 }

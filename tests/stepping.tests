@@ -212,6 +212,7 @@ fn check(name: Str, shelf: Map<Text, Image>) -> Image {
 
 test "the README's loop ends with the library that a rebuild gives" {
   var shelf = original()
-  recheck_library(edit shelf, rebuilt()["Nat"], check)
+  source_imports = Map.of_pairs(shelf.map((name, image) => (name, image.imports())))
+  recheck_library(edit shelf, rebuilt()["Nat"], source_imports, check)
   expect rebuilt().all((name, image) => shelf[name].bytes() == image.bytes())
 }
