@@ -1,0 +1,39 @@
+import ../tests/helpers { nat_with, summary }
+
+fn limit_and_pair(limit: layered_heap.Small, first: Str, second: Str) -> Image {
+  var checker = Checker { session: Session() }
+  fields = [first, second].map(text => checker.session.allocate(0, bytes: text))
+  p = checker.session.allocate(1, fields)
+  checker.seal("Nat", [("limit", Value.of_int(limit)), ("p", p)])
+}
+
+// Seals a module whose x is an export of the last of `below`, or that export's first field.
+fn reader(module: Str, below: [Image], name: Str, takes_part: Bool = false) -> Image {
+  var checker = Checker { session: Session() }
+  modules = below.map(image => checker.session.attach(image))
+  found = checker.find(modules[below.size - 1], name) else panic("there's no such export")
+  x = if takes_part { checker.session.field(found, 0) } else { found }
+  checker.seal(module, [("x", x)])
+}
+
+test "a module is rechecked if an integer that it used has changed" {
+  nat = limit_and_pair(5, "a", "b")
+  library = [nat, reader("User", [nat], "limit")]
+  expect summary(layered_heap.update(library, [limit_and_pair(6, "a", "b")]))
+    == "User recheck (Nat)"
+}
+
+test "or a term that it took a part of" {
+  nat = limit_and_pair(5, "a", "b")
+  library = [nat, reader("User", [nat], "p", takes_part: true)]
+  expect summary(layered_heap.update(library, [limit_and_pair(5, "b", "a")]))
+    == "User recheck (Nat)"
+}
+
+test "or a re-export that now names another object" {
+  nat = nat_with("t")
+  alias = reader("Alias", [nat], "t")
+  library = [nat, alias, reader("User", [nat, alias], "x")]
+  expect summary(layered_heap.update(library, [reader("Alias", [nat], "f")]))
+    == "Nat unchanged, User recheck (Alias)"
+}
