@@ -1,7 +1,9 @@
 // Edits one source of a random library, and runs README.md's loop on it.
 import layered_heap { Image, Module, Session, Small, Value }
 import random { Rng }
+import ../examples/checker { Checker }
 import ../examples/recheck { Shelf, recheck_library }
+import ./helpers { are_same }
 
 type Expression =
   | int(Small)
@@ -67,44 +69,58 @@ fn edit_one(edit rng: Rng, edit sources: Sources) -> Text {
   name
 }
 
-type Run { session: Session, modules: Map<Text, Module> = Map() }
+// A careful checker is README.md's. A plain one goes straight to its session.
+type Style = plain | careful
+
+type Run { style: Style, checker: Checker, modules: Map<Text, Module> = Map() }
+
+fn Run.find(edit self, module: Str, name: Str) -> Value? {
+  match @style {
+    :plain => @checker.session.lookup(@modules[module], name)
+    :careful => @checker.find(@modules[module], name)
+  }
+}
 
 fn Run.evaluate(edit self, expression: Expression) -> Value {
   match expression {
     :int(n) => Value.of_int(n)
-    :atom(text) => @session.allocate(0, bytes: text)
-    :imported(module, name) => @session.lookup(@modules[module], name) else panic("it's exported")
+    :atom(text) => @checker.session.allocate(0, bytes: text)
+    :imported(module, name) => @find(module, name) else panic("it's exported")
     :pair(left, right) => {
       fields = [@evaluate(left), @evaluate(right)]
-      @session.allocate(1, fields)
+      @checker.session.allocate(1, fields)
     }
     :first_field(inner) => {
       value = @evaluate(inner)
-      is_pair = value.to_int() is none and @session.kind(value) == 1
-      if is_pair { @session.field(value, 0) } else { value }
+      is_pair = value.to_int() is none and @checker.session.kind(value) == 1
+      if is_pair { @checker.session.field(value, 0) } else { value }
     }
     :bytes_of(inner) => {
       value = @evaluate(inner)
       if value.to_int() is not none { return value }
-      @session.allocate(0, bytes: copy @session.bytes(value))
+      @checker.session.allocate(0, bytes: copy @checker.session.bytes(value))
     }
     :are_equal(left, right) => Value.of_int(if @evaluate(left) == @evaluate(right) { 1 } else { 0 })
   }
 }
 
-fn check(name: Str, source: Source, shelf: Shelf) -> Image {
-  var run = Run { session: Session() }
+fn check(name: Str, source: Source, shelf: Shelf, style: Style) -> Image {
+  var run = Run { style, checker: Checker { session: Session() } }
   for module in source.imports {
-    run.modules[module] = run.session.attach_with_imports(shelf[module], it => shelf.get(it))
+    run.modules[module] =
+      run.checker.session.attach_with_imports(shelf[module], it => shelf.get(it))
   }
 
   exports = source.exports.map((export, expression) => (export, run.evaluate(expression)))
-  run.session.seal(name, Map.of_pairs(exports))
+  match style {
+    :plain => run.checker.session.seal(name, Map.of_pairs(exports))
+    :careful => run.checker.seal(name, exports)
+  }
 }
 
-fn built(sources: Sources) -> Shelf {
+fn built(sources: Sources, style: Style) -> Shelf {
   var shelf = Shelf()
-  for name, source in sources { shelf[name] = check(name, source, shelf) }
+  for name, source in sources { shelf[name] = check(name, source, shelf, style) }
   shelf
 }
 
@@ -113,13 +129,14 @@ test "the loop gets through any library, and each check sees its imports' final 
 ) {
   var rng = random.new(seed)
   for _ in 0..10 {
-    var sources = random_sources(edit rng), shelf = built(sources), seen = Map<Text, Shelf>()
+    var sources = random_sources(edit rng), shelf = built(sources, :plain)
+    var seen = Map<Text, Shelf>()
     edited_name = edit_one(edit rng, edit sources)
-    edited = check(edited_name, sources[edited_name], shelf)
+    edited = check(edited_name, sources[edited_name], shelf, :plain)
     recheck_library(edit shelf, edited, imports_of(sources), (name, current) => {
       expect not seen.has(name)
       seen[name] = current
-      check(name, sources[name], current)
+      check(name, sources[name], current, :plain)
     })
 
     expect shelf[edited_name].bytes() == edited.bytes()
@@ -128,4 +145,38 @@ test "the loop gets through any library, and each check sees its imports' final 
       expect sources[name].imports.all(module => current[module].bytes() == shelf[module].bytes())
     }
   }
+}
+
+// Makes a series of edits, and compares the library with a rebuilt one after each. It counts what
+// became of the other modules in `counts`.
+fn edit_and_compare(edit rng: Rng, edit counts: Map<Text, Int>) {
+  var sources = random_sources(edit rng), shelf = built(sources, :careful)
+  for _ in 0..10 {
+    edited_name = edit_one(edit rng, edit sources)
+    edited = check(edited_name, sources[edited_name], shelf, :careful)
+    before = copy shelf
+    var checked = Set<Text>()
+    recheck_library(edit shelf, edited, imports_of(sources), (name, current) => {
+      checked.add(name)
+      check(name, sources[name], current, :careful)
+    })
+
+    expect are_same(shelf, built(sources, :careful))
+    for name, image in before {
+      if name == edited_name { continue }
+      kept = if image.digest() == shelf[name].digest() { "unchanged" } else { "relinked" }
+      counts.increment(if checked.has(name) { "rechecked" } else { kept })
+    }
+  }
+}
+
+test "with README.md's checker, the loop ends with the bytes of a full rebuild" (seed: u64) {
+  var rng = random.new(seed), counts = Map<Text, Int>()
+  edit_and_compare(edit rng, edit counts)
+}
+
+test "the random edits leave modules unchanged, relinked and rechecked often" {
+  var rng = random.new(1), counts = Map<Text, Int>()
+  for _ in 0..50 { edit_and_compare(edit rng, edit counts) }
+  expect counts.size == 3 and counts.all((_, count) => count >= 200)
 }
