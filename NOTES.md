@@ -1,7 +1,10 @@
 # Notes
 
 ## Open questions about the spec
-None.
+- **Is it enough for a checker's exports to reach a looked-up object through an imported one?** The
+  ticket's advice only says "reach", but the verdicts' rules only check the names of an object that's
+  linked to. If Nat exports p = ("a", "b") and c = "b", and User looks up both but only links to p, it's
+  relinked when c becomes "c". The rules stay, so README.md advises a link to each such object.
 
 ## Rules that must always hold
 1. A collection never loses or alters anything that I can still reach from a root.
@@ -24,6 +27,9 @@ None.
 12. Handing in the modules that need rechecking, in whichever order, gives the verdicts and images
     that repeating the update gives.
 13. A refused step changes nothing.
+14. README.md's loop either leaves my whole library up to date, or fails and leaves it as it was.
+15. With a checker that follows README.md's advice, and reads only what it looks up and finds, that
+    loop ends with the bytes of a full rebuild.
 
 ## Other rules
 - An image imports only the images that its exports point into. To depend on another, export one of

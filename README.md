@@ -110,14 +110,78 @@ the names in each, are in byte order.
   exported the linked object, it also has to export the match under every one of the same names.
 - **An update keeps terms, and can't know what else a checker read.** An image doesn't record that
   its checker looked at an integer export, found that a name was absent, used a term that the
-  exports don't reach, or got an object through another module's name for it. If your checker's
-  answer depends on such things, decide for yourself when to run it again.
+  exports don't reach, or got an object through another module's name for it. The next section
+  shows how to record most of those.
 - **The whole update is refused** with `named_twice` if either list has a name twice, with
   `broken_import` if an old image's import is missing from the old library or differs from the one
   there, and with `not_current` if a new version wasn't sealed against the current versions of its
   imports. No answer or refusal depends on the order of either list.
 - **An update is only for images that `seal` made.** It may panic on a forgery, even one that passes
   `audit`.
+
+### Recording what a checker read
+An update only sees links. So to keep a module from going stale, have your checker do two things.
+1. **Wrap each integer or imported object that it exports for others** in an object of its own.
+   Whoever looks that name up then has something in this module to link to.
+2. **Make its exports reach every object that it looked up,** even one that it only read, or took a
+   part of. An export or one of its own objects has to point right at it. Reaching it through
+   another imported object isn't enough, since an update only checks the names of linked objects.
+
+```stet
+import local/layered_heap { Image, Module, Session, Small, Value }
+
+// No term has this kind.
+const wrapper: u8 = 2
+
+// Checks one module. `used` has each object that it has looked up.
+pub data Checker { session: Session, used: List<Value> = [] }
+
+pub fn Checker.find(edit self, module: Module, name: Str) -> Value? {
+  found = try @session.lookup(module, name)
+  @used.push(found)
+  if @session.kind(found) == wrapper { @session.field(found, 0) } else { found }
+}
+
+pub fn Checker.seal(edit self, module: Str, exports: [(Text, Value)]) -> Image {
+  require exports.all(((name, _)) => name != "used")
+
+  var all = Map<Text, Value>()
+  for (name, value) in exports {
+    is_own_object = value.to_int() is none and not value.is_sealed()
+    all[name] = if is_own_object { value } else { @session.allocate(wrapper, [value]) }
+  }
+
+  all["used"] = @session.allocate(1, @used)
+  @session.seal(module, all)
+}
+
+fn check_nat(limit: Small) -> Image {
+  var checker = Checker { session: Session() }
+  checker.seal("Nat", [("limit", Value.of_int(limit))])
+}
+
+fn main() {
+  nat = check_nat(5)
+  var checker = Checker { session: Session() }
+  module = checker.session.attach(nat)
+  limit = checker.find(module, "limit") else panic("Nat exports limit")
+  user = checker.seal("User", [("u", limit)])
+
+  if layered_heap.update([nat, user], [check_nat(6)])["User"] is :recheck(imports) {
+    Console.print("check User again, against {imports[0]}")
+  }
+}
+```
+
+If every module is checked like that, and its checker reads only what it looks up and finds, the
+loop below ends with the bytes of a full rebuild. Reading all that those objects lead to is fine.
+
+**This still misses** whatever else the answer depended on, so decide for yourself when to check such
+a module again:
+- a name that was absent, as when a checker tries each import in turn, or refuses a name that an
+  import already has. If the name appears later, the module is still `unchanged` or `relinked`
+- what an image says about itself, such as `export_names`, `imports` or `digest`
+- anything outside the images, such as the module's source, or the checker's version and options
 
 ### Rechecking to the end
 `Update(library, new_versions)` opens an update that you can go on with. It has the same verdicts

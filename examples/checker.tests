@@ -1,4 +1,11 @@
+import system { FakeStdout }
 import ../tests/helpers { nat_with, summary }
+
+test "the example runs" {
+  var stdout = FakeStdout.new()
+  with Console = edit stdout { expect main() == 0 }
+  expect stdout.out.utf8_lossy() == "check User again, against Nat\n"
+}
 
 fn limit_and_pair(limit: layered_heap.Small, first: Str, second: Str) -> Image {
   var checker = Checker { session: Session() }
@@ -36,4 +43,13 @@ test "or a re-export that now names another object" {
   library = [nat, alias, reader("User", [nat, alias], "x")]
   expect summary(layered_heap.update(library, [reader("Alias", [nat], "f")]))
     == "Nat unchanged, User recheck (Alias)"
+}
+
+test "but not if a name that it didn't find has appeared" {
+  nat = check_nat(5)
+  var checker = Checker { session: Session() }
+  module = checker.session.attach(nat)
+  expect checker.find(module, "p") is none and checker.find(module, "limit") == Value.of_int(5)
+  library = [nat, checker.seal("User", [])]
+  expect summary(layered_heap.update(library, [limit_and_pair(5, "a", "b")])) == "User relinked"
 }

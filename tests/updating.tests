@@ -1,5 +1,5 @@
 import layered_heap { Image, Session, Value, update }
-import ./helpers { Author, layer, relinked, summary }
+import ./helpers { Author, layer, nat_with, relinked, summary }
 
 // Exports ("succ", `zero`) under each of `ones`, and an atom under each name of `atoms`.
 fn nat(
@@ -174,4 +174,53 @@ test "two modules may swap places, but can't import each other" {
   a_on_b = layer("A", "a", [b])
   expect update(library, [a_on_b, b]).is_empty()
   expect update(library, [a_on_b]) fails :not_current("B", "A")
+}
+
+// Exports a wrapped integer as limit, a pair of atoms as p, and perhaps another atom as c.
+fn limits(limit: layered_heap.Small, first: Str, second: Str, c: Text? = none) -> Image {
+  var author = Author()
+  wrapped = author.session.allocate(2, [Value.of_int(limit)])
+  (a, b) = (author.atom(first), author.atom(second))
+  var exports: List<(Text, Value)> = [("limit", wrapped), ("p", author.pair(a, b))]
+  if c is some(text) { exports.push(("c", author.atom(text))) }
+  author.seal("Nat", exports)
+}
+
+fn user_of_limits(base: Image) -> Image {
+  var author = Author([base])
+  (limit, p) = (author.find("Nat", "limit"), author.find("Nat", "p"))
+  u = author.pair(author.session.field(p, 0), author.session.field(limit, 0))
+  used = author.pair(limit, p)
+  author.seal("User", [("u", u), ("used", used)])
+}
+
+test "a module that exports what it looked up is rechecked just when that changes" {
+  (base, larger) = (limits(5, "a", "b"), limits(5, "a", "b", c: "c"))
+  library = [base, user_of_limits(base)]
+  expect summary(update(library, [limits(6, "a", "b")])) == "User recheck (Nat)"
+  expect summary(update(library, [limits(5, "b", "a")])) == "User recheck (Nat)"
+  expect relinked(update(library, [larger]), "User").bytes() == user_of_limits(larger).bytes()
+}
+
+test "reaching an export only through an imported object doesn't keep its name" {
+  base = limits(5, "a", "b", c: "b")
+  expect summary(update([base, user_of_limits(base)], [limits(5, "a", "b", c: "c")]))
+    == "User relinked"
+}
+
+fn wrapping_alias(base: Image, name: Str) -> Image {
+  var author = Author([base])
+  x = author.session.allocate(2, [author.find("Nat", name)])
+  author.seal("Alias", [("x", x)])
+}
+
+test "a wrapped re-export that names another object gets its user rechecked" {
+  base = nat_with("t")
+  alias = wrapping_alias(base, "t")
+  var author = Author([base, alias])
+  x = author.find("Alias", "x")
+  u = author.pair(author.session.field(x, 0), Value.of_int(1))
+  library = [base, alias, author.seal("User", [("u", u), ("used", x)])]
+  expect summary(update(library, [wrapping_alias(base, "f")]))
+    == "Nat unchanged, User recheck (Alias)"
 }
