@@ -185,6 +185,16 @@ fn diamond_on(base: Image) -> List<Image> {
   [base, odd, middle, author.seal("Both", [("b", b)])]
 }
 
+test "a step leaves out a module that's still waiting, but all the verdicts say what for" {
+  var update = Update(diamond_on(nat_with("t")), [])
+  newer = diamond_on(nat_with("true"))
+  expect summary(update.hand_in(newer[0]))
+    == "Both waiting (Odd Sums), Odd recheck (Nat), Sums recheck (Nat)"
+  expect update.hand_in(newer[2]).is_empty()
+  expect summary(update.verdicts()) == "Both waiting (Odd), Odd recheck (Nat)"
+  expect summary(update.hand_in(newer[1])) == "Both recheck (Odd Sums)"
+}
+
 fn numbered_with_c(module: Str, name: Str, n: layered_heap.Small) -> Image {
   var author = Author([nat_with("t")])
   (pair, c) = (author.pair(author.find("Nat", "t"), Value.of_int(n)), author.atom("c"))

@@ -1,0 +1,75 @@
+// Rechecks libraries of tiny modules that have many imports. It prints how long each took, and
+// panics if a verdict is wrong or the steps are too slow.
+import layered_heap { Image, Session, Update, Value }
+
+// Module number i is named Mi, and links to these earlier ones.
+type Imports = List<List<Int>>
+
+fn numbers_in(start: Int, end: Int) -> List<Int> { List.filled_by(end - start, at => start + at) }
+
+// Each module links to M0, and to the `width` before it.
+fn band(count: Size, width: Size) -> Imports {
+  List.filled_by(count, at => if at == 0 { [] } else { [0] + numbers_in(max(at - width, 1), at) })
+}
+
+// The last module links to all the others, which only link to M0.
+fn roof(count: Size) -> Imports {
+  List.filled_by(count, at => numbers_in(0, if at == count - 1 { at } else { min(at, 1) }))
+}
+
+// M0 exports an object whose bytes are `mark`, so changing that makes every module need rechecking.
+fn build(imports: Imports, mark: Str) -> List<Image> {
+  var session = Session(), exports = List<Value>(), images = List<Image>()
+  for at, numbers in imports {
+    fields = numbers.map(number => exports[number])
+    top = if at == 0 { session.allocate(0, bytes: mark) } else { session.allocate(1, fields) }
+    images.push(session.seal("M{at}", Map.of_pairs([("it", top)])))
+    module = session.attach(images[at])
+    exports.push(session.lookup(module, "it") else panic("the export is missing"))
+  }
+
+  images
+}
+
+fn timed<E>(what: Str, job: fn() fails E) -> Duration {
+  start = Clock.monotonic()
+  job()
+  taken = Clock.monotonic() - start
+  Console.print("{what.pad_end(32)}{"{taken.ms()}".pad_start(7)} ms")
+  taken
+}
+
+// A busy machine can slow any one run, so this has three tries.
+fn expect_in_time<E>(is_in_time: fn() -> Bool fails E) {
+  for _ in 0..3 {
+    if is_in_time() { return }
+  }
+
+  panic("the steps took too long")
+}
+
+// Opens an update with the new M0, and hands in the rest in order. From module `first_awaited` on,
+// each step but the last has to return just that the next module needs rechecking.
+fn recheck_in_order(what: Str, imports: Imports, first_awaited: Size, limit: Duration) {
+  (library, rebuilt) = (build(imports, "a"), build(imports, "b"))
+  expect_in_time(
+    () => timed(what, () => {
+      var update = Update(library, rebuilt[..1])
+      for at in 1..rebuilt.size {
+        changed = update.hand_in(rebuilt[at])
+        is_right = if first_awaited <= at < rebuilt.size - 1 {
+          changed.size == 1 and changed.get("M{at + 1}") is some(:recheck(_))
+        } else {
+          changed.is_empty()
+        }
+
+        if not is_right { panic("a step returned the wrong verdicts") }
+      }
+    }) < limit
+  )
+}
+
+fn main() {
+  recheck_in_order("5,000 with 400 imports each", band(5000, 400), 1, 5s)
+  recheck_in_order("one with 20,000 imports", roof(20_001), 19_999, 2s)
+}
