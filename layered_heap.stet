@@ -220,11 +220,13 @@ pub fn Update.hand_in(edit self, image: Image) -> Map<Text, Verdict> fails Updat
       and @verdict_of(image.name()) is none
   }
 
-  // A caller who only looks at what the steps return misses nothing.
+  // A caller who only looks at what the steps return just misses what a module is still waiting
+  // for.
   claim if succeeds {
     result.keys().strictly_sorted((a, b) => a < b) and every name: Text {
-      result.get(name)
-        == if @verdict_of(name) == (old self).verdict_of(name) { none } else { @verdict_of(name) }
+      (before, after) = ((old self).verdict_of(name), @verdict_of(name))
+      is_still_waiting = before is some(:waiting(_)) and after is some(:waiting(_))
+      result.get(name) == if after == before or is_still_waiting { none } else { after }
     }
   }
 

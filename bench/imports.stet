@@ -1,6 +1,7 @@
 // Rechecks libraries of tiny modules that have many imports. It prints how long each took, and
 // panics if a verdict is wrong or the steps are too slow.
 import layered_heap { Image, Session, Update, Value }
+import random { Rng }
 
 // Module number i is named Mi, and links to these earlier ones.
 type Imports = List<List<Int>>
@@ -15,6 +16,14 @@ fn band(count: Size, width: Size) -> Imports {
 // The last module links to all the others, which only link to M0.
 fn roof(count: Size) -> Imports {
   List.filled_by(count, at => numbers_in(0, if at == count - 1 { at } else { min(at, 1) }))
+}
+
+// Each module links to M0, and to a random share of the modules in lower layers.
+fn layers(edit rng: Rng, count: Size, layer_size: Size) -> Imports {
+  List.filled_by(count, at => {
+    (share, lower) = (rng.float(), numbers_in(0, min(at, 1 + at / layer_size * layer_size)))
+    lower.filter(number => number == 0 or rng.chance(share))
+  })
 }
 
 // M0 exports an object whose bytes are `mark`, so changing that makes every module need rechecking.
@@ -69,7 +78,38 @@ fn recheck_in_order(what: Str, imports: Imports, first_awaited: Size, limit: Dur
   )
 }
 
+// Hands in M0, and then the modules that need rechecking, in a random order. A single update that
+// replaces them all looks at each import a fixed number of times, so its time stands for the size.
+// Steps that do so too take under 10 times as long, and the limit leaves room for a busy machine.
+fn recheck_in_any_order(what: Str, imports: Imports, edit rng: Rng) {
+  (library, rebuilt) = (build(imports, "a"), build(imports, "b"))
+  by_name = Map.of(rebuilt, image => (Text(image.name()), image))
+  expect_in_time(() => {
+    at_once = timed("{what}, at once", () => { _ = layered_heap.update(library, rebuilt) })
+    timed("{what}, in steps", () => hand_in_when_due(library, by_name, edit rng)) < at_once * 25
+  })
+}
+
+fn hand_in_when_due(library: [Image], rebuilt: Map<Text, Image>, edit rng: Rng) {
+  var update = Update(library, []), due: List<Text> = ["M0"]
+  while not due.is_empty() {
+    next = due.swap_remove(rng.below(due.size))
+    for name, verdict in update.hand_in(rebuilt[next]) {
+      if verdict is :recheck(_) { due.push(name) }
+    }
+  }
+
+  if not update.verdicts().is_empty() { panic("a module never came to need rechecking") }
+}
+
 fn main() {
+  var rng = random.new(1)
+  recheck_in_any_order("a band", band(2000, 500), edit rng)
+  recheck_in_any_order("a roof", roof(50_000), edit rng)
+  for layer_size in [1, 30, 750] {
+    recheck_in_any_order("layers of {layer_size}", layers(edit rng, 1500, layer_size), edit rng)
+  }
+
   recheck_in_order("5,000 with 400 imports each", band(5000, 400), 1, 5s)
   recheck_in_order("one with 20,000 imports", roof(20_001), 19_999, 2s)
 }

@@ -382,8 +382,18 @@ fn lines_of(verdicts: Map<Text, Verdict>) -> List<Text> {
   verdicts.map((name, verdict) => "{name}: {describe(verdict)}")
 }
 
-fn Case.lines(self) -> List<Text> {
-  lines_of(Map.of(@verdicts.keys().sorted(), name => (name, @verdicts[name])))
+fn Case.sorted_verdicts(self) -> Map<Text, Verdict> {
+  Map.of(@verdicts.keys().sorted(), name => (name, @verdicts[name]))
+}
+
+fn Case.lines(self) -> List<Text> { lines_of(@sorted_verdicts()) }
+
+// Returns the changed verdicts, except those of modules that were waiting and still are.
+fn Case.news_since(self, earlier: Map<Text, Verdict>) -> List<Text> {
+  lines_of(@sorted_verdicts().filter((name, verdict) => {
+    is_still_waiting = earlier[name] is :waiting(_) and verdict is :waiting(_)
+    describe(verdict) != describe(earlier[name]) and not is_still_waiting
+  }))
 }
 
 fn refusal_of(edit open: Update, image: Image) -> (Text, Text) {
@@ -407,12 +417,12 @@ fn take_random_steps(edit rng: Rng, edit counts: Map<Text, Int>) {
       seen[rng.below(seen.size)]
     }
 
-    (earlier, earlier_lines) = (copy case.new_versions, case.lines())
+    (earlier, earlier_verdicts) = (copy case.new_versions, copy case.verdicts)
     kind = if case.verdicts.get(image.name()) is some(it) { describe(it) } else { "new" }
     new_versions = earlier.filter(it => it.name() != image.name()) + [image]
     if case.start_over(new_versions) {
       changed = lines_of(open.hand_in(image))
-      expect changed == case.lines().filter(line => not earlier_lines.has(line))
+      expect changed == case.news_since(earlier_verdicts)
       expect lines_of(update(library, new_versions)) == case.lines()
       counts.increment(kind.cut(' ').0)
     } else {
