@@ -24,8 +24,8 @@
     gives.
 11. After an update, and after each step of an open one, the current versions can all be attached in
     one session.
-12. Handing in the modules that need rechecking, in whichever order, gives the verdicts and images
-    that repeating the update gives.
+12. After each step, in whichever order they come, all the verdicts and images are those that
+    repeating the update gives.
 13. A refused step changes nothing.
 14. README.md's loop either leaves my whole library up to date, or fails and leaves it as it was.
 15. With a checker that follows README.md's advice, and reads only what it looks up and finds, that

@@ -187,7 +187,8 @@ a module again:
 `Update(library, new_versions)` opens an update that you can go on with. It has the same verdicts
 and refusals as `update`, and `verdicts()` returns them as they stand. `hand_in(image)` makes one
 more new version current, of an old module or a wholly new one. That module then has no verdict, and
-you get back the other verdicts that changed, in byte order.
+you get back the other verdicts that changed, in byte order, except for modules that were waiting
+and still are.
 
 Here `shelf` has the library's images by name, and `check` is your checker, which seals a module
 against the current versions that it's given. For every module, `source_imports` lists those that its
@@ -263,7 +264,8 @@ fn Work.next_to_check(edit self) -> Text? {
 ```
 
 - **A step gives what repeating `update` would,** with that image among the new versions. A verdict
-  has changed even if only its names or its image have.
+  has changed even if only its names or its image have. But a step doesn't return a module that was
+  waiting and still is, so ask `verdicts()` if you want to know just what it's waiting for.
 - **A step is refused** with `not_current` if the image wasn't sealed against the current versions
   of its imports. It's also refused if an earlier new version depends on the version that it would
   replace, and then `needed_by` is that earlier one. A refused step changes nothing.
@@ -320,8 +322,8 @@ relinked image's links lead to the right objects, and that a good update or step
   byte order.
 - Relinking an image that `seal` made keeps its name, objects and exports, byte for byte, and the
   names of its imports. `Image.load` accepts the result.
-- A step returns exactly the other modules' verdicts that it changed. That it changes all those that
-  it should is only tested.
+- A step returns exactly the other modules' verdicts that it changed, less those of modules that
+  were waiting and still are. That it changes all those that it should is only tested.
 - A refused step changes nothing.
 - A step only accepts an image that was sealed against the current versions of its imports. The
   image becomes current, and other modules' new versions stay current. That a module doesn't count
@@ -389,6 +391,10 @@ These times are from a noisy virtual machine with four cores, and the peak memor
   module's theorems change, `tmp/library-bench 1000 steps` hands in all 1,000 in 8 to 10 s, and a
   single update that replaces them all takes about as long. If each is just what relinking gave, the
   steps take 0.1 s. test/steps.sh fails if they take over twice as long as the single update.
+- **When every module needs rechecking, the steps' total time is about in step with the library's
+  size, imports included.** Opening and all the steps take 1.3 s for 5,000 tiny modules of 400
+  imports each, and 0.06 s if one module imports 20,000. `verdicts()` lists all that every module is
+  waiting for, so don't call it after each step in a large library.
 - **If you've edited many modules, give them all on opening.** A step that replaces a current
   version relinks all that depends on it, to return those images. With a lemma added to every one of
   the 1,000 modules, handing them in one by one takes 70 s, against 8 s at once.
@@ -397,5 +403,6 @@ These times are from a noisy virtual machine with four cores, and the peak memor
 
 bench/main.stet times a few very large modules, and takes arguments such as `10 30000`.
 bench/unusual.stet times tiny sessions, large objects and roots that keep changing.
-bench/updating.stet times updates and steps, with as many objects as its argument. slow/limits.stet
-tries the largest image and objects. Each is built in the same way.
+bench/updating.stet times updates and steps, with as many objects as its argument. bench/imports.stet
+times steps among modules with many imports. slow/limits.stet tries the largest image and objects.
+Each is built in the same way.

@@ -17,7 +17,7 @@ import ./core/sealing { NamedWord }
 import ./core/space { Space }
 import ./core/stepping { Progress }
 import ./core/terms { Term, World }
-import ./core/updating
+import ./core/updating { Library }
 import ./core/word { Address, Word }
 import ./core/writer
 
@@ -175,7 +175,22 @@ pub fn update(library: [Image], new_versions: [Image]) -> Map<Text, Verdict> fai
     }
   }
 
-  verdicts_of(updating.update(contents_of(library), contents_of(new_versions)).verdicts)
+  outcome = updating.update(contents_of(library), contents_of(new_versions))
+  verdicts = verdicts_of(outcome.verdicts, outcome.library, outcome.current)
+  prove every image in new_versions { outcome.current.version_of(image.name()) == image.digest() }
+  prove every image in library {
+    if verdicts.get(image.name()) is some(:unchanged) {
+      outcome.current.version_of(image.name()) == image.digest()
+    }
+  }
+
+  prove every image in library {
+    if verdicts.get(image.name()) is some(:relinked(relinked)) {
+      outcome.current.version_of(relinked.name()) == relinked.digest()
+    }
+  }
+
+  verdicts
 }
 
 // An update that stays open, so that it can take more new versions, one at a time.
@@ -204,11 +219,12 @@ pub fn Update.verdicts(self) -> Map<Text, Verdict> {
   claim result.keys().strictly_sorted((a, b) => a < b)
   claim every name: Text { result.get(name) == @verdict_of(name) }
 
-  verdicts_of(@progress.verdicts())
+  verdicts_of(@progress.verdicts(), @progress.library, @progress.current)
 }
 
 // Makes this image its module's current version, whether that's an old module or a wholly new one.
-// It returns the other modules' verdicts that this changed, in byte order.
+// It returns the other modules' verdicts that this changed, in byte order. A module that was
+// waiting and still is isn't among them, but `verdicts` says what it's waiting for now.
 //
 // It fails with `not_current`, and changes nothing, if the image wasn't sealed against the current
 // versions of its imports, or if an earlier new version depends on the one that it would replace.
@@ -245,27 +261,38 @@ pub fn Update.hand_in(edit self, image: Image) -> Map<Text, Verdict> fails Updat
 
   claim if (old self).is_sound() { @is_sound() }
 
-  verdicts_of(@progress.hand_in(image.contents))
+  changed = @progress.hand_in(image.contents)
+  verdicts_of(changed, @progress.library, @progress.current)
 }
 
-fn verdicts_of(found: Map<Text, updating.Verdict>) -> Map<Text, Verdict> {
+fn verdicts_of(
+  found: Map<Text, updating.Verdict>,
+  library: Library,
+  current: Attachments,
+) -> Map<Text, Verdict> {
   claim result.keys() == found.keys() and every name, verdict in result {
-    found.get(name) is some(inner) and identical(verdict, Verdict.of_core(inner))
+    found.get(name) is some(inner)
+      and library.get(name) is some(old_image)
+      and identical(verdict, Verdict.of_core(inner, old_image, current))
   }
 
   var verdicts = Map<Text, Verdict>()
   for at, name in found.keys() {
     invariant verdicts.keys() == found.keys()[..at]
 
-    verdicts[name] = Verdict.of_core(found[name])
+    verdicts[name] = Verdict.of_core(found[name], library[name], current)
   }
 
   verdicts
 }
 
-fn Verdict.of_core(verdict: updating.Verdict) -> Verdict {
+fn Verdict.of_core(
+  verdict: updating.Verdict,
+  old_image: Contents,
+  current: Attachments,
+) -> Verdict {
   match verdict {
-    :waiting(imports) => :waiting(imports)
+    :waiting => :waiting(updating.awaited_by(old_image, current))
     :unchanged => :unchanged
     :recheck(imports) => :recheck(imports)
     :relinked(contents) => :relinked(Image { contents })

@@ -1,5 +1,6 @@
 // Keeps an update open. A step compares one module with its old version, and then judges just the
-// modules that have an import whose current version has come, gone or changed.
+// modules that have an import whose current version has come, gone or changed. It passes over
+// those that are still waiting, so that one with many imports isn't judged again for each.
 //
 // No other new version has to be compared again. Its matches only depend on what it imports, and a
 // step that would change any of that is refused.
@@ -11,13 +12,16 @@ import ./updating { Library, Outcome, Successor, UpdateError, Verdict }
 
 // The first five fields are an Outcome's, though the verdicts are in no particular order.
 pub type Progress {
-  library: Library,
+  pub readonly library: Library,
   attached: Attachments,
   successors: List<Successor?>,
   verdicts: Map<Text, Verdict>,
-  current: Attachments,
+  pub readonly current: Attachments,
   importers: Importers,
+  // For the old module in each slot, the position of the import that it was last found to lack.
+  last_lacked: List<Size>,
 }
+  claim every name, _ in @verdicts { @library.has(name) }
 
 pub spec fn Progress.verdict_of(self, name: Str) -> Verdict? { @verdicts.get(name) }
 
@@ -70,7 +74,8 @@ pub fn Progress.new(old_images: [Frozen<Contents>], new_images: [Frozen<Contents
     if verdicts.has(image.name) { importers.add(image) }
   }
 
-  Progress { library, attached, successors, verdicts, current, importers }
+  last_lacked: List<Size> = List.filled(attached.slot_count(), 0)
+  Progress { library, attached, successors, verdicts, current, importers, last_lacked }
 }
 
 pub fn Progress.verdicts(self) -> Map<Text, Verdict> {
@@ -133,7 +138,8 @@ pub fn Progress.hand_in(edit self, image: Frozen<Contents>) -> Map<Text, Verdict
   // Nothing is refused from here on.
   @withdraw(dependents)
   @replace(image)
-  importers = @importers.of(image.name) + dependents.flat_map(name => @importers.of(name))
+  var importers = @importers_to_judge(image.name)
+  for name in dependents { importers.append(@importers_to_judge(name)) }
   @record(@judge(dependents + importers))
 }
 
@@ -193,6 +199,37 @@ fn Progress.replace(edit self, image: Frozen<Contents>) {
   make_current(edit @current, image)
 }
 
+// Returns a module's importers, except those that were waiting and still are.
+fn Progress.importers_to_judge(edit self, module: Str) -> List<Text> {
+  claim identical(self, Progress { ..old self, last_lacked: @last_lacked })
+
+  var names = List<Text>()
+  for name in @importers.of(module) {
+    if @verdicts[name] is :waiting and @lacks_an_import(@old_slot(name)) { continue }
+    names.push(name)
+  }
+
+  names
+}
+
+// Says whether the old module in this slot has an import with no current version. The search starts
+// where the last one stopped, so imports that have become current aren't gone over at every step.
+// It has to wrap around, since one of those may have been withdrawn.
+fn Progress.lacks_an_import(edit self, slot: u32) -> Bool {
+  claim identical(self, Progress { ..old self, last_lacked: @last_lacked })
+
+  import_slots = @attached.at(slot).import_slots
+  for passed in 0..import_slots.size {
+    at = (@last_lacked[slot] + passed) % import_slots.size
+    if @successors[import_slots[at]] is none {
+      @last_lacked[slot] = at
+      return true
+    }
+  }
+
+  false
+}
+
 // The names of some old modules that have to be judged again, by their slots.
 type Pending = SortedMap<u32, Text>
 
@@ -250,7 +287,8 @@ fn Progress.judge(edit self, modules: [Text]) -> Map<Text, Verdict> {
     if verdict.current_version(before) is some(image) {
       make_current(edit @current, image)
       @successors[slot] = Successor(image)
-      @add_pending(@importers.of(name), edit pending)
+      importers = @importers_to_judge(name)
+      @add_pending(importers, edit pending)
     }
 
     judged[name] = verdict

@@ -30,7 +30,9 @@ pub UpdateError is Shown {
 }
 
 pub type Verdict =
-  | waiting(imports: List<Text>)
+  // What it's waiting for can change at every step, so `awaited_by` lists that only when it's
+  // wanted.
+  | waiting
   | unchanged
   | recheck(imports: List<Text>)
   | relinked(image: Frozen<Contents>)
@@ -244,29 +246,33 @@ pub fn Verdict.current_version(self, old_image: Frozen<Contents>) -> Frozen<Cont
   match self {
     :unchanged => old_image
     :relinked(image) => image
-    :waiting(_) | :recheck(_) => none
+    :waiting | :recheck(_) => none
   }
+}
+
+// Returns an old module's imports that have no current version, in byte order.
+pub fn awaited_by(old_image: Contents, current: Attachments) -> List<Text> {
+  var absent = List<Text>()
+  for imported in old_image.imports {
+    if current.slot_of(imported.name) is none { absent.push(imported.name) }
+  }
+
+  absent.sort()
+  absent
 }
 
 // `successors` has the current version of the old module in each slot, if it has one.
 pub fn verdict_for(image: Contents, import_slots: [u32], successors: [Successor?]) -> Verdict {
   claim if result is :relinked(relinked) { is_relinked(image, relinked) }
 
-  var imports = List<Import>(), absent = List<Text>()
+  var imports = List<Import>()
   for at, imported in image.imports {
-    invariant if absent.is_empty() {
-      imports.map(it => it.name) == image.imports[..at].map(it => it.name)
-    }
+    invariant imports.map(it => it.name) == image.imports[..at].map(it => it.name)
 
-    name = imported.name
-    if successors[import_slots[at]] is some(successor) {
-      imports.push(Import { name, digest: successor.image.digest })
-    } else {
-      absent.push(name)
-    }
+    successor = successors[import_slots[at]] else return :waiting
+    imports.push(Import { name: imported.name, digest: successor.image.digest })
   }
 
-  if not absent.is_empty() { return :waiting(absent.sorted()) }
   if imports == image.imports { return :unchanged }
 
   var links = List<Link>(), lost = Set<u32>()

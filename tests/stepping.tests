@@ -71,11 +71,15 @@ fn are_rebuilt(verdicts: Map<Text, Verdict>) -> Bool {
   ["Far", "Side"].all(name => relinked(verdicts, name).bytes() == rebuilt()[name].bytes())
 }
 
+fn is_waiting(update: Update, module: Str, awaited: [Text]) -> Bool {
+  update.verdicts()[module] is :waiting(imports) and imports == awaited
+}
+
 test "each step returns the verdicts that it changed" {
   var update = opened()
   changed = update.hand_in(rebuilt()["Sums"])
-  expect summary(changed) == "Both waiting (Odd), Far relinked, Side relinked"
-  expect are_rebuilt(changed)
+  expect summary(changed) == "Far relinked, Side relinked"
+  expect are_rebuilt(changed) and is_waiting(update, "Both", ["Odd"])
   expect summary(update.hand_in(rebuilt()["Odd"])) == "Both recheck (Odd)"
   expect update.hand_in(rebuilt()["Both"]).is_empty()
   expect summary(update.verdicts()) == at_the_end and are_rebuilt(update.verdicts())
@@ -83,7 +87,7 @@ test "each step returns the verdicts that it changed" {
 
 test "the steps can come in the other order" {
   var update = opened()
-  expect summary(update.hand_in(rebuilt()["Odd"])) == "Both waiting (Sums)"
+  expect update.hand_in(rebuilt()["Odd"]).is_empty() and is_waiting(update, "Both", ["Sums"])
   changed = update.hand_in(rebuilt()["Sums"])
   expect summary(changed) == "Both recheck (Odd), Far relinked, Side relinked"
   expect are_rebuilt(changed)
@@ -113,14 +117,13 @@ test "a wholly new module has to come before its importer" {
   var update = opened()
   expect update.hand_in(odd) fails :not_current("Extra", "Odd")
   expect update.hand_in(extra).is_empty()
-  expect summary(update.hand_in(odd)) == "Both waiting (Sums)"
+  expect update.hand_in(odd).is_empty() and is_waiting(update, "Both", ["Sums"])
 }
 
-test "a module that's waiting for the same imports isn't among the changes" {
+test "a module that's waiting for the same imports, or for fewer, isn't among the changes" {
   var update = opened()
-  expect summary(update.hand_in(built("0", plus: "add")["Sums"]))
-    == "Both waiting (Odd), Side recheck (Sums)"
-  expect update.verdicts()["Far"] is :waiting(imports) and imports == ["Side"]
+  expect summary(update.hand_in(built("0", plus: "add")["Sums"])) == "Side recheck (Sums)"
+  expect is_waiting(update, "Far", ["Side"]) and is_waiting(update, "Both", ["Odd"])
 }
 
 fn stack_on(base: Image, used: Str) -> List<Image> {
@@ -193,6 +196,23 @@ test "a step leaves out a module that's still waiting, but all the verdicts say 
   expect update.hand_in(newer[2]).is_empty()
   expect summary(update.verdicts()) == "Both waiting (Odd), Odd recheck (Nat)"
   expect summary(update.hand_in(newer[1])) == "Both recheck (Odd Sums)"
+}
+
+test "a waiting module can lose an import again, and then goes on waiting for it" {
+  (a, b) = (atom_module("A", "it", "old"), atom_module("B", "it", "old"))
+  below: List<Image> = [
+    a,
+    b,
+    numbered("Odd", "three", [a], "it", 3),
+    numbered("Sums", "plus", [b], "it", 2),
+  ]
+  (new_a, new_b) = (atom_module("A", "it", "new"), atom_module("B", "it", "new"))
+  var update = Update(below + [both(below)], [new_a, new_b])
+  expect summary(update.hand_in(a)) == "Odd unchanged" and is_waiting(update, "Both", ["Sums"])
+  expect summary(update.hand_in(new_a)) == "Odd recheck (A)"
+  expect is_waiting(update, "Both", ["Odd", "Sums"])
+  expect summary(update.hand_in(b)) == "Sums unchanged" and is_waiting(update, "Both", ["Odd"])
+  expect summary(update.hand_in(a)) == "Both unchanged, Odd unchanged"
 }
 
 fn numbered_with_c(module: Str, name: Str, n: layered_heap.Small) -> Image {
