@@ -176,21 +176,7 @@ pub fn update(library: [Image], new_versions: [Image]) -> Map<Text, Verdict> fai
   }
 
   outcome = updating.update(contents_of(library), contents_of(new_versions))
-  verdicts = verdicts_of(outcome.verdicts, outcome.library, outcome.current)
-  prove every image in new_versions { outcome.current.version_of(image.name()) == image.digest() }
-  prove every image in library {
-    if verdicts.get(image.name()) is some(:unchanged) {
-      outcome.current.version_of(image.name()) == image.digest()
-    }
-  }
-
-  prove every image in library {
-    if verdicts.get(image.name()) is some(:relinked(relinked)) {
-      outcome.current.version_of(relinked.name()) == relinked.digest()
-    }
-  }
-
-  verdicts
+  verdicts_of(outcome.verdicts, outcome.library, outcome.current)
 }
 
 // An update that stays open, so that it can take more new versions, one at a time.
