@@ -2,9 +2,10 @@
 
 ## Open questions about the spec
 - **Is it enough for a checker's exports to reach a looked-up object through an imported one?** The
-  ticket's advice only says "reach", but the verdicts' rules only check the names of an object that's
-  linked to. If Nat exports p = ("a", "b") and c = "b", and User looks up both but only links to p, it's
-  relinked when c becomes "c". The rules stay, so README.md advises a link to each such object.
+  ticket's advice only says "reach", but the verdicts' rules only check the names of an object
+  that's linked to. If Nat exports p = ("a", "b") and c = "b", and User looks up both but only links
+  to p, it's relinked when c becomes "c". The rules stay, so README.md advises a link to each object
+  that was looked up.
 
 ## Rules that must always hold
 1. A collection never loses or alters anything that I can still reach from a root.

@@ -176,8 +176,8 @@ fn main() {
 If every module is checked like that, and its checker reads only what it looks up and finds, the
 loop below ends with the bytes of a full rebuild. Reading all that those objects lead to is fine.
 
-**This still misses** whatever else the answer depended on, so decide for yourself when to check such
-a module again:
+**This still misses** whatever else the answer depended on, so decide for yourself when to check
+such a module again:
 - a name that was absent, as when a checker tries each import in turn, or refuses a name that an
   import already has. If the name appears later, the module is still `unchanged` or `relinked`
 - what an image says about itself, such as `export_names`, `imports` or `digest`
@@ -191,9 +191,9 @@ you get back the other verdicts that changed, in byte order, except for modules 
 and still are.
 
 Here `shelf` has the library's images by name, and `check` is your checker, which seals a module
-against the current versions that it's given. For every module, `source_imports` lists those that its
-source imports, which means all that `check` asks for by name. The shelf is only changed at the very
-end, so after any failure you still have the old images that running the loop again needs.
+against the current versions that it's given. For every module, `source_imports` lists those that
+its source imports, which means all that `check` asks for by name. The shelf is only changed at the
+very end, so after any failure you still have the old images that running the loop again needs.
 
 ```stet
 import local/layered_heap { Image, Update }
@@ -316,8 +316,8 @@ calls in layered_heap.stet, and the words that they use are in proofs/layered_he
 
 **Proved, of updating**
 
-These proofs cover the bookkeeping. It's only tested that a verdict is the right one, that a
-relinked image's links lead to the right objects, and that a good update or step is accepted.
+These proofs cover the bookkeeping. It's only tested that a verdict and the names in it are right,
+that a relinked image's links lead to the right objects, and that a good update or step is accepted.
 - Each old module has a verdict until it's replaced, and no other module has one. Verdicts come in
   byte order.
 - Relinking an image that `seal` made keeps its name, objects and exports, byte for byte, and the
@@ -328,6 +328,7 @@ relinked image's links lead to the right objects, and that a good update or step
 - A step only accepts an image that was sealed against the current versions of its imports. The
   image becomes current, and other modules' new versions stay current. That a module doesn't count
   as current while it's waiting or needs rechecking is only tested.
+- If the loop above fails, the shelf is as it was.
 
 **Only tested**
 - Sealing a module in which even one export reaches a cycle: that its exports read back, that equal
@@ -343,6 +344,9 @@ relinked image's links lead to the right objects, and that a good update or step
   relinked modules with rebuilt ones, and update chains and cycles of a million objects.
 - That a step gives the verdicts and images of a repeated update, in whichever order, and is refused
   just when that would be. Random steps are compared with both `update` and the model.
+- That the loop above gets through a good library and leaves all of it up to date, and that with the
+  checker above it ends with the bytes of a full rebuild. Random sources are edited, rechecked and
+  compared with a rebuild. Both examples are in examples/, and a test compares them with this page.
 - Attaching, collecting and linking visit no sealed object.
 - `audit` refuses forgeries that are unsafe to read, and accepts what `seal` made.
 - Regular series of objects or links, such as aligned ranges, don't crowd sealing's hash tables.
@@ -403,6 +407,6 @@ These times are from a noisy virtual machine with four cores, and the peak memor
 
 bench/main.stet times a few very large modules, and takes arguments such as `10 30000`.
 bench/unusual.stet times tiny sessions, large objects and roots that keep changing.
-bench/updating.stet times updates and steps, with as many objects as its argument. bench/imports.stet
-times steps among modules with many imports. slow/limits.stet tries the largest image and objects.
-Each is built in the same way.
+bench/updating.stet times updates and steps, with as many objects as its argument.
+bench/imports.stet times steps among modules with many imports, and test/imports.sh fails if they're
+too slow. slow/limits.stet tries the largest image and objects. Each is built in the same way.

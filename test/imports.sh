@@ -1,5 +1,5 @@
 #!/bin/sh
-# Rechecks libraries whose modules have many imports. The benchmark panics if the steps are too slow.
+# Rechecks libraries whose modules have many imports. The benchmark panics if that's too slow.
 set -e
 stet build bench/imports.stet -o tmp/imports-bench
 tmp/imports-bench
