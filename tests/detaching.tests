@@ -1,5 +1,5 @@
 import layered_heap { Session }
-import ./helpers { export_of, layer }
+import ./helpers { answer_to, export_of, layer, nat_with }
 
 test "an image stays while it's held, or imported by one that stays" {
   base = layer("Base", "base")
@@ -59,4 +59,14 @@ test "a new version can take a detached one's place, and old references don't re
   after = export_of(session, second)
   expect session.bytes(after) == "second".bytes
   expect after != before and not session.is_live(before)
+}
+
+test "a Module that's dropped without being closed keeps its image attached" {
+  (old_nat, new_nat) = (nat_with("t"), nat_with("true"))
+  var session = Session()
+  closed = session.attach(old_nat)
+  _ = session.attach(old_nat)
+  session.close(closed)
+  for _ in 0..2 { expect session.collect().detached.is_empty() }
+  expect answer_to(() => session.attach(new_nat)) == "another version of Nat is attached"
 }

@@ -72,6 +72,16 @@ pub fn numbered(module: Str, name: Str, below: [Image], used: Str, n: Small) -> 
   author.seal(module, [(name, pair)])
 }
 
+pub fn user_of(nat: Image) -> Image { numbered("User", "u", [nat], "t", 1) }
+
+pub fn side_of(nat: Image) -> Image { numbered("Side", "s", [nat], "f", 1) }
+
+// Returns the words of a call's refusal, or else "accepted".
+pub fn answer_to<T: Owned, E: Shown>(call: fn() -> T fails E) -> Text {
+  _ = call() catch e { return "{e}" }
+  "accepted"
+}
+
 pub fn summary(verdicts: Map<Text, Verdict>) -> Text {
   verdicts
     .map((name, verdict) => match verdict {

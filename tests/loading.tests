@@ -1,5 +1,5 @@
 import layered_heap { Image, Session }
-import ./helpers { export_of, layer, nat_with, numbered }
+import ./helpers { answer_to, export_of, layer, nat_with, side_of, user_of }
 
 // Top imports Left and Right, and they both import Base.
 fn diamond() -> (Image, Map<Text, Image>) {
@@ -61,12 +61,8 @@ test "images from different builds that import each other are refused" {
   expect session.attach_with_imports(a, _ => b) fails :changed("B", "A")
 }
 
-fn user_of(nat: Image) -> Image { numbered("User", "u", [nat], "t", 1) }
-
-// Returns the words of the refusal, if there is one.
-fn answer_to(edit session: Session, image: Image, offered: Image) -> Text {
-  _ = session.attach_with_imports(image, _ => offered) catch e { return "{e}" }
-  "accepted"
+fn answer_to_offer(edit session: Session, image: Image, offered: Image) -> Text {
+  answer_to(() => session.attach_with_imports(image, _ => offered))
 }
 
 const another_version = "User was sealed against another version of Nat"
@@ -75,10 +71,10 @@ test "a closed version is used until a collection, and the refusal blames neithe
   (old_nat, new_nat) = (nat_with("t"), nat_with("true"))
   var session = Session()
   session.close(session.attach(old_nat))
-  expect answer_to(edit session, user_of(new_nat), new_nat) == another_version
+  expect answer_to_offer(edit session, user_of(new_nat), new_nat) == another_version
   session.collect()
-  expect answer_to(edit session, user_of(old_nat), new_nat) == another_version
-  expect answer_to(edit session, user_of(new_nat), new_nat) == "accepted"
+  expect answer_to_offer(edit session, user_of(old_nat), new_nat) == another_version
+  expect answer_to_offer(edit session, user_of(new_nat), new_nat) == "accepted"
 }
 
 type Presence = held | closed | collected
@@ -93,6 +89,14 @@ test "an image has to fit the attached version, or else the offered one, whichev
   if presence == :collected { session.collect() }
 
   used = if presence == :collected { offered } else { attached }
-  expect answer_to(edit session, user_of(versions[wanted]), versions[offered])
+  expect answer_to_offer(edit session, user_of(versions[wanted]), versions[offered])
     == if used == wanted { "accepted" } else { another_version }
+}
+
+test "an import has to be there, and another module can't stand in for it" {
+  (user, side) = (user_of(nat_with("t")), side_of(nat_with("t")))
+  var session = Session()
+  expect answer_to(() => session.attach(user)) == "User imports Nat, which is missing"
+  expect answer_to_offer(edit session, user, side) == another_version
+  expect session.attached_names().is_empty()
 }

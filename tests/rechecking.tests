@@ -1,6 +1,6 @@
 import layered_heap { Image, Session, Value }
 import ../examples/recheck { PutOff, Shelf, recheck_library }
-import ./helpers { are_same, nat_with, numbered }
+import ./helpers { are_same, nat_with, numbered, side_of, user_of }
 
 fn look_up(edit session: Session, shelf: Shelf, module: Str, name: Str) -> Value {
   attached = session.attach_with_imports(shelf[module], needed => shelf.get(needed))
@@ -85,4 +85,24 @@ test "a check that seals the wrong module doesn't lose the right one" {
   }) fails PutOff { modules: ["User"] }
 
   expect are_same(shelf, built("t", "Alias"))
+}
+
+fn never_check(_name: Str, _shelf: Shelf) -> Image { panic("nothing needs checking") }
+
+test "a wholly new module joins the shelf, and one that doesn't fit it changes nothing" {
+  nat = nat_with("t")
+  imports: Map<Text, List<Text>> = Map.of_pairs([("Nat", []), ("User", ["Nat"]), ("Side", ["Nat"])])
+  var shelf: Shelf = Map.of_pairs([("Nat", nat), ("User", user_of(nat))]), expected = copy shelf
+  expected["Side"] = side_of(nat)
+  recheck_library(edit shelf, side_of(nat), imports, never_check)
+  expect are_same(shelf, expected)
+
+  var refusal = ""
+  early = user_of(nat_with("true"))
+  recheck_library(edit shelf, early, imports, never_check) catch layered_heap.UpdateError(e) {
+    refusal = "{e}"
+  }
+
+  expect refusal == "the new User wasn't sealed against the current version of Nat"
+  expect are_same(shelf, expected)
 }

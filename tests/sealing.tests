@@ -1,5 +1,5 @@
 import layered_heap { Image, Session, Value }
-import ./helpers { chain, seal_one }
+import ./helpers { answer_to, chain, nat_with, seal_one }
 
 test "an image leaves scratch work behind, and stores equal objects once" {
   var session = Session()
@@ -73,4 +73,22 @@ test "the size limit counts the image, and not the twins that were dropped" {
   size = session.seal("M", exports).bytes().size
   expect size < 1000 and session.seal("M", exports, size).bytes().size == size
   expect session.seal("M", exports, size - 1) fails :too_large(_)
+}
+
+test "a name of 128 bytes needs another byte for its length, which counts toward the limit" {
+  (session, shorter, longer) = (Session(), "a".repeat(127), "a".repeat(128))
+  (name, size) = each((shorter, 188), (longer, 190))
+  bytes = copy session.seal(name, Map()).bytes()
+  expect bytes.size == size and Image.load(bytes).name() == name
+  expect session.seal(shorter, Map(), 189) succeeds
+  expect answer_to(() => session.seal(longer, Map(), 189))
+    == "the image would be larger than max_size, which is 189 bytes"
+}
+
+test "loading says why it refuses bytes that aren't as they were sealed" {
+  var bytes = copy nat_with("t").bytes()
+  expect answer_to(() => Image.load([])) == "this isn't a heap image"
+  expect answer_to(() => Image.load(bytes[..bytes.size - 1])) == "this heap image is damaged"
+  bytes[7] = 2
+  expect answer_to(() => Image.load(bytes)) == "this heap image has format 2, and only 1 is known"
 }

@@ -1,6 +1,6 @@
 import layered_heap { Image, Update, Value, Verdict }
 import ../examples/recheck { recheck_library }
-import ./helpers { Author, nat_with, numbered, relinked, summary }
+import ./helpers { Author, answer_to, nat_with, numbered, relinked, side_of, summary, user_of }
 
 fn atom_module(module: Str, name: Str, text: Str) -> Image {
   var author = Author()
@@ -63,6 +63,22 @@ test "opening is refused as an update is" {
   expect Update(library, [base, base]) fails :named_twice("Nat")
   expect Update(library[1..2], []) fails :broken_import("Nat", "Sums")
   expect Update(library, [base, original()["Sums"]]) fails :not_current("Nat", "Sums")
+}
+
+test "a module that's given on opening has to fit its import's relinked image, and not the old one" {
+  (old_nat, new_nat) = (nat_with("t"), nat_with("true"))
+  side = side_of(old_nat)
+  library = [old_nat, side, numbered("Top", "g", [old_nat, side], "s", 1)]
+  stale_top = numbered("Top", "g", [old_nat, side], "s", 2)
+  expect answer_to(() => Update(library, [new_nat, stale_top]))
+    == "the new Top wasn't sealed against the current version of Side"
+
+  relinked_side = relinked(Update(library, [new_nat]).verdicts(), "Side")
+  top = numbered("Top", "g", [new_nat, relinked_side], "s", 2)
+  expect summary(Update(library, [new_nat, top]).verdicts()) == "Side relinked"
+  expect answer_to(() => Update(library, [new_nat, new_nat])) == "a list of images has Nat twice"
+  expect answer_to(() => Update([side], [new_nat]))
+    == "the old library lacks the version of Nat that Side was sealed against"
 }
 
 const at_the_end = "Far relinked, Side relinked, Words unchanged"
@@ -180,12 +196,21 @@ test "a step can't outdate an earlier new version, even through a relinked modul
   expect summary(update.hand_in(atom_module("Sums", "plus", "add"))) == "Side recheck (Sums)"
 }
 
-// Returns Nat, Odd, Sums and Both. The last imports the middle two, and they import Nat.
-fn diamond_on(base: Image) -> List<Image> {
-  (odd, middle) = (numbered("Odd", "o", [base], "t", 1), numbered("Sums", "s", [base], "t", 2))
-  var author = Author([base, odd, middle])
-  b = author.pair(author.find("Odd", "o"), author.find("Sums", "s"))
-  [base, odd, middle, author.seal("Both", [("b", b)])]
+// Returns Nat, two modules that import it, and Both, which imports those. `left` and `right` each
+// name one of the two, and its export.
+fn diamond_on(
+  base: Image,
+  left: (Str, Str) = ("Odd", "o"),
+  right: (Str, Str) = ("Sums", "s"),
+) -> List<Image> {
+  below: List<Image> = [
+    base,
+    numbered(left.0, left.1, [base], "t", 1),
+    numbered(right.0, right.1, [base], "t", 2),
+  ]
+  var author = Author(below)
+  b = author.pair(author.find(left.0, left.1), author.find(right.0, right.1))
+  below + [author.seal("Both", [("b", b)])]
 }
 
 test "a step leaves out a module that's still waiting, but all the verdicts say what for" {
@@ -228,6 +253,24 @@ test "a refusal names the same earlier version, whichever was handed in first" {
   for image in edited { _ = update.hand_in(image) }
   expect update.hand_in(nat_with("true")) fails :not_current("Nat", "Odd")
   expect summary(update.verdicts()) == "Both relinked, Nat unchanged"
+}
+
+test "a refusal names the first of the image's imports, and not the first in byte order" {
+  newer = diamond_on(nat_with("true"), ("User", "u"), ("Odd", "o"))
+  var update = Update(diamond_on(nat_with("t"), ("User", "u"), ("Odd", "o")), newer[..1])
+  expect answer_to(() => update.hand_in(newer[3]))
+    == "the new Both wasn't sealed against the current version of User"
+  expect summary(update.verdicts())
+    == "Both waiting (Odd User), Odd recheck (Nat), User recheck (Nat)"
+}
+
+test "a step in a copy of an update leaves the original alone" {
+  (old_nat, new_nat) = (nat_with("t"), nat_with("true"))
+  var update = Update([old_nat, user_of(old_nat)], []), copied = copy update
+  expect summary(copied.hand_in(new_nat)) == "User recheck (Nat)"
+  expect summary(update.verdicts()) == "Nat unchanged, User unchanged"
+  expect update.hand_in(user_of(new_nat)) fails :not_current("Nat", "User")
+  expect copied.hand_in(user_of(new_nat)).is_empty() and copied.verdicts().is_empty()
 }
 
 // Stands for a checker, and seals a module against the images on the shelf.
