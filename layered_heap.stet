@@ -176,7 +176,7 @@ pub fn update(library: [Image], new_versions: [Image]) -> Map<Text, Verdict> fai
   }
 
   outcome = updating.update(contents_of(library), contents_of(new_versions))
-  verdicts_of(outcome.verdicts, outcome.library, outcome.current)
+  verdicts_of(outcome.statuses, outcome.library, outcome.current)
 }
 
 // An update that stays open, so that it can take more new versions, one at a time.
@@ -205,7 +205,7 @@ pub fn Update.verdicts(self) -> Map<Text, Verdict> {
   claim result.keys().strictly_sorted((a, b) => a < b)
   claim every name: Text { result.get(name) == @verdict_of(name) }
 
-  verdicts_of(@progress.verdicts(), @progress.library, @progress.current)
+  verdicts_of(@progress.statuses(), @progress.library, @progress.current)
 }
 
 // Makes this image its module's current version, whether that's an old module or a wholly new one.
@@ -252,7 +252,7 @@ pub fn Update.hand_in(edit self, image: Image) -> Map<Text, Verdict> fails Updat
 }
 
 fn verdicts_of(
-  found: Map<Text, updating.Verdict>,
+  found: Map<Text, updating.Status>,
   library: Library,
   current: Attachments,
 ) -> Map<Text, Verdict> {
@@ -272,12 +272,8 @@ fn verdicts_of(
   verdicts
 }
 
-fn Verdict.of_core(
-  verdict: updating.Verdict,
-  old_image: Contents,
-  current: Attachments,
-) -> Verdict {
-  match verdict {
+fn Verdict.of_core(status: updating.Status, old_image: Contents, current: Attachments) -> Verdict {
+  match status {
     :waiting => :waiting(updating.awaited_by(old_image, current))
     :unchanged => :unchanged
     :recheck(imports) => :recheck(imports)

@@ -8,29 +8,28 @@ import sorted { SortedMap }
 import ./attachments { Attachments }
 import ./contents { Contents }
 import ./format { Digest }
-import ./updating { Library, Outcome, Successor, UpdateError, Verdict }
+import ./updating { Library, Outcome, Successor, UpdateError, Status }
 
-// The first five fields are an Outcome's, though the verdicts are in no particular order.
+// The first five fields are an Outcome's, though the statuses are in no particular order.
 pub type Progress {
   pub readonly library: Library,
   attached: Attachments,
   successors: List<Successor?>,
-  verdicts: Map<Text, Verdict>,
+  statuses: Map<Text, Status>,
   pub readonly current: Attachments,
   importers: Importers,
   // For the old module in each slot, the position of the import that it was last found to lack.
   last_lacked: List<Size>,
 }
-  claim every name, _ in @verdicts { @library.has(name) }
+  claim every name, _ in @statuses { @library.has(name) }
 
-pub spec fn Progress.verdict_of(self, name: Str) -> Verdict? { @verdicts.get(name) }
+pub spec fn Progress.status_of(self, name: Str) -> Status? { @statuses.get(name) }
 
 pub spec fn Progress.version_of(self, name: Str) -> Digest? { @current.version_of(name) }
 
 // Each unchanged or relinked image is attached along with the other current versions.
 pub spec fn Progress.is_sound(self) -> Bool {
-  is_sealed(@library)
-    and every name, verdict in @verdicts { fits(name, verdict, @library, @current) }
+  is_sealed(@library) and every name, status in @statuses { fits(name, status, @library, @current) }
 }
 
 spec fn is_sealed(library: Library) -> Bool {
@@ -39,10 +38,10 @@ spec fn is_sealed(library: Library) -> Bool {
   }
 }
 
-spec fn fits(name: Str, verdict: Verdict, library: Library, current: Attachments) -> Bool {
+spec fn fits(name: Str, status: Status, library: Library, current: Attachments) -> Bool {
   library.get(name) is some(before)
-    and (if verdict is :relinked(after) { updating.is_relinked(before, after) })
-    and if verdict.current_version(before) is some(image) {
+    and (if status is :relinked(after) { updating.is_relinked(before, after) })
+    and if status.current_version(before) is some(image) {
       current.version_of(name) == image.digest
     }
 }
@@ -61,56 +60,55 @@ pub fn Progress.new(old_images: [Frozen<Contents>], new_images: [Frozen<Contents
 
   claim if succeeds {
     every name: Text {
-      (result.verdict_of(name) is not none)
+      (result.status_of(name) is not none)
         == (updating.has_module(old_images, name) and not updating.has_module(new_images, name))
     }
   }
 
-  Outcome { library, attached, successors, verdicts, current } =
+  Outcome { library, attached, successors, statuses, current } =
     updating.update(old_images, new_images)
   var importers = Importers {}
   for image in new_images { importers.add(image) }
   for image in old_images {
-    if verdicts.has(image.name) { importers.add(image) }
+    if statuses.has(image.name) { importers.add(image) }
   }
 
   last_lacked: List<Size> = List.filled(attached.slot_count(), 0)
-  Progress { library, attached, successors, verdicts, current, importers, last_lacked }
+  Progress { library, attached, successors, statuses, current, importers, last_lacked }
 }
 
-pub fn Progress.verdicts(self) -> Map<Text, Verdict> {
+pub fn Progress.statuses(self) -> Map<Text, Status> {
   claim result.keys().strictly_sorted((a, b) => a < b)
-  claim every name: Text { result.get(name) == @verdict_of(name) }
+  claim every name: Text { result.get(name) == @status_of(name) }
 
-  Map.of(@verdicts.keys().sorted(), name => (name, @verdicts[name]))
+  Map.of(@statuses.keys().sorted(), name => (name, @statuses[name]))
 }
 
-// Returns the other modules' verdicts that have changed, in byte order.
-pub fn Progress.hand_in(edit self, image: Frozen<Contents>) -> Map<Text, Verdict>
-    fails UpdateError {
+// Returns the other modules' statuses that have changed, in byte order.
+pub fn Progress.hand_in(edit self, image: Frozen<Contents>) -> Map<Text, Status> fails UpdateError {
   claim if fails { identical(self, old self) }
   claim if succeeds {
     every needed in image.imports { (old self).version_of(needed.name) == needed.digest }
   }
 
   claim if succeeds {
-    @version_of(image.name) == image.digest and @verdict_of(image.name) is none
+    @version_of(image.name) == image.digest and @status_of(image.name) is none
   }
 
   claim if succeeds {
     result.keys().strictly_sorted((a, b) => a < b) and every name: Text {
       result.get(name)
-        == if @verdict_of(name) == (old self).verdict_of(name) { none } else { @verdict_of(name) }
+        == if @status_of(name) == (old self).status_of(name) { none } else { @status_of(name) }
     }
   }
 
   claim every name: Text {
-    name == image.name or (@verdict_of(name) is none) == ((old self).verdict_of(name) is none)
+    name == image.name or (@status_of(name) is none) == ((old self).status_of(name) is none)
   }
 
   claim every name: Text {
     if name != image.name
-        and @verdict_of(name) is none
+        and @status_of(name) is none
         and (old self).version_of(name) is some(digest) {
       @version_of(name) == digest
     }
@@ -125,7 +123,7 @@ pub fn Progress.hand_in(edit self, image: Frozen<Contents>) -> Map<Text, Verdict
   }
 
   if @current.version_of(image.name) == image.digest {
-    @verdicts.swap_remove(image.name)
+    @statuses.swap_remove(image.name)
     return Map()
   }
 
@@ -147,13 +145,13 @@ pub fn Progress.hand_in(edit self, image: Frozen<Contents>) -> Map<Text, Verdict
 // if one of them is a new version, since only an old image can be relinked.
 fn Progress.dependents_of(self, module: Str) -> List<Text> fails UpdateError {
   claim if succeeds {
-    every name in result { @verdicts.has(name) }
+    every name in result { @statuses.has(name) }
   }
 
   var found = Set<Text>(), unvisited: List<Text> = [module], conflicts = List<(Text, Text)>()
   while unvisited.pop() is some(name) {
     for importer in @importers.of(name) {
-      if not @verdicts.has(importer) {
+      if not @statuses.has(importer) {
         conflicts.push((importer, name))
       } else if @current.version_of(importer) is not none and found.add(importer) {
         unvisited.push(importer)
@@ -167,7 +165,7 @@ fn Progress.dependents_of(self, module: Str) -> List<Text> fails UpdateError {
 
 // Takes away these modules' current versions, starting from the last.
 fn Progress.withdraw(edit self, modules: [Text]) {
-  claim identical(@library, old @library) and identical(@verdicts, old @verdicts)
+  claim identical(@library, old @library) and identical(@statuses, old @statuses)
   claim every name: Text {
     modules.has(name) or @version_of(name) == (old self).version_of(name)
   }
@@ -178,17 +176,17 @@ fn Progress.withdraw(edit self, modules: [Text]) {
   }
 }
 
-// Puts a new version in place of its module's verdict, or of an earlier new version.
+// Puts a new version in place of its module's status, or of an earlier new version.
 fn Progress.replace(edit self, image: Frozen<Contents>) {
   claim identical(@library, old @library)
-  claim @version_of(image.name) == image.digest and @verdict_of(image.name) is none
+  claim @version_of(image.name) == image.digest and @status_of(image.name) is none
   claim every name: Text {
     name == image.name
       or (@version_of(name) == (old self).version_of(name)
-        and identical(@verdict_of(name), (old self).verdict_of(name)))
+        and identical(@status_of(name), (old self).status_of(name)))
   }
 
-  if @verdicts.swap_remove(image.name) is not none {
+  if @statuses.swap_remove(image.name) is not none {
     @importers.remove(@library[image.name])
   } else if @current.slot_of(image.name) is some(slot) {
     @importers.remove(@current.at(slot).contents)
@@ -205,7 +203,7 @@ fn Progress.importers_to_judge(edit self, module: Str) -> List<Text> {
 
   var names = List<Text>()
   for name in @importers.of(module) {
-    if @verdicts[name] is :waiting and @lacks_an_import(@old_slot(name)) { continue }
+    if @statuses[name] is :waiting and @lacks_an_import(@old_slot(name)) { continue }
     names.push(name)
   }
 
@@ -254,22 +252,22 @@ fn Progress.add_pending(self, modules: [Text], edit pending: Pending) {
 
 // Judges these modules, none of which has a current version, and the importers of any that get one.
 // It goes in order of their slots, so each is judged once, after all of its imports.
-fn Progress.judge(edit self, modules: [Text]) -> Map<Text, Verdict> {
-  claim identical(@library, old @library) and identical(@verdicts, old @verdicts)
+fn Progress.judge(edit self, modules: [Text]) -> Map<Text, Status> {
+  claim identical(@library, old @library) and identical(@statuses, old @statuses)
   claim every name: Text {
     if (old self).version_of(name) is some(digest) { @version_of(name) == digest }
   }
 
   claim every name in modules { result.has(name) }
   claim if is_sealed(@library) {
-    every name, verdict in result { fits(name, verdict, @library, @current) }
+    every name, status in result { fits(name, status, @library, @current) }
   }
 
-  var judged = Map<Text, Verdict>(), pending = Pending()
+  var judged = Map<Text, Status>(), pending = Pending()
   @add_pending(modules, edit pending)
   while pending.pop_first() is some(entry) {
     invariant identical(@library, old @library)
-      and identical(@verdicts, old @verdicts)
+      and identical(@statuses, old @statuses)
       and identical(@attached, old @attached)
     invariant every name: Text {
       if (old self).version_of(name) is some(digest) { @version_of(name) == digest }
@@ -278,37 +276,37 @@ fn Progress.judge(edit self, modules: [Text]) -> Map<Text, Verdict> {
     invariant pending.is_valid()
     invariant every name in modules { judged.has(name) or @is_pending(name, pending) }
     invariant if is_sealed(@library) {
-      every name, verdict in judged { fits(name, verdict, @library, @current) }
+      every name, status in judged { fits(name, status, @library, @current) }
     }
 
     (slot, name) = (entry.key, entry.value)
     before = @library[name]
-    verdict = updating.verdict_for(before, @attached.at(slot).import_slots, @successors)
-    if verdict.current_version(before) is some(image) {
+    status = updating.status_for(before, @attached.at(slot).import_slots, @successors)
+    if status.current_version(before) is some(image) {
       make_current(edit @current, image)
       @successors[slot] = Successor(image)
       importers = @importers_to_judge(name)
       @add_pending(importers, edit pending)
     }
 
-    judged[name] = verdict
+    judged[name] = status
   }
 
   judged
 }
 
-// Stores these verdicts, and returns those that differ from what was there, in byte order.
-fn Progress.record(edit self, judged: Map<Text, Verdict>) -> Map<Text, Verdict> {
+// Stores these statuses, and returns those that differ from what was there, in byte order.
+fn Progress.record(edit self, judged: Map<Text, Status>) -> Map<Text, Status> {
   claim identical(@library, old @library) and identical(@current, old @current)
   claim result.keys().strictly_sorted((a, b) => a < b)
   claim every name: Text {
-    @verdicts.has(name) == (old @verdicts).has(name)
-      and @verdicts.get(name) == (judged.get(name) else (old @verdicts).get(name))
+    @statuses.has(name) == (old @statuses).has(name)
+      and @statuses.get(name) == (judged.get(name) else (old @statuses).get(name))
       and result.get(name)
-        == if @verdicts.get(name) == (old @verdicts).get(name) { none } else { @verdicts.get(name) }
+        == if @statuses.get(name) == (old @statuses).get(name) { none } else { @statuses.get(name) }
   }
 
-  var changed = Map<Text, Verdict>()
+  var changed = Map<Text, Status>()
   names = judged.keys().sorted()
   prove names.strictly_sorted((a, b) => a < b)
   prove every name: Text { names.has(name) == judged.has(name) }
@@ -320,19 +318,19 @@ fn Progress.record(edit self, judged: Map<Text, Verdict>) -> Map<Text, Verdict> 
     }
 
     invariant every other: Text {
-      @verdicts.has(other) == (old @verdicts).has(other)
-        and @verdicts.get(other)
-          == if names[..at].has(other) { judged.get(other) } else { (old @verdicts).get(other) }
+      @statuses.has(other) == (old @statuses).has(other)
+        and @statuses.get(other)
+          == if names[..at].has(other) { judged.get(other) } else { (old @statuses).get(other) }
         and changed.get(other)
-          == if @verdicts.get(other) == (old @verdicts).get(other) {
+          == if @statuses.get(other) == (old @statuses).get(other) {
             none
           } else {
-            @verdicts.get(other)
+            @statuses.get(other)
           }
     }
 
-    if judged[name] == @verdicts[name] { continue }
-    @verdicts[name] = judged[name]
+    if judged[name] == @statuses[name] { continue }
+    @statuses[name] = judged[name]
     changed[name] = judged[name]
   }
 
@@ -340,7 +338,7 @@ fn Progress.record(edit self, judged: Map<Text, Verdict>) -> Map<Text, Verdict> 
 }
 
 fn Progress.old_slot(self, name: Str) -> u32 {
-  @attached.slot_of(name) else panic("only an old module has a verdict")
+  @attached.slot_of(name) else panic("only an old module has a status")
 }
 
 fn make_current(edit current: Attachments, image: Frozen<Contents>) {

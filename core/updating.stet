@@ -29,9 +29,9 @@ pub UpdateError is Shown {
   }
 }
 
-pub type Verdict =
-  // What it's waiting for can change at every step, so `awaited_by` lists that only when it's
-  // wanted.
+// What an update has found for an old module. Unlike a caller's Verdict, it doesn't say what a
+// module is waiting for. That can change at every step, so it's only listed when it's wanted.
+pub type Status =
   | waiting
   | unchanged
   | recheck(imports: List<Text>)
@@ -47,24 +47,24 @@ pub data Outcome {
   // The current version of the old module in each of those slots, if it has one.
   successors: List<Successor?>,
   // Each old module that has no new version has one of these.
-  verdicts: Map<Text, Verdict>,
+  statuses: Map<Text, Status>,
   // The current version of each module, old or wholly new.
   current: Attachments,
 }
 
-// The verdicts are in byte order of their names.
+// The statuses are in byte order of their names.
 pub fn update(old_images: [Frozen<Contents>], new_images: [Frozen<Contents>]) -> Outcome
     fails UpdateError {
   claim if succeeds {
-    result.verdicts.keys().strictly_sorted((a, b) => a < b) and every name: Text {
-      result.verdicts.has(name)
+    result.statuses.keys().strictly_sorted((a, b) => a < b) and every name: Text {
+      result.statuses.has(name)
         == (has_module(old_images, name) and not has_module(new_images, name))
     }
   }
 
   claim if succeeds {
     every image in old_images {
-      if result.verdicts.get(image.name) is some(:relinked(relinked)) {
+      if result.statuses.get(image.name) is some(:relinked(relinked)) {
         is_relinked(image, relinked)
       }
     }
@@ -73,7 +73,7 @@ pub fn update(old_images: [Frozen<Contents>], new_images: [Frozen<Contents>]) ->
   claim if succeeds {
     (every image in new_images { result.current.version_of(image.name) == image.digest })
       and every image in old_images {
-        if result.verdicts.get(image.name)?.current_version(image) is some(version) {
+        if result.statuses.get(image.name)?.current_version(image) is some(version) {
           result.current.version_of(version.name) == version.digest
         }
       }
@@ -91,7 +91,7 @@ pub fn update(old_images: [Frozen<Contents>], new_images: [Frozen<Contents>]) ->
   }
 
   (judged, successors) = judge_all(library, attached, new_versions)
-  var verdicts = Map<Text, Verdict>(), current = copy new_versions
+  var statuses = Map<Text, Status>(), current = copy new_versions
   names = library.keys().filter(name => not new_versions.has(name))
   prove names.strictly_sorted((a, b) => a < b)
   prove every name: Text {
@@ -99,15 +99,15 @@ pub fn update(old_images: [Frozen<Contents>], new_images: [Frozen<Contents>]) ->
   }
 
   for at, name in names {
-    invariant verdicts.keys() == names[..at]
+    invariant statuses.keys() == names[..at]
     invariant every done, image in new_versions { identical(current.get(done), some(image)) }
     invariant every done, image in library {
-      if verdicts.get(done)?.current_version(image) is some(version) {
+      if statuses.get(done)?.current_version(image) is some(version) {
         identical(current.get(done), some(version))
       }
     }
 
-    verdicts[name] = judged[name]
+    statuses[name] = judged[name]
     if judged[name].current_version(library[name]) is some(version) { current[name] = version }
   }
 
@@ -118,12 +118,12 @@ pub fn update(old_images: [Frozen<Contents>], new_images: [Frozen<Contents>]) ->
   }
 
   prove every image in old_images {
-    if verdicts.get(image.name)?.current_version(image) is some(version) {
+    if statuses.get(image.name)?.current_version(image) is some(version) {
       full.version_of(version.name) == version.digest
     }
   }
 
-  Outcome { library, attached, successors, verdicts, current: full }
+  Outcome { library, attached, successors, statuses, current: full }
 }
 
 pub spec fn has_module(images: [Frozen<Contents>], name: Str) -> Bool {
@@ -141,9 +141,9 @@ pub spec fn is_relinked(before: Contents, after: Contents) -> Bool {
   }
 }
 
-spec fn are_relinked(library: Library, verdicts: Map<Text, Verdict>) -> Bool {
-  every name, verdict in verdicts {
-    if verdict is :relinked(after) {
+spec fn are_relinked(library: Library, statuses: Map<Text, Status>) -> Bool {
+  every name, status in statuses {
+    if status is :relinked(after) {
       library.get(name) is some(before) and is_relinked(before, after)
     }
   }
@@ -187,16 +187,16 @@ fn attach_together(library: Library) -> Attachments fails AttachError {
   attached
 }
 
-// `attached` has the old library. The verdicts come in the order that it was attached in.
+// `attached` has the old library. The statuses come in the order that it was attached in.
 fn judge_all(
   library: Library,
   attached: Attachments,
   new_versions: Library,
-) -> (Map<Text, Verdict>, List<Successor?>) fails UpdateError {
+) -> (Map<Text, Status>, List<Successor?>) fails UpdateError {
   claim if succeeds { are_relinked(library, result.0) }
 
   var successors: List<Successor?> = List.filled(attached.slot_count(), none)
-  var verdicts = Map<Text, Verdict>()
+  var statuses = Map<Text, Status>()
   for slot in attached.used_slots() {
     name = attached.at(slot).contents.name
     (before, import_slots) = (library[name], attached.at(slot).import_slots)
@@ -205,13 +205,13 @@ fn judge_all(
       continue
     }
 
-    verdict = verdict_for(before, import_slots, successors)
-    if verdict.current_version(before) is some(image) { successors[slot] = Successor(image) }
+    status = status_for(before, import_slots, successors)
+    if status.current_version(before) is some(image) { successors[slot] = Successor(image) }
 
-    verdicts[name] = verdict
+    statuses[name] = status
   }
 
-  (verdicts, successors)
+  (statuses, successors)
 }
 
 fn modules_in(error: AttachError) -> (Text, Text) {
@@ -242,7 +242,7 @@ fn Successor.carry(self, offset: u32) -> u32? {
   if @renamed.has(offset) { none } else { @match_of(offset) }
 }
 
-pub fn Verdict.current_version(self, old_image: Frozen<Contents>) -> Frozen<Contents>? {
+pub fn Status.current_version(self, old_image: Frozen<Contents>) -> Frozen<Contents>? {
   match self {
     :unchanged => old_image
     :relinked(image) => image
@@ -262,7 +262,7 @@ pub fn awaited_by(old_image: Contents, current: Attachments) -> List<Text> {
 }
 
 // `successors` has the current version of the old module in each slot, if it has one.
-pub fn verdict_for(image: Contents, import_slots: [u32], successors: [Successor?]) -> Verdict {
+pub fn status_for(image: Contents, import_slots: [u32], successors: [Successor?]) -> Status {
   claim if result is :relinked(relinked) { is_relinked(image, relinked) }
 
   var imports = List<Import>()

@@ -136,11 +136,7 @@ spec fn has_module(images: [Image], name: Str) -> Bool {
 }
 
 spec fn Update.verdict_of(self, name: Str) -> Verdict? {
-  Verdict.of_core(
-    try @progress.verdict_of(name),
-    try @progress.library.get(name),
-    @progress.current,
-  )
+  Verdict.of_core(try @progress.status_of(name), try @progress.library.get(name), @progress.current)
 }
 
 // Returns the digest of a module's current version. Those are all kept in one Attachments, so by
