@@ -12,12 +12,13 @@ import ./core/contents { Contents }
 import ./core/format { Field, Import }
 import ./core/layout { Object }
 import ./core/loading
+import ./core/old_library { OldLibrary, Status }
 import ./core/parts { NamedTerm }
 import ./core/sealing { NamedWord }
 import ./core/space { Space }
 import ./core/stepping { Progress }
 import ./core/terms { Term, World }
-import ./core/updating { Library }
+import ./core/updating
 import ./core/word { Address, Word }
 import ./core/writer
 
@@ -154,7 +155,7 @@ pub fn update(library: [Image], new_versions: [Image]) -> Map<Text, Verdict> fai
   claim if succeeds {
     every image in library {
       if result.get(image.name()) is some(:relinked(relinked)) and image.is_well_formed() {
-        relinked.is_well_formed() and updating.is_relinked(image.contents, relinked.contents)
+        relinked.is_well_formed() and old_library.is_relinked(image.contents, relinked.contents)
       }
     }
   }
@@ -252,8 +253,8 @@ pub fn Update.hand_in(edit self, image: Image) -> Map<Text, Verdict> fails Updat
 }
 
 fn verdicts_of(
-  found: Map<Text, updating.Status>,
-  library: Library,
+  found: Map<Text, Status>,
+  library: OldLibrary,
   current: Attachments,
 ) -> Map<Text, Verdict> {
   claim result.keys() == found.keys() and every name, verdict in result {
@@ -266,13 +267,13 @@ fn verdicts_of(
   for at, name in found.keys() {
     invariant verdicts.keys() == found.keys()[..at]
 
-    verdicts[name] = Verdict.of_core(found[name], library[name], current)
+    verdicts[name] = Verdict.of_core(found[name], library.image_of(name), current)
   }
 
   verdicts
 }
 
-fn Verdict.of_core(status: updating.Status, old_image: Contents, current: Attachments) -> Verdict {
+fn Verdict.of_core(status: Status, old_image: Contents, current: Attachments) -> Verdict {
   match status {
     :waiting => :waiting(updating.awaited_by(old_image, current))
     :unchanged => :unchanged

@@ -103,6 +103,8 @@ pub spec fn Attachments.named(self, name: Str) -> Attachment? {
   @in_slot(try @slot_by_name.get(name))
 }
 
+pub spec fn Attachments.image_named(self, name: Str) -> Frozen<Contents>? { @named(name)?.contents }
+
 pub spec fn Attachments.has_image(self, image: Frozen<Contents>) -> Bool {
   @named(image.name) is some(attachment) and identical(attachment.contents, image)
 }
@@ -192,6 +194,11 @@ pub fn Attachments.attach(edit self, image: Frozen<Contents>) -> u32 fails Attac
   claim @keeps_all_of(old self)
   claim every name: Text {
     name == image.name or @version_of(name) == (old self).version_of(name)
+  }
+
+  claim every name: Text {
+    identical(@image_named(name), (old self).image_named(name))
+      or (name == image.name and identical(@image_named(name), some(image)))
   }
 
   claim every slot: u32 {

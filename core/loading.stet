@@ -43,6 +43,16 @@ pub spec fn can_complete<E>(
   }
 }
 
+// Each of these is what `find` gives for its name.
+pub spec fn came_from<E>(
+  images: [Frozen<Contents>],
+  find: fn(Str) -> Frozen<Contents>? fails E,
+) -> Bool {
+  every image in images {
+    if find(image.name) returns found { identical(found, some(image)) }
+  }
+}
+
 // Returns the images that `wanted` needs and that aren't attached, each after its own imports. It
 // calls `find` once for each.
 pub fn absent_imports<E>(
@@ -58,6 +68,7 @@ pub fn absent_imports<E>(
         or attached.version_of(wanted.name) == wanted.digest)
   }
 
+  claim if succeeds { came_from(result, find) }
   claim every full: Attachments {
     if can_complete(full, attached, wanted, find) { succeeds }
   }
@@ -81,6 +92,7 @@ pub fn absent_imports<E>(
 
     invariant is_plan(order, attached), lists_ready(planned, order)
     invariant are_waiting(frames, planned, attached)
+    invariant came_from(order, find), came_from(frames[1..].map(frame => frame.image), find)
     invariant every frame in frames {
       frame.next <= frame.image.imports.size
         and every at in 0..frame.next { is_provided(frame.image.imports[at], attached, order) }
@@ -202,9 +214,12 @@ pub fn attach_all(edit attached: Attachments, order: [Frozen<Contents>]) fails A
       or any image in order { image.name == name }
   }
 
+  claim only_adds(order, old attached, attached)
+
   for at, image in order {
     invariant attached.keeps_all_of(old attached) and attached.reuses_no_serial(old attached)
     invariant every slot: u32 { attached.holds_on(slot) == (old attached).holds_on(slot) }
+    invariant only_adds(order[..at], old attached, attached)
     invariant every done in order[..at] { attached.version_of(done.name) == done.digest }
     invariant every name: Text {
       attached.version_of(name) == (old attached).version_of(name)
@@ -213,5 +228,14 @@ pub fn attach_all(edit attached: Attachments, order: [Frozen<Contents>]) fails A
 
     slot = attached.attach(image)
     attached.let_go(slot)
+  }
+}
+
+// Whatever `after` has that `before` doesn't is one of these very images.
+pub spec fn only_adds(images: [Frozen<Contents>], before: Attachments, after: Attachments) -> Bool {
+  every name: Text {
+    identical(after.image_named(name), before.image_named(name)) or any image in images {
+      image.name == name and identical(after.image_named(name), some(image))
+    }
   }
 }

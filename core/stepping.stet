@@ -8,20 +8,19 @@ import sorted { SortedMap }
 import ./attachments { Attachments }
 import ./contents { Contents }
 import ./format { Digest }
-import ./updating { Library, Outcome, Successor, UpdateError, Status }
+import ./old_library { OldLibrary, Status, is_relinked }
+import ./updating { Outcome, UpdateError }
 
-// The first five fields are an Outcome's, though the statuses are in no particular order.
+// The first three fields are an Outcome's, though the statuses are in no particular order.
 pub type Progress {
-  pub readonly library: Library,
-  attached: Attachments,
-  successors: List<Successor?>,
+  pub readonly library: OldLibrary,
   statuses: Map<Text, Status>,
   pub readonly current: Attachments,
   importers: Importers,
   // For the old module in each slot, the position of the import that it was last found to lack.
   last_lacked: List<Size>,
 }
-  claim every name, _ in @statuses { @library.has(name) }
+  claim every name, _ in @statuses { @library.get(name) is not none }
 
 pub spec fn Progress.status_of(self, name: Str) -> Status? { @statuses.get(name) }
 
@@ -32,15 +31,17 @@ pub spec fn Progress.is_sound(self) -> Bool {
   is_sealed(@library) and every name, status in @statuses { fits(name, status, @library, @current) }
 }
 
-spec fn is_sealed(library: Library) -> Bool {
-  every name, image in library {
-    image.name == name and image.is_read_from(image.bytes) and format.has_signature(image.bytes)
+spec fn is_sealed(library: OldLibrary) -> Bool {
+  every name: Text {
+    if library.get(name) is some(image) {
+      image.name == name and image.is_read_from(image.bytes) and format.has_signature(image.bytes)
+    }
   }
 }
 
-spec fn fits(name: Str, status: Status, library: Library, current: Attachments) -> Bool {
+spec fn fits(name: Str, status: Status, library: OldLibrary, current: Attachments) -> Bool {
   library.get(name) is some(before)
-    and (if status is :relinked(after) { updating.is_relinked(before, after) })
+    and (if status is :relinked(after) { is_relinked(before, after) })
     and if status.current_version(before) is some(image) {
       current.version_of(name) == image.digest
     }
@@ -65,16 +66,15 @@ pub fn Progress.new(old_images: [Frozen<Contents>], new_images: [Frozen<Contents
     }
   }
 
-  Outcome { library, attached, successors, statuses, current } =
-    updating.update(old_images, new_images)
+  Outcome { library, statuses, current } = updating.update(old_images, new_images)
   var importers = Importers {}
   for image in new_images { importers.add(image) }
   for image in old_images {
     if statuses.has(image.name) { importers.add(image) }
   }
 
-  last_lacked: List<Size> = List.filled(attached.slot_count(), 0)
-  Progress { library, attached, successors, statuses, current, importers, last_lacked }
+  last_lacked: List<Size> = List.filled(library.images.slot_count(), 0)
+  Progress { library, statuses, current, importers, last_lacked }
 }
 
 pub fn Progress.statuses(self) -> Map<Text, Status> {
@@ -128,10 +128,7 @@ pub fn Progress.hand_in(edit self, image: Frozen<Contents>) -> Map<Text, Status>
   }
 
   dependents = @dependents_of(image.name)
-  if @attached.slot_of(image.name) is some(slot) {
-    (before, import_slots) = (@library[image.name], @attached.at(slot).import_slots)
-    @successors[slot] = updating.replacement_for(before, image, import_slots, @successors)
-  }
+  @library.replace(image)
 
   // Nothing is refused from here on.
   @withdraw(dependents)
@@ -160,25 +157,25 @@ fn Progress.dependents_of(self, module: Str) -> List<Text> fails UpdateError {
   }
 
   if conflicts.min() is some((importer, name)) { fail :not_current(name, importer) }
-  found.keys().sorted_by(name => @old_slot(name))
+  found.keys().sorted_by(name => @library.slot_of(name))
 }
 
 // Takes away these modules' current versions, starting from the last.
 fn Progress.withdraw(edit self, modules: [Text]) {
-  claim identical(@library, old @library) and identical(@statuses, old @statuses)
+  claim identical(@library.images, old @library.images) and identical(@statuses, old @statuses)
   claim every name: Text {
     modules.has(name) or @version_of(name) == (old self).version_of(name)
   }
 
   for name in reverse modules {
     @current.remove(name)
-    @successors[@old_slot(name)] = none
+    @library.withdraw(name)
   }
 }
 
 // Puts a new version in place of its module's status, or of an earlier new version.
 fn Progress.replace(edit self, image: Frozen<Contents>) {
-  claim identical(@library, old @library)
+  claim identical(@library.images, old @library.images)
   claim @version_of(image.name) == image.digest and @status_of(image.name) is none
   claim every name: Text {
     name == image.name
@@ -187,7 +184,7 @@ fn Progress.replace(edit self, image: Frozen<Contents>) {
   }
 
   if @statuses.swap_remove(image.name) is not none {
-    @importers.remove(@library[image.name])
+    @importers.remove(@library.image_of(image.name))
   } else if @current.slot_of(image.name) is some(slot) {
     @importers.remove(@current.at(slot).contents)
   }
@@ -203,7 +200,7 @@ fn Progress.importers_to_judge(edit self, module: Str) -> List<Text> {
 
   var names = List<Text>()
   for name in @importers.of(module) {
-    if @statuses[name] is :waiting and @lacks_an_import(@old_slot(name)) { continue }
+    if @statuses[name] is :waiting and @lacks_an_import(@library.slot_of(name)) { continue }
     names.push(name)
   }
 
@@ -216,10 +213,10 @@ fn Progress.importers_to_judge(edit self, module: Str) -> List<Text> {
 fn Progress.lacks_an_import(edit self, slot: u32) -> Bool {
   claim identical(self, Progress { ..old self, last_lacked: @last_lacked })
 
-  import_slots = @attached.at(slot).import_slots
+  import_slots = @library.images.at(slot).import_slots
   for passed in 0..import_slots.size {
     at = (@last_lacked[slot] + passed) % import_slots.size
-    if @successors[import_slots[at]] is none {
+    if not @library.has_successor(import_slots[at]) {
       @last_lacked[slot] = at
       return true
     }
@@ -232,7 +229,7 @@ fn Progress.lacks_an_import(edit self, slot: u32) -> Bool {
 type Pending = SortedMap<u32, Text>
 
 spec fn Progress.is_pending(self, name: Str, pending: Pending) -> Bool {
-  @attached.slot_of(name) is some(slot) and pending.get(slot) == name
+  @library.images.slot_of(name) is some(slot) and pending.get(slot) == name
 }
 
 fn Progress.add_pending(self, modules: [Text], edit pending: Pending) {
@@ -246,14 +243,14 @@ fn Progress.add_pending(self, modules: [Text], edit pending: Pending) {
       if modules[..at].has(name) or @is_pending(name, old pending) { @is_pending(name, pending) }
     }
 
-    _ = pending.put(@old_slot(module), module)
+    _ = pending.put(@library.slot_of(module), module)
   }
 }
 
 // Judges these modules, none of which has a current version, and the importers of any that get one.
 // It goes in order of their slots, so each is judged once, after all of its imports.
 fn Progress.judge(edit self, modules: [Text]) -> Map<Text, Status> {
-  claim identical(@library, old @library) and identical(@statuses, old @statuses)
+  claim identical(@library.images, old @library.images) and identical(@statuses, old @statuses)
   claim every name: Text {
     if (old self).version_of(name) is some(digest) { @version_of(name) == digest }
   }
@@ -266,9 +263,8 @@ fn Progress.judge(edit self, modules: [Text]) -> Map<Text, Status> {
   var judged = Map<Text, Status>(), pending = Pending()
   @add_pending(modules, edit pending)
   while pending.pop_first() is some(entry) {
-    invariant identical(@library, old @library)
+    invariant identical(@library.images, old @library.images)
       and identical(@statuses, old @statuses)
-      and identical(@attached, old @attached)
     invariant every name: Text {
       if (old self).version_of(name) is some(digest) { @version_of(name) == digest }
     }
@@ -279,12 +275,10 @@ fn Progress.judge(edit self, modules: [Text]) -> Map<Text, Status> {
       every name, status in judged { fits(name, status, @library, @current) }
     }
 
-    (slot, name) = (entry.key, entry.value)
-    before = @library[name]
-    status = updating.status_for(before, @attached.at(slot).import_slots, @successors)
-    if status.current_version(before) is some(image) {
+    name = entry.value
+    status = @library.judge(name)
+    if status.current_version(@library.image_of(name)) is some(image) {
       make_current(edit @current, image)
-      @successors[slot] = Successor(image)
       importers = @importers_to_judge(name)
       @add_pending(importers, edit pending)
     }
@@ -297,7 +291,7 @@ fn Progress.judge(edit self, modules: [Text]) -> Map<Text, Status> {
 
 // Stores these statuses, and returns those that differ from what was there, in byte order.
 fn Progress.record(edit self, judged: Map<Text, Status>) -> Map<Text, Status> {
-  claim identical(@library, old @library) and identical(@current, old @current)
+  claim identical(@library.images, old @library.images) and identical(@current, old @current)
   claim result.keys().strictly_sorted((a, b) => a < b)
   claim every name: Text {
     @statuses.has(name) == (old @statuses).has(name)
@@ -311,7 +305,7 @@ fn Progress.record(edit self, judged: Map<Text, Status>) -> Map<Text, Status> {
   prove names.strictly_sorted((a, b) => a < b)
   prove every name: Text { names.has(name) == judged.has(name) }
   for at, name in names {
-    invariant identical(@library, old @library) and identical(@current, old @current)
+    invariant identical(@library.images, old @library.images) and identical(@current, old @current)
     invariant changed.keys().strictly_sorted((a, b) => a < b)
     invariant every done in changed.keys() {
       every later in names[at..] { done < later }
@@ -335,10 +329,6 @@ fn Progress.record(edit self, judged: Map<Text, Status>) -> Map<Text, Status> {
   }
 
   changed
-}
-
-fn Progress.old_slot(self, name: Str) -> u32 {
-  @attached.slot_of(name) else panic("only an old module has a status")
 }
 
 fn make_current(edit current: Attachments, image: Frozen<Contents>) {
