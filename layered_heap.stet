@@ -12,13 +12,13 @@ import ./core/contents { Contents }
 import ./core/format { Field, Import }
 import ./core/layout { Object }
 import ./core/loading
-import ./core/old_library { OldLibrary, Status }
+import ./core/old_library
 import ./core/parts { NamedTerm }
 import ./core/sealing { NamedWord }
 import ./core/space { Space }
 import ./core/stepping { Progress }
 import ./core/terms { Term, World }
-import ./core/updating
+import ./core/updating { Outcome }
 import ./core/word { Address, Word }
 import ./core/writer
 
@@ -177,7 +177,7 @@ pub fn update(library: [Image], new_versions: [Image]) -> Map<Text, Verdict> fai
   }
 
   outcome = updating.update(contents_of(library), contents_of(new_versions))
-  verdicts_of(outcome.statuses, outcome.library, outcome.current)
+  verdicts_of(outcome, outcome.statuses.keys())
 }
 
 // An update that stays open, so that it can take more new versions, one at a time.
@@ -206,7 +206,7 @@ pub fn Update.verdicts(self) -> Map<Text, Verdict> {
   claim result.keys().strictly_sorted((a, b) => a < b)
   claim every name: Text { result.get(name) == @verdict_of(name) }
 
-  verdicts_of(@progress.statuses(), @progress.library, @progress.current)
+  verdicts_of(@progress.outcome, @progress.outcome.statuses.keys().sorted())
 }
 
 // Makes this image its module's current version, whether that's an old module or a wholly new one.
@@ -249,37 +249,27 @@ pub fn Update.hand_in(edit self, image: Image) -> Map<Text, Verdict> fails Updat
   claim if (old self).is_sound() { @is_sound() }
 
   changed = @progress.hand_in(image.contents)
-  verdicts_of(changed, @progress.library, @progress.current)
+  verdicts_of(@progress.outcome, changed)
 }
 
-fn verdicts_of(
-  found: Map<Text, Status>,
-  library: OldLibrary,
-  current: Attachments,
-) -> Map<Text, Verdict> {
-  claim result.keys() == found.keys() and every name, verdict in result {
-    found.get(name) is some(inner)
-      and library.get(name) is some(old_image)
-      and identical(verdict, Verdict.of_core(inner, old_image, current))
-  }
+fn verdicts_of(outcome: Outcome, modules: [Text]) -> Map<Text, Verdict> {
+  proved require modules.strictly_sorted((a, b) => a < b)
+  claim result.keys() == modules
+    and every name, verdict in result { identical(verdict_in(outcome, name), some(verdict)) }
 
   var verdicts = Map<Text, Verdict>()
-  for at, name in found.keys() {
-    invariant verdicts.keys() == found.keys()[..at]
+  for at, name in modules {
+    invariant verdicts.keys() == modules[..at]
 
-    verdicts[name] = Verdict.of_core(found[name], library.image_of(name), current)
+    verdicts[name] = match outcome.statuses[name] {
+      :waiting => :waiting(outcome.awaited_by(outcome.library.image_of(name)))
+      :unchanged => :unchanged
+      :recheck(imports) => :recheck(imports)
+      :relinked(contents) => :relinked(Image { contents })
+    }
   }
 
   verdicts
-}
-
-fn Verdict.of_core(status: Status, old_image: Contents, current: Attachments) -> Verdict {
-  match status {
-    :waiting => :waiting(updating.awaited_by(old_image, current))
-    :unchanged => :unchanged
-    :recheck(imports) => :recheck(imports)
-    :relinked(contents) => :relinked(Image { contents })
-  }
 }
 
 fn contents_of(images: [Image]) -> List<Frozen<Contents>> {

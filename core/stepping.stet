@@ -11,24 +11,25 @@ import ./format { Digest }
 import ./old_library { OldLibrary, Status, is_relinked }
 import ./updating { Outcome, UpdateError }
 
-// The first three fields are an Outcome's, though the statuses are in no particular order.
 pub type Progress {
-  pub readonly library: OldLibrary,
-  statuses: Map<Text, Status>,
-  pub readonly current: Attachments,
+  // What the update has worked out so far. After a step, its statuses are in no particular order.
+  pub readonly outcome: Outcome,
   importers: Importers,
   // For the old module in each slot, the position of the import that it was last found to lack.
   last_lacked: List<Size>,
 }
-  claim every name, _ in @statuses { @library.get(name) is not none }
+  claim every name, _ in @outcome.statuses { @outcome.library.get(name) is not none }
 
-pub spec fn Progress.status_of(self, name: Str) -> Status? { @statuses.get(name) }
+pub spec fn Progress.status_of(self, name: Str) -> Status? { @outcome.statuses.get(name) }
 
-pub spec fn Progress.version_of(self, name: Str) -> Digest? { @current.version_of(name) }
+pub spec fn Progress.version_of(self, name: Str) -> Digest? { @outcome.current.version_of(name) }
+
+spec fn Progress.old_images(self) -> Attachments { @outcome.library.images }
 
 // Each unchanged or relinked image is attached along with the other current versions.
 pub spec fn Progress.is_sound(self) -> Bool {
-  is_sealed(@library) and every name, status in @statuses { fits(name, status, @library, @current) }
+  is_sealed(@outcome.library)
+    and every name, status in @outcome.statuses { fits(name, status, @outcome) }
 }
 
 spec fn is_sealed(library: OldLibrary) -> Bool {
@@ -39,11 +40,11 @@ spec fn is_sealed(library: OldLibrary) -> Bool {
   }
 }
 
-spec fn fits(name: Str, status: Status, library: OldLibrary, current: Attachments) -> Bool {
-  library.get(name) is some(before)
+spec fn fits(name: Str, status: Status, outcome: Outcome) -> Bool {
+  outcome.library.get(name) is some(before)
     and (if status is :relinked(after) { is_relinked(before, after) })
     and if status.current_version(before) is some(image) {
-      current.version_of(name) == image.digest
+      outcome.current.version_of(name) == image.digest
     }
 }
 
@@ -66,26 +67,19 @@ pub fn Progress.new(old_images: [Frozen<Contents>], new_images: [Frozen<Contents
     }
   }
 
-  Outcome { library, statuses, current } = updating.update(old_images, new_images)
+  outcome = updating.update(old_images, new_images)
   var importers = Importers {}
   for image in new_images { importers.add(image) }
   for image in old_images {
-    if statuses.has(image.name) { importers.add(image) }
+    if outcome.statuses.has(image.name) { importers.add(image) }
   }
 
-  last_lacked: List<Size> = List.filled(library.images.slot_count(), 0)
-  Progress { library, statuses, current, importers, last_lacked }
+  last_lacked: List<Size> = List.filled(outcome.library.images.slot_count(), 0)
+  Progress { outcome, importers, last_lacked }
 }
 
-pub fn Progress.statuses(self) -> Map<Text, Status> {
-  claim result.keys().strictly_sorted((a, b) => a < b)
-  claim every name: Text { result.get(name) == @status_of(name) }
-
-  Map.of(@statuses.keys().sorted(), name => (name, @statuses[name]))
-}
-
-// Returns the other modules' statuses that have changed, in byte order.
-pub fn Progress.hand_in(edit self, image: Frozen<Contents>) -> Map<Text, Status> fails UpdateError {
+// Returns the other modules whose statuses have changed, in byte order.
+pub fn Progress.hand_in(edit self, image: Frozen<Contents>) -> List<Text> fails UpdateError {
   claim if fails { identical(self, old self) }
   claim if succeeds {
     every needed in image.imports { (old self).version_of(needed.name) == needed.digest }
@@ -96,9 +90,8 @@ pub fn Progress.hand_in(edit self, image: Frozen<Contents>) -> Map<Text, Status>
   }
 
   claim if succeeds {
-    result.keys().strictly_sorted((a, b) => a < b) and every name: Text {
-      result.get(name)
-        == if @status_of(name) == (old self).status_of(name) { none } else { @status_of(name) }
+    result.strictly_sorted((a, b) => a < b) and every name: Text {
+      result.has(name) == (name != image.name and @status_of(name) != (old self).status_of(name))
     }
   }
 
@@ -117,65 +110,67 @@ pub fn Progress.hand_in(edit self, image: Frozen<Contents>) -> Map<Text, Status>
   claim if (old self).is_sound() { @is_sound() }
 
   for needed in image.imports {
-    if @current.version_of(needed.name) != needed.digest {
+    if @outcome.current.version_of(needed.name) != needed.digest {
       fail :not_current(needed.name, image.name)
     }
   }
 
-  if @current.version_of(image.name) == image.digest {
-    @statuses.swap_remove(image.name)
-    return Map()
+  if @outcome.current.version_of(image.name) == image.digest {
+    @outcome.statuses.swap_remove(image.name)
+    return []
   }
 
   dependents = @dependents_of(image.name)
-  @library.replace(image)
+  @outcome.library.replace(image)
 
   // Nothing is refused from here on.
   @withdraw(dependents)
   @replace(image)
   var importers = @importers_to_judge(image.name)
   for name in dependents { importers.append(@importers_to_judge(name)) }
-  @record(@judge(dependents + importers))
+  judged = @judge(dependents + importers)
+  record(edit @outcome.statuses, judged)
 }
 
 // Returns the modules whose current versions depend on this one's, each after its imports. It fails
 // if one of them is a new version, since only an old image can be relinked.
 fn Progress.dependents_of(self, module: Str) -> List<Text> fails UpdateError {
   claim if succeeds {
-    every name in result { @statuses.has(name) }
+    every name in result { @outcome.statuses.has(name) }
   }
 
   var found = Set<Text>(), unvisited: List<Text> = [module], conflicts = List<(Text, Text)>()
   while unvisited.pop() is some(name) {
     for importer in @importers.of(name) {
-      if not @statuses.has(importer) {
+      if not @outcome.statuses.has(importer) {
         conflicts.push((importer, name))
-      } else if @current.version_of(importer) is not none and found.add(importer) {
+      } else if @outcome.current.version_of(importer) is not none and found.add(importer) {
         unvisited.push(importer)
       }
     }
   }
 
   if conflicts.min() is some((importer, name)) { fail :not_current(name, importer) }
-  found.keys().sorted_by(name => @library.slot_of(name))
+  found.keys().sorted_by(name => @outcome.library.slot_of(name))
 }
 
 // Takes away these modules' current versions, starting from the last.
 fn Progress.withdraw(edit self, modules: [Text]) {
-  claim identical(@library.images, old @library.images) and identical(@statuses, old @statuses)
+  claim identical(@old_images(), old @old_images())
+    and identical(@outcome.statuses, old @outcome.statuses)
   claim every name: Text {
     modules.has(name) or @version_of(name) == (old self).version_of(name)
   }
 
   for name in reverse modules {
-    @current.remove(name)
-    @library.withdraw(name)
+    @outcome.current.remove(name)
+    @outcome.library.withdraw(name)
   }
 }
 
 // Puts a new version in place of its module's status, or of an earlier new version.
 fn Progress.replace(edit self, image: Frozen<Contents>) {
-  claim identical(@library.images, old @library.images)
+  claim identical(@old_images(), old @old_images())
   claim @version_of(image.name) == image.digest and @status_of(image.name) is none
   claim every name: Text {
     name == image.name
@@ -183,15 +178,15 @@ fn Progress.replace(edit self, image: Frozen<Contents>) {
         and identical(@status_of(name), (old self).status_of(name)))
   }
 
-  if @statuses.swap_remove(image.name) is not none {
-    @importers.remove(@library.image_of(image.name))
-  } else if @current.slot_of(image.name) is some(slot) {
-    @importers.remove(@current.at(slot).contents)
+  if @outcome.statuses.swap_remove(image.name) is not none {
+    @importers.remove(@outcome.library.image_of(image.name))
+  } else if @outcome.current.slot_of(image.name) is some(slot) {
+    @importers.remove(@outcome.current.at(slot).contents)
   }
 
   @importers.add(image)
-  @current.remove(image.name)
-  make_current(edit @current, image)
+  @outcome.current.remove(image.name)
+  make_current(edit @outcome.current, image)
 }
 
 // Returns a module's importers, except those that were waiting and still are.
@@ -200,7 +195,10 @@ fn Progress.importers_to_judge(edit self, module: Str) -> List<Text> {
 
   var names = List<Text>()
   for name in @importers.of(module) {
-    if @statuses[name] is :waiting and @lacks_an_import(@library.slot_of(name)) { continue }
+    if @outcome.statuses[name] is :waiting and @lacks_an_import(@outcome.library.slot_of(name)) {
+      continue
+    }
+
     names.push(name)
   }
 
@@ -213,10 +211,10 @@ fn Progress.importers_to_judge(edit self, module: Str) -> List<Text> {
 fn Progress.lacks_an_import(edit self, slot: u32) -> Bool {
   claim identical(self, Progress { ..old self, last_lacked: @last_lacked })
 
-  import_slots = @library.images.at(slot).import_slots
+  import_slots = @outcome.library.images.at(slot).import_slots
   for passed in 0..import_slots.size {
     at = (@last_lacked[slot] + passed) % import_slots.size
-    if not @library.has_successor(import_slots[at]) {
+    if not @outcome.library.has_successor(import_slots[at]) {
       @last_lacked[slot] = at
       return true
     }
@@ -229,7 +227,7 @@ fn Progress.lacks_an_import(edit self, slot: u32) -> Bool {
 type Pending = SortedMap<u32, Text>
 
 spec fn Progress.is_pending(self, name: Str, pending: Pending) -> Bool {
-  @library.images.slot_of(name) is some(slot) and pending.get(slot) == name
+  @outcome.library.images.slot_of(name) is some(slot) and pending.get(slot) == name
 }
 
 fn Progress.add_pending(self, modules: [Text], edit pending: Pending) {
@@ -243,42 +241,43 @@ fn Progress.add_pending(self, modules: [Text], edit pending: Pending) {
       if modules[..at].has(name) or @is_pending(name, old pending) { @is_pending(name, pending) }
     }
 
-    _ = pending.put(@library.slot_of(module), module)
+    _ = pending.put(@outcome.library.slot_of(module), module)
   }
 }
 
 // Judges these modules, none of which has a current version, and the importers of any that get one.
 // It goes in order of their slots, so each is judged once, after all of its imports.
 fn Progress.judge(edit self, modules: [Text]) -> Map<Text, Status> {
-  claim identical(@library.images, old @library.images) and identical(@statuses, old @statuses)
+  claim identical(@old_images(), old @old_images())
+    and identical(@outcome.statuses, old @outcome.statuses)
   claim every name: Text {
     if (old self).version_of(name) is some(digest) { @version_of(name) == digest }
   }
 
   claim every name in modules { result.has(name) }
-  claim if is_sealed(@library) {
-    every name, status in result { fits(name, status, @library, @current) }
+  claim if is_sealed(@outcome.library) {
+    every name, status in result { fits(name, status, @outcome) }
   }
 
   var judged = Map<Text, Status>(), pending = Pending()
   @add_pending(modules, edit pending)
   while pending.pop_first() is some(entry) {
-    invariant identical(@library.images, old @library.images)
-      and identical(@statuses, old @statuses)
+    invariant identical(@old_images(), old @old_images())
+      and identical(@outcome.statuses, old @outcome.statuses)
     invariant every name: Text {
       if (old self).version_of(name) is some(digest) { @version_of(name) == digest }
     }
 
     invariant pending.is_valid()
     invariant every name in modules { judged.has(name) or @is_pending(name, pending) }
-    invariant if is_sealed(@library) {
-      every name, status in judged { fits(name, status, @library, @current) }
+    invariant if is_sealed(@outcome.library) {
+      every name, status in judged { fits(name, status, @outcome) }
     }
 
     name = entry.value
-    status = @library.judge(name)
-    if status.current_version(@library.image_of(name)) is some(image) {
-      make_current(edit @current, image)
+    status = @outcome.library.judge(name)
+    if status.current_version(@outcome.library.image_of(name)) is some(image) {
+      make_current(edit @outcome.current, image)
       importers = @importers_to_judge(name)
       @add_pending(importers, edit pending)
     }
@@ -289,43 +288,23 @@ fn Progress.judge(edit self, modules: [Text]) -> Map<Text, Status> {
   judged
 }
 
-// Stores these statuses, and returns those that differ from what was there, in byte order.
-fn Progress.record(edit self, judged: Map<Text, Status>) -> Map<Text, Status> {
-  claim identical(@library.images, old @library.images) and identical(@current, old @current)
-  claim result.keys().strictly_sorted((a, b) => a < b)
+// Stores these statuses, and returns the modules that had different ones, in byte order.
+fn record(edit statuses: Map<Text, Status>, judged: Map<Text, Status>) -> List<Text> {
+  claim result.strictly_sorted((a, b) => a < b)
   claim every name: Text {
-    @statuses.has(name) == (old @statuses).has(name)
-      and @statuses.get(name) == (judged.get(name) else (old @statuses).get(name))
-      and result.get(name)
-        == if @statuses.get(name) == (old @statuses).get(name) { none } else { @statuses.get(name) }
+    statuses.has(name) == (old statuses).has(name)
+      and statuses.get(name) == (judged.get(name) else (old statuses).get(name))
+      and result.has(name) == (statuses.get(name) != (old statuses).get(name))
   }
 
-  var changed = Map<Text, Status>()
-  names = judged.keys().sorted()
-  prove names.strictly_sorted((a, b) => a < b)
-  prove every name: Text { names.has(name) == judged.has(name) }
-  for at, name in names {
-    invariant identical(@library.images, old @library.images) and identical(@current, old @current)
-    invariant changed.keys().strictly_sorted((a, b) => a < b)
-    invariant every done in changed.keys() {
-      every later in names[at..] { done < later }
-    }
-
+  changed = judged.keys().filter(name => judged[name] != statuses[name]).sorted()
+  for at, name in changed {
     invariant every other: Text {
-      @statuses.has(other) == (old @statuses).has(other)
-        and @statuses.get(other)
-          == if names[..at].has(other) { judged.get(other) } else { (old @statuses).get(other) }
-        and changed.get(other)
-          == if @statuses.get(other) == (old @statuses).get(other) {
-            none
-          } else {
-            @statuses.get(other)
-          }
+      statuses.get(other)
+        == if changed[..at].has(other) { judged.get(other) } else { (old statuses).get(other) }
     }
 
-    if judged[name] == @statuses[name] { continue }
-    @statuses[name] = judged[name]
-    changed[name] = judged[name]
+    statuses[name] = judged[name]
   }
 
   changed

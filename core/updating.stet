@@ -38,6 +38,17 @@ pub data Outcome {
   current: Attachments,
 }
 
+// Returns an old module's imports that have no current version, in byte order.
+pub fn Outcome.awaited_by(self, old_image: Contents) -> List<Text> {
+  var absent = List<Text>()
+  for imported in old_image.imports {
+    if @current.slot_of(imported.name) is none { absent.push(imported.name) }
+  }
+
+  absent.sort()
+  absent
+}
+
 // The statuses are in byte order of their names.
 pub fn update(old_images: [Frozen<Contents>], new_images: [Frozen<Contents>]) -> Outcome
     fails UpdateError {
@@ -204,15 +215,4 @@ fn modules_in(error: AttachError) -> (Text, Text) {
     :missing(module, needed_by) | :changed(module, needed_by) => (module, needed_by)
     :name_taken(_) => panic("a library has one version of each module")
   }
-}
-
-// Returns an old module's imports that have no current version, in byte order.
-pub fn awaited_by(old_image: Contents, current: Attachments) -> List<Text> {
-  var absent = List<Text>()
-  for imported in old_image.imports {
-    if current.slot_of(imported.name) is none { absent.push(imported.name) }
-  }
-
-  absent.sort()
-  absent
 }

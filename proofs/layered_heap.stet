@@ -135,9 +135,16 @@ spec fn has_module(images: [Image], name: Str) -> Bool {
   any image in images { image.name() == name }
 }
 
-spec fn Update.verdict_of(self, name: Str) -> Verdict? {
-  Verdict.of_core(try @progress.status_of(name), try @progress.library.get(name), @progress.current)
+spec fn verdict_in(outcome: Outcome, name: Str) -> Verdict? {
+  match try outcome.statuses.get(name) {
+    :waiting => :waiting(outcome.awaited_by(try outcome.library.get(name)))
+    :unchanged => :unchanged
+    :recheck(imports) => :recheck(imports)
+    :relinked(contents) => :relinked(Image { contents })
+  }
 }
+
+spec fn Update.verdict_of(self, name: Str) -> Verdict? { verdict_in(@progress.outcome, name) }
 
 // Returns the digest of a module's current version. Those are all kept in one Attachments, so by
 // its claims, each was sealed against the others.
