@@ -1,5 +1,6 @@
 import system { FakeStdout }
-import ../tests/helpers { nat_with, summary }
+import ../tests/helpers { summary }
+import ../tests/samples { nat_with_t }
 
 test "the example runs" {
   var stdout = FakeStdout.new()
@@ -38,7 +39,7 @@ test "or a term that it took a part of" {
 }
 
 test "or a re-export that now names another object" {
-  nat = nat_with("t")
+  nat = nat_with_t("t")
   alias = reader("Alias", [nat], "t")
   library = [nat, alias, reader("User", [nat, alias], "x")]
   expect summary(layered_heap.update(library, [reader("Alias", [nat], "f")]))

@@ -2,7 +2,7 @@
 // FORMAT.md allows that number there, even where reading a wrong one wouldn't panic.
 import layered_heap { Image, Session, Value }
 import sha256
-import ./helpers { export_of, library }
+import ./helpers { chain_image, export_of }
 
 // Where the objects start in each import, and in the sample.
 const starts_in_imports: List<List<Int>> = [[28, 36], [28]]
@@ -18,7 +18,7 @@ type Sample { imports: List<Image>, bytes: List<u8> }
 
 fn Sample.new() -> Sample {
   var session = Session()
-  imports: List<Image> = [library("A", 2), library("B", 1)]
+  imports: List<Image> = [chain_image("A", 2), chain_image("B", 1)]
   modules = imports.map(image => session.attach(image))
   (in_a, in_b) = (export_of(session, modules[0]), export_of(session, modules[1]))
   first = session.allocate(1, [in_a, Value.of_int(0)])

@@ -1,9 +1,9 @@
 import layered_heap { Image, Session, Small, Value }
 import random { Rng }
-import ./helpers { chain, export_of, library }
-import ./plain { Library, Node, Slot }
+import ./helpers { chain, chain_image, export_of, shuffled }
+import ./plain { Import, Node, Slot }
 
-// A library's export is its second object, and points to its first.
+// An import's export is its second object, and points to its first.
 const inner_offset = 28
 const outer_offset = 36
 
@@ -30,7 +30,7 @@ fn random_graph(edit rng: Rng, may_have_cycles: Bool) -> List<Node> {
 }
 
 // Builds up to three copies of each node, in any order and among garbage, and points each field to
-// any copy of its target. It attaches the libraries in any order too.
+// any copy of its target. It attaches the imports in any order too.
 fn build_and_seal(
   edit rng: Rng,
   nodes: [Node],
@@ -74,11 +74,6 @@ fn build_and_seal(
   session.seal("Module", named, max_size)
 }
 
-fn shuffled(edit rng: Rng, take items: List<Int>) -> List<Int> {
-  rng.shuffle(edit items)
-  items
-}
-
 fn value_for(
   edit rng: Rng,
   session: Session,
@@ -102,14 +97,14 @@ test "however a graph is built, its image is the plain sealer's" (
   may_have_cycles: Bool,
 ) {
   var rng = random.new(seed)
-  images = ["A", "B", "C"].map(name => library(name, 2))
-  libraries = images.map(image => Library { name: image.name(), digest: image.digest() })
+  images = ["A", "B", "C"].map(name => chain_image(name, 2))
+  imports = images.map(image => Import { name: image.name(), digest: image.digest() })
   for _ in 0..5 {
     nodes = random_graph(edit rng, may_have_cycles)
     exports: List<(Text, Slot)> =
       ["", "a", "ab", "é"].map(name => (name, random_slot(edit rng, nodes.size)))
     image = build_and_seal(edit rng, nodes, exports, images)
-    expect image.bytes() == plain.seal("Module", nodes, exports, libraries)
+    expect image.bytes() == plain.seal("Module", nodes, exports, imports)
   }
 }
 
@@ -128,10 +123,10 @@ test "so is one with large objects, and it's refused only if it's over the limit
     if rng.chance(0.25) { enlarge(edit rng, edit node) }
   }
 
-  images = ["A", "B", "C"].map(name => library(name, 2))
-  libraries = images.map(image => Library { name: image.name(), digest: image.digest() })
+  images = ["A", "B", "C"].map(name => chain_image(name, 2))
+  imports = images.map(image => Import { name: image.name(), digest: image.digest() })
   exports: List<(Text, Slot)> = ["a", "b"].map(name => (name, random_slot(edit rng, nodes.size)))
-  expected = plain.seal("Module", nodes, exports, libraries)
+  expected = plain.seal("Module", nodes, exports, imports)
   expect build_and_seal(edit rng, nodes, exports, images, expected.size).bytes() == expected
   expect build_and_seal(edit rng, nodes, exports, images, expected.size - 1) fails :too_large(_)
 }

@@ -1,5 +1,6 @@
 import layered_heap { Session }
-import ./helpers { answer_to, export_of, layer, nat_with }
+import ./helpers { answer_to, export_of, layer }
+import ./samples { nat_with_t }
 
 test "an image stays while it's held, or imported by one that stays" {
   base = layer("Base", "base")
@@ -62,7 +63,7 @@ test "a new version can take a detached one's place, and old references don't re
 }
 
 test "a Module that's dropped without being closed keeps its image attached" {
-  (old_nat, new_nat) = (nat_with("t"), nat_with("true"))
+  (old_nat, new_nat) = (nat_with_t("t"), nat_with_t("true"))
   var session = Session()
   closed = session.attach(old_nat)
   _ = session.attach(old_nat)

@@ -1,4 +1,6 @@
-import layered_heap { Image, Module, Session, Small, Value, Verdict }
+// What tests of any kind share. samples.tests has the modules that the tests of updates use.
+import layered_heap { Image, Module, Session, Value, Verdict }
+import random { Rng }
 
 // Seals a module whose one export is named "it".
 pub fn seal_one(session: Session, name: Str, value: Value) -> Image {
@@ -30,51 +32,16 @@ pub fn layer(name: Str, text: Str, below: [Image] = [], used: Size = 1) -> Image
 }
 
 // Seals a chain whose objects are 8 bytes apart, from offset 28. The last is the export.
-pub fn library(name: Str, object_count: Size) -> Image {
+pub fn chain_image(name: Str, object_count: Size) -> Image {
   var session = Session()
   top = chain(edit session, object_count, Value.of_int(0))
   seal_one(session, name, top)
 }
 
-// Builds one module, in a session that has these images.
-pub type Author { pub session: Session, modules: Map<Text, Module> = Map() }
-
-pub fn Author.new(images: [Image] = []) -> Author {
-  var author = Author { session: Session() }
-  for image in images { author.modules[image.name()] = author.session.attach(image) }
-  author
+pub fn shuffled<T: Owned>(edit rng: Rng, take items: List<T>) -> List<T> {
+  rng.shuffle(edit items)
+  items
 }
-
-pub fn Author.atom(edit self, text: Str) -> Value { @session.allocate(0, bytes: text) }
-
-pub fn Author.pair(edit self, a: Value, b: Value) -> Value { @session.allocate(1, [a, b]) }
-
-pub fn Author.find(self, module: Str, name: Str) -> Value {
-  @session.lookup(@modules[module], name) else panic("there's no such export")
-}
-
-pub fn Author.seal(self, name: Str, exports: [(Text, Value)]) -> Image {
-  @session.seal(name, Map.of_pairs(exports))
-}
-
-// Seals a Nat that exports an atom with these bytes as t, and "f" as f.
-pub fn nat_with(bytes_of_t: Str) -> Image {
-  var author = Author()
-  (t, f) = (author.atom(bytes_of_t), author.atom("f"))
-  author.seal("Nat", [("t", t), ("f", f)])
-}
-
-// Seals a module that exports the pair of an import's export and a number. That import is the last
-// of `below`.
-pub fn numbered(module: Str, name: Str, below: [Image], used: Str, n: Small) -> Image {
-  var author = Author(below)
-  pair = author.pair(author.find(below[below.size - 1].name(), used), Value.of_int(n))
-  author.seal(module, [(name, pair)])
-}
-
-pub fn user_of(nat: Image) -> Image { numbered("User", "u", [nat], "t", 1) }
-
-pub fn side_of(nat: Image) -> Image { numbered("Side", "s", [nat], "f", 1) }
 
 // Returns the words of a call's refusal, or else "accepted".
 pub fn answer_to<T: Owned, E: Shown>(call: fn() -> T fails E) -> Text {

@@ -1,5 +1,6 @@
 import layered_heap { Image, Session }
-import ./helpers { answer_to, export_of, layer, nat_with, side_of, user_of }
+import ./helpers { answer_to, export_of, layer }
+import ./samples { nat_with_t, side_of, user_of }
 
 // Top imports Left and Right, and they both import Base.
 fn diamond() -> (Image, Map<Text, Image>) {
@@ -68,7 +69,7 @@ fn answer_to_offer(edit session: Session, image: Image, offered: Image) -> Text 
 const another_version = "User was sealed against another version of Nat"
 
 test "a closed version is used until a collection, and the refusal blames neither side" {
-  (old_nat, new_nat) = (nat_with("t"), nat_with("true"))
+  (old_nat, new_nat) = (nat_with_t("t"), nat_with_t("true"))
   var session = Session()
   session.close(session.attach(old_nat))
   expect answer_to_offer(edit session, user_of(new_nat), new_nat) == another_version
@@ -80,7 +81,7 @@ test "a closed version is used until a collection, and the refusal blames neithe
 type Presence = held | closed | collected
 
 test "an image has to fit the attached version, or else the offered one, whichever is newer" {
-  versions = [nat_with("t"), nat_with("true")]
+  versions = [nat_with_t("t"), nat_with_t("true")]
   (attached, offered, wanted) = (each(0..2), each(0..2), each(0..2))
   presence = each(Presence.all)
   var session = Session()
@@ -94,7 +95,7 @@ test "an image has to fit the attached version, or else the offered one, whichev
 }
 
 test "an import has to be there, and another module can't stand in for it" {
-  (user, side) = (user_of(nat_with("t")), side_of(nat_with("t")))
+  (user, side) = (user_of(nat_with_t("t")), side_of(nat_with_t("t")))
   var session = Session()
   expect answer_to(() => session.attach(user)) == "User imports Nat, which is missing"
   expect answer_to_offer(edit session, user, side) == another_version

@@ -1,10 +1,10 @@
 // A slow sealer, written from FORMAT.md. It shares no code with the package.
 import sha256
 
-// `linked` has a library's position, and the offset of an object in it.
+// `linked` has an import's position, and the offset of an object in it.
 pub type Slot = int(Int) | node(Size) | linked(Size, Size)
 pub data Node { kind: u8, slots: List<Slot>, bytes: List<u8> }
-pub data Library { name: Text, digest: [u8; 32] }
+pub data Import { name: Text, digest: [u8; 32] }
 
 // Returns, for each node, the first node that's equal to it.
 fn first_equals(nodes: [Node]) -> List<Size> {
@@ -65,7 +65,7 @@ fn header_of(node: Node) -> List<Int> {
 
 // The exports have to be in order of their names. This only writes small images: a name's length is
 // one byte, and the digest is of one chunk.
-pub fn seal(name: Str, graph: [Node], exports: [(Text, Slot)], libraries: [Library]) -> List<u8> {
+pub fn seal(name: Str, graph: [Node], exports: [(Text, Slot)], attached: [Import]) -> List<u8> {
   firsts = first_equals(graph)
   nodes = graph.map(node => Node { ..node, slots: merged(node.slots, firsts) })
   roots = merged(exports.map(entry => entry.1), firsts)
@@ -80,10 +80,10 @@ pub fn seal(name: Str, graph: [Node], exports: [(Text, Slot)], libraries: [Libra
   var imports = List<Size>(), links = List<u8>()
   for slot in order.met {
     if slot is :int(n) { fields[slot] = 2 * n + 1 }
-    if slot is :linked(library, offset) {
+    if slot is :linked(imported, offset) {
       fields[slot] = 4 * (links.size / 8) + 2
-      imports.push_unique(library)
-      put(edit links, imports.find(library) else panic("it was just added"))
+      imports.push_unique(imported)
+      put(edit links, imports.find(imported) else panic("it was just added"))
       put(edit links, offset)
     }
   }
@@ -116,8 +116,8 @@ pub fn seal(name: Str, graph: [Node], exports: [(Text, Slot)], libraries: [Libra
 
   out.extend(concat([names, [u8(name.size)], name]))
   for position in imports {
-    library = libraries[position]
-    out.extend(concat([[u8(library.name.size)], library.name, library.digest]))
+    imported = attached[position]
+    out.extend(concat([[u8(imported.name.size)], imported.name, imported.digest]))
   }
 
   out.extend(sha256.sha256(sha256.sha256(out)))

@@ -1,6 +1,7 @@
 import layered_heap { Image, Session, Value }
 import ../examples/recheck { PutOff, Shelf, recheck_library }
-import ./helpers { are_same, nat_with, numbered, side_of, user_of }
+import ./helpers { are_same }
+import ./samples { nat_with_t, numbered, side_of, user_of }
 
 fn look_up(edit session: Session, shelf: Shelf, module: Str, name: Str) -> Value {
   attached = session.attach_with_imports(shelf[module], needed => shelf.get(needed))
@@ -21,7 +22,7 @@ fn check(name: Str, shelf: Shelf, alias: Str) -> Image {
 }
 
 fn built(t: Str, alias: Str) -> Shelf {
-  var shelf: Shelf = Map.of_pairs([("Nat", nat_with(t))])
+  var shelf: Shelf = Map.of_pairs([("Nat", nat_with_t(t))])
   for name in [alias, "User"] { shelf[name] = check(name, shelf, alias) }
   shelf
 }
@@ -31,7 +32,7 @@ fn source_imports(alias: Str) -> Map<Text, List<Text>> {
 }
 
 fn recheck_with_new_nat(edit shelf: Shelf, imports: Map<Text, List<Text>>, alias: Str) {
-  recheck_library(edit shelf, nat_with("true"), imports, (name, current) => {
+  recheck_library(edit shelf, nat_with_t("true"), imports, (name, current) => {
     check(name, current, alias)
   })
 }
@@ -41,7 +42,7 @@ data BadProof {}
 test "a check that fails leaves the old images, and the loop can be run again" {
   alias = each("Alias", "Zed")
   var shelf = built("t", alias), checked = List<Text>()
-  expect recheck_library(edit shelf, nat_with("true"), source_imports(alias), (name, current) => {
+  expect recheck_library(edit shelf, nat_with_t("true"), source_imports(alias), (name, current) => {
     checked.push(name)
     if name == "User" { fail BadProof {} }
     check(name, current, alias)
@@ -80,7 +81,7 @@ test "if sources import each other, all that were put off are named, but none th
 
 test "a check that seals the wrong module doesn't lose the right one" {
   var shelf = built("t", "Alias")
-  expect recheck_library(edit shelf, nat_with("true"), source_imports("Alias"), (_, current) => {
+  expect recheck_library(edit shelf, nat_with_t("true"), source_imports("Alias"), (_, current) => {
     check("Alias", current, "Alias")
   }) fails PutOff { modules: ["User"] }
 
@@ -90,7 +91,7 @@ test "a check that seals the wrong module doesn't lose the right one" {
 fn never_check(_name: Str, _shelf: Shelf) -> Image { panic("nothing needs checking") }
 
 test "a wholly new module joins the shelf, and one that doesn't fit it changes nothing" {
-  nat = nat_with("t")
+  nat = nat_with_t("t")
   imports: Map<Text, List<Text>> = Map.of_pairs([("Nat", []), ("User", ["Nat"]), ("Side", ["Nat"])])
   var shelf: Shelf = Map.of_pairs([("Nat", nat), ("User", user_of(nat))]), expected = copy shelf
   expected["Side"] = side_of(nat)
@@ -98,7 +99,7 @@ test "a wholly new module joins the shelf, and one that doesn't fit it changes n
   expect are_same(shelf, expected)
 
   var refusal = ""
-  early = user_of(nat_with("true"))
+  early = user_of(nat_with_t("true"))
   recheck_library(edit shelf, early, imports, never_check) catch layered_heap.UpdateError(e) {
     refusal = "{e}"
   }

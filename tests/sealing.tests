@@ -1,5 +1,6 @@
 import layered_heap { Image, Session, Value }
-import ./helpers { answer_to, chain, nat_with, seal_one }
+import ./helpers { answer_to, chain, seal_one }
+import ./samples { nat_with_t }
 
 test "an image leaves scratch work behind, and stores equal objects once" {
   var session = Session()
@@ -86,7 +87,7 @@ test "a name of 128 bytes needs another byte for its length, which counts toward
 }
 
 test "loading says why it refuses bytes that aren't as they were sealed" {
-  var bytes = copy nat_with("t").bytes()
+  var bytes = copy nat_with_t("t").bytes()
   expect answer_to(() => Image.load([])) == "this isn't a heap image"
   expect answer_to(() => Image.load(bytes[..bytes.size - 1])) == "this heap image is damaged"
   bytes[7] = 2

@@ -1,46 +1,19 @@
 import layered_heap { Image, Update, Value, Verdict }
 import ../examples/recheck { recheck_library }
-import ./helpers { Author, answer_to, nat_with, numbered, relinked, side_of, summary, user_of }
-
-fn atom_module(module: Str, name: Str, text: Str) -> Image {
-  var author = Author()
-  atom = author.atom(text)
-  author.seal(module, [(name, atom)])
-}
-
-fn nat(zero: Str) -> Image {
-  var author = Author()
-  (head, argument) = (author.atom("succ"), author.atom(zero))
-  one = author.pair(head, argument)
-  author.seal("Nat", [("one", one)])
-}
-
-fn sums(base: Image, plus: Str) -> Image {
-  var author = Author([base])
-  two = author.pair(author.find("Nat", "one"), Value.of_int(2))
-  operator = author.atom(plus)
-  author.seal("Sums", [("two", two), ("plus", operator)])
-}
-
-fn both(below: [Image]) -> Image {
-  var author = Author(below)
-  pair = author.pair(author.find("Odd", "three"), author.find("Sums", "plus"))
-  author.seal("Both", [("pair", pair)])
-}
-
-// Seals a module whose one export is that of an import, which is the last of `below`.
-fn alias(module: Str, name: Str, below: [Image], used: Str) -> Image {
-  author = Author(below)
-  author.seal(module, [(name, author.find(below[below.size - 1].name(), used))])
+import ./helpers { answer_to, relinked, summary }
+import ./samples {
+  Author, ExportName, alias, atom_module, both, nat, nat_with_t, numbered, side_of, user_of,
 }
 
 // Returns the whole library, sealed from the bottom up. Each module comes after its imports.
 fn built(zero: Str, plus: Str = "+") -> Map<Text, Image> {
-  base = nat(zero)
-  (middle, odd) = (sums(base, plus), numbered("Odd", "three", [base], "one", 3))
+  base = nat(atoms: [], zero: zero)
+  middle = numbered("Sums", "two", [base], "one", 2, [("plus", plus)])
+  odd = numbered("Odd", "three", [base], "one", 3)
+  top = both("pair", [base, middle, odd], ("Odd", "three"), ("Sums", "plus"))
   side = numbered("Side", "op", [base, middle], "plus", 0)
   far = alias("Far", "f", [base, middle, side], "op")
-  images = [base, middle, odd, both([base, middle, odd]), side, far, atom_module("Words", "a", "a")]
+  images = [base, middle, odd, top, side, far, atom_module("Words", "a", "a")]
   Map.of(images, image => (Text(image.name()), image))
 }
 
@@ -66,7 +39,7 @@ test "opening is refused as an update is" {
 }
 
 test "a module that's given on opening has to fit its import's relinked image, and not the old one" {
-  (old_nat, new_nat) = (nat_with("t"), nat_with("true"))
+  (old_nat, new_nat) = (nat_with_t("t"), nat_with_t("true"))
   side = side_of(old_nat)
   library = [old_nat, side, numbered("Top", "g", [old_nat, side], "s", 1)]
   stale_top = numbered("Top", "g", [old_nat, side], "s", 2)
@@ -196,26 +169,23 @@ test "a step can't outdate an earlier new version, even through a relinked modul
   expect summary(update.hand_in(atom_module("Sums", "plus", "add"))) == "Side recheck (Sums)"
 }
 
-// Returns Nat, two modules that import it, and Both, which imports those. `left` and `right` each
-// name one of the two, and its export.
+// Returns Nat, two modules that import it, and Both, which imports those.
 fn diamond_on(
   base: Image,
-  left: (Str, Str) = ("Odd", "o"),
-  right: (Str, Str) = ("Sums", "s"),
+  left: ExportName = ("Odd", "o"),
+  right: ExportName = ("Sums", "s"),
 ) -> List<Image> {
   below: List<Image> = [
     base,
     numbered(left.0, left.1, [base], "t", 1),
     numbered(right.0, right.1, [base], "t", 2),
   ]
-  var author = Author(below)
-  b = author.pair(author.find(left.0, left.1), author.find(right.0, right.1))
-  below + [author.seal("Both", [("b", b)])]
+  below + [both("b", below, left, right)]
 }
 
 test "a step leaves out a module that's still waiting, but all the verdicts say what for" {
-  var update = Update(diamond_on(nat_with("t")), [])
-  newer = diamond_on(nat_with("true"))
+  var update = Update(diamond_on(nat_with_t("t")), [])
+  newer = diamond_on(nat_with_t("true"))
   expect summary(update.hand_in(newer[0]))
     == "Both waiting (Odd Sums), Odd recheck (Nat), Sums recheck (Nat)"
   expect update.hand_in(newer[2]).is_empty()
@@ -231,8 +201,9 @@ test "a waiting module can lose an import again, and then goes on waiting for it
     numbered("Odd", "three", [a], "it", 3),
     numbered("Sums", "plus", [b], "it", 2),
   ]
+  top = both("pair", below, ("Odd", "three"), ("Sums", "plus"))
   (new_a, new_b) = (atom_module("A", "it", "new"), atom_module("B", "it", "new"))
-  var update = Update(below + [both(below)], [new_a, new_b])
+  var update = Update(below + [top], [new_a, new_b])
   expect summary(update.hand_in(a)) == "Odd unchanged" and is_waiting(update, "Both", ["Sums"])
   expect summary(update.hand_in(new_a)) == "Odd recheck (A)"
   expect is_waiting(update, "Both", ["Odd", "Sums"])
@@ -240,24 +211,21 @@ test "a waiting module can lose an import again, and then goes on waiting for it
   expect summary(update.hand_in(a)) == "Both unchanged, Odd unchanged"
 }
 
-fn numbered_with_c(module: Str, name: Str, n: layered_heap.Small) -> Image {
-  var author = Author([nat_with("t")])
-  (pair, c) = (author.pair(author.find("Nat", "t"), Value.of_int(n)), author.atom("c"))
-  author.seal(module, [(name, pair), ("c", c)])
-}
-
 test "a refusal names the same earlier version, whichever was handed in first" {
-  var update = Update(diamond_on(nat_with("t")), [])
-  var edited = [numbered_with_c("Odd", "o", 1), numbered_with_c("Sums", "s", 2)]
+  var update = Update(diamond_on(nat_with_t("t")), [])
+  var edited = [
+    numbered("Odd", "o", [nat_with_t("t")], "t", 1, [("c", "c")]),
+    numbered("Sums", "s", [nat_with_t("t")], "t", 2, [("c", "c")]),
+  ]
   if each(false, true) { edited.reverse() }
   for image in edited { _ = update.hand_in(image) }
-  expect update.hand_in(nat_with("true")) fails :not_current("Nat", "Odd")
+  expect update.hand_in(nat_with_t("true")) fails :not_current("Nat", "Odd")
   expect summary(update.verdicts()) == "Both relinked, Nat unchanged"
 }
 
 test "a refusal names the first of the image's imports, and not the first in byte order" {
-  newer = diamond_on(nat_with("true"), ("User", "u"), ("Odd", "o"))
-  var update = Update(diamond_on(nat_with("t"), ("User", "u"), ("Odd", "o")), newer[..1])
+  newer = diamond_on(nat_with_t("true"), ("User", "u"), ("Odd", "o"))
+  var update = Update(diamond_on(nat_with_t("t"), ("User", "u"), ("Odd", "o")), newer[..1])
   expect answer_to(() => update.hand_in(newer[3]))
     == "the new Both wasn't sealed against the current version of User"
   expect summary(update.verdicts())
@@ -265,7 +233,7 @@ test "a refusal names the first of the image's imports, and not the first in byt
 }
 
 test "a step in a copy of an update leaves the original alone" {
-  (old_nat, new_nat) = (nat_with("t"), nat_with("true"))
+  (old_nat, new_nat) = (nat_with_t("t"), nat_with_t("true"))
   var update = Update([old_nat, user_of(old_nat)], []), copied = copy update
   expect summary(copied.hand_in(new_nat)) == "User recheck (Nat)"
   expect summary(update.verdicts()) == "Nat unchanged, User unchanged"
@@ -276,9 +244,10 @@ test "a step in a copy of an update leaves the original alone" {
 // Stands for a checker, and seals a module against the images on the shelf.
 fn check(name: Str, shelf: Map<Text, Image>) -> Image {
   match name {
-    "Sums" => sums(shelf["Nat"], "+")
+    "Sums" => numbered("Sums", "two", [shelf["Nat"]], "one", 2, [("plus", "+")])
     "Odd" => numbered("Odd", "three", [shelf["Nat"]], "one", 3)
-    "Both" => both([shelf["Nat"], shelf["Sums"], shelf["Odd"]])
+    "Both" =>
+      both("pair", [shelf["Nat"], shelf["Sums"], shelf["Odd"]], ("Odd", "three"), ("Sums", "plus"))
     else => panic("this module doesn't need rechecking")
   }
 }

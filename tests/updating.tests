@@ -1,19 +1,6 @@
 import layered_heap { Image, Session, Value, update }
-import ./helpers { Author, layer, nat_with, relinked, summary }
-
-// Exports ("succ", `zero`) under each of `ones`, and an atom under each name of `atoms`.
-fn nat(
-  ones: [Text] = ["one"],
-  atoms: [(Text, Text)] = [("zero", "zero"), ("spare", "spare")],
-  zero: Str = "zero",
-) -> Image {
-  var author = Author()
-  (head, argument) = (author.atom("succ"), author.atom(zero))
-  one = author.pair(head, argument)
-  var exports = ones.map(name => (name, one))
-  for (name, text) in atoms { exports.push((name, author.atom(text))) }
-  author.seal("Nat", exports)
-}
+import ./helpers { layer, relinked, summary }
+import ./samples { Author, alias, atom_module, nat, nat_with_t, numbered }
 
 fn nat_with_add() -> Image {
   nat(atoms: [("zero", "zero"), ("spare", "spare"), ("add", "add")])
@@ -27,26 +14,12 @@ fn sums(base: Image, has_own_succ: Bool = false) -> Image {
   author.seal("Sums", [("two", two), ("plus", plus)])
 }
 
-fn top(base: Image, middle: Image) -> Image {
-  var author = Author([base, middle])
-  goal = author.pair(author.find("Sums", "two"), Value.of_int(7))
-  author.seal("Top", [("goal", goal)])
-}
-
-fn side(base: Image, middle: Image) -> Image {
-  author = Author([base, middle])
-  author.seal("Side", [("op", author.find("Sums", "plus"))])
-}
-
-fn words() -> Image {
-  var author = Author()
-  a = author.atom("a")
-  author.seal("Words", [("a", a)])
-}
+fn top(base: Image, middle: Image) -> Image { numbered("Top", "goal", [base, middle], "two", 7) }
 
 fn library_on(base: Image) -> List<Image> {
   middle = sums(base)
-  [base, middle, top(base, middle), side(base, middle), words()]
+  side = alias("Side", "op", [base, middle], "plus")
+  [base, middle, top(base, middle), side, atom_module("Words", "a", "a")]
 }
 
 const all_relinked = "Side relinked, Sums relinked, Top relinked, Words unchanged"
@@ -124,14 +97,14 @@ fn ring(number: layered_heap.Small, exports_a: Bool = false) -> Image {
   author.seal("Ring", if exports_a { [("r", r), ("a", a)] } else { [("r", r)] })
 }
 
-fn user(base: Image) -> Image {
+fn user_of_ring(base: Image) -> Image {
   author = Author([base])
   author.seal("User", [("u", author.session.field(author.find("Ring", "r"), 0))])
 }
 
 test "a link into a cycle is carried over, unless any of the cycle has changed" {
-  (library, larger) = ([ring(5), user(ring(5))], ring(5, exports_a: true))
-  expect relinked(update(library, [larger]), "User").bytes() == user(larger).bytes()
+  (library, larger) = ([ring(5), user_of_ring(ring(5))], ring(5, exports_a: true))
+  expect relinked(update(library, [larger]), "User").bytes() == user_of_ring(larger).bytes()
   expect summary(update(library, [ring(6)])) == "User recheck (Ring)"
 }
 
@@ -142,7 +115,7 @@ test "an update is refused if the images don't fit together" {
   expect update([base] + library[1..], []) fails :broken_import("Nat", "Sums")
   expect update(library, [base, library[1]]) fails :not_current("Nat", "Sums")
   expect update(library, [base, each(base, nat())]) fails :named_twice("Nat")
-  expect update(library + [words()], []) fails :named_twice("Words")
+  expect update(library + [atom_module("Words", "a", "a")], []) fails :named_twice("Words")
 }
 
 test "a new version may be sealed against a relinked image" {
@@ -215,12 +188,12 @@ fn wrapping_alias(base: Image, name: Str) -> Image {
 }
 
 test "a wrapped re-export that names another object gets its user rechecked" {
-  base = nat_with("t")
-  alias = wrapping_alias(base, "t")
-  var author = Author([base, alias])
+  base = nat_with_t("t")
+  middle = wrapping_alias(base, "t")
+  var author = Author([base, middle])
   x = author.find("Alias", "x")
   u = author.pair(author.session.field(x, 0), Value.of_int(1))
-  library = [base, alias, author.seal("User", [("u", u), ("used", x)])]
+  library = [base, middle, author.seal("User", [("u", u), ("used", x)])]
   expect summary(update(library, [wrapping_alias(base, "f")]))
     == "Nat unchanged, User recheck (Alias)"
 }

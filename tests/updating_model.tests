@@ -3,6 +3,7 @@
 import codec
 import layered_heap { Image, Session, Small, Update, Value, Verdict, update }
 import random { Rng }
+import ./helpers { shuffled }
 
 // What a module is built from.
 type Slot = int(Small) | own(Size) | imported(Value)
@@ -244,11 +245,6 @@ fn describe(verdict: Verdict) -> Text {
     :recheck(imports) => "recheck {imports}"
     :relinked(image) => "relinked {codec.hex(image.bytes())}"
   }
-}
-
-fn shuffled(edit rng: Rng, take images: List<Image>) -> List<Image> {
-  rng.shuffle(edit images)
-  images
 }
 
 test "an update gives the model's verdicts and images" (seed: u64) {
