@@ -1,6 +1,7 @@
 // Small modules for the tests' libraries. An atom has bytes and no fields, and a pair has two
 // fields.
 import layered_heap { Image, Module, Session, Small, Value }
+import ../examples/recheck { Shelf }
 
 // The name and the bytes of each of some exported atoms.
 pub type Atoms = [(Text, Text)]
@@ -86,3 +87,27 @@ pub fn nat_with_t(bytes: Str) -> Image { nat(ones: [], atoms: [("t", bytes), ("f
 pub fn user_of(base: Image) -> Image { numbered("User", "u", [base], "t", 1) }
 
 pub fn side_of(base: Image) -> Image { numbered("Side", "s", [base], "f", 1) }
+
+// Returns a library of seven modules, sealed from the bottom up. Each comes after its imports.
+pub fn arithmetic(zero: Str, plus: Str = "+") -> Shelf {
+  var shelf: Shelf = Map.of_pairs([("Nat", nat(atoms: [], zero: zero))])
+  for name in ["Sums", "Odd", "Both", "Side", "Far", "Words"] {
+    shelf[name] = check_arithmetic(name, shelf, plus)
+  }
+
+  shelf
+}
+
+// Stands for a checker, and seals one of that library's modules against the images on the shelf.
+pub fn check_arithmetic(name: Str, shelf: Shelf, plus: Str = "+") -> Image {
+  base = shelf["Nat"]
+  match name {
+    "Sums" => numbered(name, "two", [base], "one", 2, [("plus", plus)])
+    "Odd" => numbered(name, "three", [base], "one", 3)
+    "Both" => both("pair", [base, shelf["Sums"], shelf["Odd"]], ("Odd", "three"), ("Sums", "plus"))
+    "Side" => numbered(name, "op", [base, shelf["Sums"]], "plus", 0)
+    "Far" => alias(name, "f", [base, shelf["Sums"], shelf["Side"]], "op")
+    "Words" => atom_module(name, "a", "a")
+    else => panic("the library has no such module")
+  }
+}

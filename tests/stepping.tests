@@ -1,25 +1,13 @@
+// Worked cases of an update that stays open. updating_random.tests has random ones.
 import layered_heap { Image, Update, Value, Verdict }
-import ../examples/recheck { recheck_library }
 import ./helpers { answer_to, relinked, summary }
 import ./samples {
-  Author, ExportName, alias, atom_module, both, nat, nat_with_t, numbered, side_of, user_of,
+  Author, ExportName, alias, arithmetic, atom_module, both, nat_with_t, numbered, side_of, user_of,
 }
 
-// Returns the whole library, sealed from the bottom up. Each module comes after its imports.
-fn built(zero: Str, plus: Str = "+") -> Map<Text, Image> {
-  base = nat(atoms: [], zero: zero)
-  middle = numbered("Sums", "two", [base], "one", 2, [("plus", plus)])
-  odd = numbered("Odd", "three", [base], "one", 3)
-  top = both("pair", [base, middle, odd], ("Odd", "three"), ("Sums", "plus"))
-  side = numbered("Side", "op", [base, middle], "plus", 0)
-  far = alias("Far", "f", [base, middle, side], "op")
-  images = [base, middle, odd, top, side, far, atom_module("Words", "a", "a")]
-  Map.of(images, image => (Text(image.name()), image))
-}
+fn original() -> Map<Text, Image> { arithmetic("zero") }
 
-fn original() -> Map<Text, Image> { built("zero") }
-
-fn rebuilt() -> Map<Text, Image> { built("0") }
+fn rebuilt() -> Map<Text, Image> { arithmetic("0") }
 
 fn opened() -> Update { Update(original().values(), [rebuilt()["Nat"]]) }
 
@@ -111,7 +99,7 @@ test "a wholly new module has to come before its importer" {
 
 test "a module that's waiting for the same imports, or for fewer, isn't among the changes" {
   var update = opened()
-  expect summary(update.hand_in(built("0", plus: "add")["Sums"])) == "Side recheck (Sums)"
+  expect summary(update.hand_in(arithmetic("0", plus: "add")["Sums"])) == "Side recheck (Sums)"
   expect is_waiting(update, "Far", ["Side"]) and is_waiting(update, "Both", ["Odd"])
 }
 
@@ -239,22 +227,4 @@ test "a step in a copy of an update leaves the original alone" {
   expect summary(update.verdicts()) == "Nat unchanged, User unchanged"
   expect update.hand_in(user_of(new_nat)) fails :not_current("Nat", "User")
   expect copied.hand_in(user_of(new_nat)).is_empty() and copied.verdicts().is_empty()
-}
-
-// Stands for a checker, and seals a module against the images on the shelf.
-fn check(name: Str, shelf: Map<Text, Image>) -> Image {
-  match name {
-    "Sums" => numbered("Sums", "two", [shelf["Nat"]], "one", 2, [("plus", "+")])
-    "Odd" => numbered("Odd", "three", [shelf["Nat"]], "one", 3)
-    "Both" =>
-      both("pair", [shelf["Nat"], shelf["Sums"], shelf["Odd"]], ("Odd", "three"), ("Sums", "plus"))
-    else => panic("this module doesn't need rechecking")
-  }
-}
-
-test "the README's loop ends with the library that a rebuild gives" {
-  var shelf = original()
-  source_imports = Map.of_pairs(shelf.map((name, image) => (name, image.imports())))
-  recheck_library(edit shelf, rebuilt()["Nat"], source_imports, check)
-  expect rebuilt().all((name, image) => shelf[name].bytes() == image.bytes())
 }

@@ -1,3 +1,4 @@
+// Worked cases of a single update. updating_random.tests has random ones.
 import layered_heap { Image, Session, Value, update }
 import ./helpers { layer, relinked, summary }
 import ./samples { Author, alias, atom_module, nat, nat_with_t, numbered }

@@ -1,7 +1,20 @@
+// Worked cases of README.md's loop. recheck_loop_random.tests runs it on random libraries.
 import layered_heap { Image, Session, Value }
 import ../examples/recheck { PutOff, Shelf, recheck_library }
 import ./helpers { are_same }
-import ./samples { nat_with_t, numbered, side_of, user_of }
+import ./samples { arithmetic, check_arithmetic, nat_with_t, numbered, side_of, user_of }
+
+test "the README's loop ends with the library that a rebuild gives" {
+  var shelf = arithmetic("zero")
+  rebuilt = arithmetic("0")
+  imports = Map.of_pairs(shelf.map((name, image) => (name, image.imports())))
+  recheck_library(edit shelf, rebuilt["Nat"], imports, (name, current) => {
+    expect name is "Sums" | "Odd" | "Both"
+    check_arithmetic(name, current)
+  })
+
+  expect are_same(shelf, rebuilt)
+}
 
 fn look_up(edit session: Session, shelf: Shelf, module: Str, name: Str) -> Value {
   attached = session.attach_with_imports(shelf[module], needed => shelf.get(needed))
