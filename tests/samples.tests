@@ -1,5 +1,4 @@
-// Small modules for the tests' libraries. An atom has bytes and no fields, and a pair has two
-// fields.
+// Small modules for the tests. An atom only has bytes, and a pair only has two fields.
 import layered_heap { Image, Module, Session, Small, Value }
 import ../examples/recheck { Shelf }
 
