@@ -2,6 +2,7 @@
 
 pub module
 
+part api/values, api/images, api/updates
 part proofs/layered_heap
 
 import splitmix
@@ -22,42 +23,12 @@ import ./core/updating { Outcome }
 import ./core/word { Address, Word }
 import ./core/writer
 
-// An integer that a field can hold directly, from -2^30 to 2^30 - 1. Keep larger ones in bytes.
-pub type Small = word.Small
-
 // The most fields, and the most bytes, that one object can have.
 pub const max_fields = space.max_fields
 pub const max_bytes = space.max_bytes
 
-// The most bytes that an image can have, which is one less than 4 GiB.
-pub const max_image_size = format.max_image_size
-
 // A heap that's smaller than this isn't worth collecting.
 const first_collection_size = 4 << 20
-
-// A small integer, or a reference to an object. `==` says whether two references are to the same
-// object.
-//
-// A collection moves the working objects, so references to them expire. To keep one across a
-// collection, give it a Root. A reference to a sealed object lasts until its image is detached.
-// Using an expired reference, or another session's, panics, and never reads some other object.
-pub type Value { word: Word, era: Int }
-
-pub Value is Equal
-
-pub fn Value.of_int(n: Small) -> Value {
-  claim result.to_int() == n
-
-  Value { word: Word.of_int(n), era: 0 }
-}
-
-// Returns none if this is an object.
-pub fn Value.to_int(self) -> Small? {
-  if @word.is_int() { @word.int() } else { none }
-}
-
-// Says whether this refers to an object in an image, which can't be changed.
-pub fn Value.is_sealed(self) -> Bool { @word.is_sealed() }
 
 // Keeps a value alive until it's passed to `release`. If it's dropped instead, the value stays.
 pub unique type Root {
@@ -73,233 +44,12 @@ pub data Collection {
   detached: List<Text>,
 }
 
-// A module's exports and all that they reach, in a form that never changes. Copies of an Image
-// share its bytes.
-pub type Image { contents: Frozen<Contents> }
-
-pub type LoadError = contents.LoadError
-
-// Takes over bytes that came from `Image.bytes`. It hashes them, on all cores, and refuses them if
-// they've changed. It doesn't decode, copy or relocate any object.
-pub fn Image.load(take bytes: List<u8>) -> Image fails LoadError {
-  claim never panics
-  claim if succeeds { result.bytes() == old bytes }
-
-  // What's accepted ends in the digest of all the rest, and that's the digest that importers check.
-  claim if succeeds { format.has_signature(bytes) and format.is_intact(bytes) }
-  claim if succeeds {
-    result.digest() == format.expected_digest(bytes[..bytes.size - 32])
-  }
-
-  // Whatever follows FORMAT.md is accepted, with the name and the imports that were written.
-  claim every name: Text {
-    every imports: List<Import> {
-      if format.is_image_of(bytes, name, imports) {
-        succeeds and result.name() == name and result.contents.imports == imports
-      }
-    }
-  }
-
-  // So loading a sealed image's bytes gives the same image again.
-  claim every saved: Image {
-    if saved.is_well_formed() and saved.bytes() == bytes { succeeds and identical(result, saved) }
-  }
-
-  Image { contents: Frozen.of(Contents.load(bytes)) }
-}
-
-// Returns the whole image, ready to be saved.
-pub fn Image.bytes(self) -> [u8] { @contents.bytes }
-
-pub fn Image.name(self) -> Str { @contents.name }
-
-// Returns the hash that identifies this version of the module.
-pub fn Image.digest(self) -> [u8; 32] { @contents.digest }
-
-pub fn Image.object_count(self) -> Size { @contents.object_count }
-
-// Returns the names of the images that this one points into.
-pub fn Image.imports(self) -> List<Text> { @contents.imports.map(imported => imported.name) }
-
-// Returns the names of the exports, in byte order.
-pub fn Image.export_names(self) -> List<Text> {
-  List.filled_by(@contents.export_count(), index => @contents.export_text(index))
-}
-
-// What an update says about an old module. It gets the first of these that applies.
-pub type Verdict =
-  // These imports have no current version.
-  | waiting(imports: List<Text>)
-  // Each import's current version is the one that it was sealed against.
-  | unchanged
-  // Some of its links into these imports can't be carried over.
-  | recheck(imports: List<Text>)
-  // This is its new image, with every link carried over.
-  | relinked(image: Image)
-
-pub type UpdateError = updating.UpdateError
-
-// Works out what some new versions of modules mean for the rest of a library. It returns a verdict
-// for each old module that wasn't replaced. Those, and the names in each, are in byte order.
-//
-// A module's current version is its new one, or else its unchanged or relinked image. Each new
-// version has to have been sealed against the current versions of its imports.
-pub fn update(library: [Image], new_versions: [Image]) -> Map<Text, Verdict> fails UpdateError {
-  claim if succeeds {
-    result.keys().strictly_sorted((a, b) => a < b) and every name: Text {
-      result.has(name) == (has_module(library, name) and not has_module(new_versions, name))
-    }
-  }
-
-  // Relinking changes no object, export or name, and `Image.load` will take the bytes back.
-  claim if succeeds {
-    every image in library {
-      if result.get(image.name()) is some(:relinked(relinked)) and image.is_well_formed() {
-        relinked.is_well_formed() and old_library.is_relinked(image.contents, relinked.contents)
-      }
-    }
-  }
-
-  // One session can hold all the current versions. By the claims on Attachments, each of those was
-  // then sealed against the others.
-  claim if succeeds {
-    any full: Attachments {
-      (every image in new_versions { full.version_of(image.name()) == image.digest() })
-        and every image in library {
-          (if result.get(image.name()) is some(:unchanged) {
-            full.version_of(image.name()) == image.digest()
-          })
-            and if result.get(image.name()) is some(:relinked(relinked)) {
-              full.version_of(relinked.name()) == relinked.digest()
-            }
-        }
-    }
-  }
-
-  outcome = updating.update(contents_of(library), contents_of(new_versions))
-  verdicts_of(outcome, outcome.statuses.keys())
-}
-
-// An update that stays open, so that it can take more new versions, one at a time.
-pub type Update { progress: Progress }
-
-// Opens an update. Its verdicts, or its refusal, are those that `update` gives.
-pub fn Update.new(library: [Image], new_versions: [Image]) -> Update fails UpdateError {
-  claim if succeeds {
-    every image in new_versions { result.version_of(image.name()) == image.digest() }
-  }
-
-  claim if succeeds {
-    every name: Text {
-      (result.verdict_of(name) is not none)
-        == (has_module(library, name) and not has_module(new_versions, name))
-    }
-  }
-
-  claim if succeeds and every image in library { image.is_well_formed() } { result.is_sound() }
-
-  Update { progress: Progress(contents_of(library), contents_of(new_versions)) }
-}
-
-// Returns the verdict of each old module that hasn't been replaced so far, in byte order.
-pub fn Update.verdicts(self) -> Map<Text, Verdict> {
-  claim result.keys().strictly_sorted((a, b) => a < b)
-  claim every name: Text { result.get(name) == @verdict_of(name) }
-
-  verdicts_of(@progress.outcome, @progress.outcome.statuses.keys().sorted())
-}
-
-// Makes this image its module's current version, whether that's an old module or a wholly new one.
-// It returns the other modules' verdicts that this changed, in byte order. A module that was
-// waiting and still is isn't among them, but `verdicts` says what it's waiting for now.
-//
-// It fails with `not_current`, and changes nothing, if the image wasn't sealed against the current
-// versions of its imports, or if an earlier new version depends on the one that it would replace.
-pub fn Update.hand_in(edit self, image: Image) -> Map<Text, Verdict> fails UpdateError {
-  claim if fails { identical(self, old self) }
-  claim if succeeds {
-    (every needed in image.contents.imports { (old self).version_of(needed.name) == needed.digest })
-      and @version_of(image.name()) == image.digest()
-      and @verdict_of(image.name()) is none
-  }
-
-  // A caller who only looks at what the steps return just misses what a module is still waiting
-  // for.
-  claim if succeeds {
-    result.keys().strictly_sorted((a, b) => a < b) and every name: Text {
-      (before, after) = ((old self).verdict_of(name), @verdict_of(name))
-      is_still_waiting = before is some(:waiting(_)) and after is some(:waiting(_))
-      result.get(name) == if after == before or is_still_waiting { none } else { after }
-    }
-  }
-
-  // No other module gains or loses a verdict, and no other new version stops being current.
-  claim every name: Text {
-    name == image.name() or (@verdict_of(name) is none) == ((old self).verdict_of(name) is none)
-  }
-
-  claim every name: Text {
-    if name != image.name()
-        and @verdict_of(name) is none
-        and (old self).version_of(name) is some(digest) {
-      @version_of(name) == digest
-    }
-  }
-
-  claim if (old self).is_sound() { @is_sound() }
-
-  changed = @progress.hand_in(image.contents)
-  verdicts_of(@progress.outcome, changed)
-}
-
-fn verdicts_of(outcome: Outcome, modules: [Text]) -> Map<Text, Verdict> {
-  proved require modules.strictly_sorted((a, b) => a < b)
-  claim result.keys() == modules
-    and every name, verdict in result { identical(verdict_in(outcome, name), some(verdict)) }
-
-  var verdicts = Map<Text, Verdict>()
-  for at, name in modules {
-    invariant verdicts.keys() == modules[..at]
-
-    verdicts[name] = match outcome.statuses[name] {
-      :waiting => :waiting(outcome.awaited_by(outcome.library.image_of(name)))
-      :unchanged => :unchanged
-      :recheck(imports) => :recheck(imports)
-      :relinked(contents) => :relinked(Image { contents })
-    }
-  }
-
-  verdicts
-}
-
-fn contents_of(images: [Image]) -> List<Frozen<Contents>> {
-  claim every name: Text {
-    updating.has_module(result, name) == has_module(images, name)
-  }
-
-  claim result.size == images.size
-    and every at, image in images { identical(result[at], image.contents) }
-
-  images.map(image => image.contents)
-}
-
 // Keeps an image attached until it's passed to `close`. If it's dropped instead, the image stays.
 pub unique type Module { slot: u32, session_id: Int }
 
 pub type AttachError = attachments.AttachError
 
 pub type Malformed = audit.Malformed
-
-pub type SealError = too_large(max_size: Size) | imports_itself(module: Text)
-
-pub SealError is Shown {
-  fn text(self) -> Text {
-    match self {
-      :too_large(max_size) => "the image would be larger than max_size, which is {max_size} bytes"
-      :imports_itself(module) => "{module} would depend on an image that has its own name"
-    }
-  }
-}
 
 // A working heap, and the images that are attached to it.
 //
@@ -611,60 +361,6 @@ pub fn Session.collect(edit self) -> ignorable Collection {
   @next_collection_size = max(2 * bytes_kept + overhead, first_collection_size)
   if @space.trim_if_oversized(@next_collection_size) { @collector.trim() }
   Collection { objects_kept, bytes_kept, bytes_freed: size_before - bytes_kept, detached }
-}
-
-// Copies what the exports reach into a new image, and stores equal objects once. A sealed object
-// isn't copied: the image gets a link to it, and imports the image that it's in. The session is
-// left as it was.
-pub fn Session.seal(
-  self,
-  name: Str,
-  exports: Map<Text, Value>,
-  max_size: Size = max_image_size,
-) -> Image fails SealError {
-  require max_size <= max_image_size
-  claim every _, value in exports { @is_live(value) }
-
-  // If the exports reach no cycle, then the bytes depend only on the names and the terms.
-  claim if succeeds and @is_sound() and @has_terms(exports) {
-    parts.for_exports(name, @named_terms(exports)).are_in(result.bytes())
-  }
-
-  // And `lookup` will find those terms in them.
-  claim if succeeds and @is_sound() and @has_terms(exports) {
-    result.contents.has_exports(@named_terms(exports))
-  }
-
-  // `Image.load` will take the bytes back, cycles or not.
-  claim if succeeds { result.name() == name and result.is_well_formed() }
-
-  for _, value in exports { @check_live(value) }
-  words = in_name_order(exports)
-  prove sealing.terms_of(words, @world()) == @named_terms(exports)
-  bytes = sealing.seal(@space, @attached, name, words, max_size) catch e {
-    match e {
-      writer.TooLarge(_) => fail :too_large(max_size)
-      sealing.ImportsItself(_) => fail :imports_itself(name)
-    }
-  }
-
-  sealed = Contents.of_hashed(bytes) catch e { panic("a new image has to load, but {e}") }
-  proof if @is_sound() and @has_terms(exports) { sealed.read_back(@named_terms(exports)) }
-  Image { contents: Frozen.of(sealed) }
-}
-
-fn in_name_order(exports: Map<Text, Value>) -> List<NamedWord> {
-  claim result.map(entry => entry.name) == names_of(exports)
-  claim every entry in result {
-    exports.get(entry.name) is some(value) and value.word == entry.word
-  }
-
-  var words = List<NamedWord>()
-  for name, value in exports { words.push(NamedWord { name, word: value.word }) }
-  prove words.map(entry => entry.name) == exports.keys()
-  words.sort_by(entry => entry.name)
-  proof same_members_sorted(words.map(entry => entry.name), names_of(exports), (a, b) => a < b)
-  words
 }
 
 // Makes an image's exports available. Its imports have to be attached already, exactly as they were
