@@ -277,7 +277,7 @@ fn Work.next_to_check(edit self) -> Text? {
 Only `Image.load` is proved never to panic. The other proofs say what's true when a call returns.
 They assume that a session is only given its own values and roots, which is checked at run time.
 That different bytes have different digests is taken on trust from SHA-256. The claims are on the
-calls in layered_heap.stet, and the words that they use are in proofs/layered_heap.stet.
+calls in layered_heap.stet and api/, and the words that they use are in proofs/.
 
 **Proved, of the working heap**
 - An object reads back as it was allocated, or as `set_field` last left it. A root holds what it was

@@ -8,8 +8,6 @@ pub const max_image_size = format.max_image_size
 // share its bytes.
 pub type Image { contents: Frozen<Contents> }
 
-pub type LoadError = contents.LoadError
-
 // Takes over bytes that came from `Image.bytes`. It hashes them, on all cores, and refuses them if
 // they've changed. It doesn't decode, copy or relocate any object.
 pub fn Image.load(take bytes: List<u8>) -> Image fails LoadError {

@@ -12,8 +12,6 @@ pub type Verdict =
   // This is its new image, with every link carried over.
   | relinked(image: Image)
 
-pub type UpdateError = updating.UpdateError
-
 // Works out what some new versions of modules mean for the rest of a library. It returns a verdict
 // for each old module that wasn't replaced. Those, and the names in each, are in byte order.
 //
