@@ -14,14 +14,14 @@ import ./core/audit
 import ./core/collector { Collector }
 import ./core/contents { Contents }
 import ./core/format { Field, Import }
-import ./core/layout { Object }
+import ./core/proofs/layout { Object }
 import ./core/loading
 import ./core/old_library
-import ./core/parts { NamedTerm }
+import ./core/proofs/parts { NamedTerm }
 import ./core/sealing { NamedWord }
 import ./core/space { Space }
 import ./core/stepping { Progress }
-import ./core/terms { Term, World }
+import ./core/proofs/terms { Term, World }
 import ./core/updating { Outcome }
 import ./core/word { Address, Word }
 import ./core/writer

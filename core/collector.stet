@@ -4,10 +4,10 @@
 // beyond the tiers below, so it never points upward. Until one of those roots or objects changes,
 // or one in a lower tier does, all of it is alive, and a collection can leave it where it is. So
 // unlike a generational collector's, every collection frees all of the garbage.
-import ./layout { Object }
+import ./proofs/layout { Object }
 import ./space { Space }
 import ./survivors { Survivors }
-import ./tracing
+import ./proofs/tracing
 import ./word { Address, Word }
 
 // These are totals for a tier and all those below it.

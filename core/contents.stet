@@ -3,9 +3,9 @@ part proofs/contents
 
 import cursor
 import ./format { Digest, Field, Import, Link }
-import ./items { Item }
-import ./parts { NamedTerm }
-import ./terms { Imported, Plain, Term }
+import ./proofs/items { Item }
+import ./proofs/parts { NamedTerm }
+import ./proofs/terms { Imported, Plain, Term }
 
 pub type LoadError = not_an_image | unknown_version(u8) | damaged
 

@@ -4,14 +4,14 @@ part proofs/draft
 
 import ./contents
 import ./format { Field }
-import ./items { Item }
-import ./layout { Object }
+import ./proofs/items { Item }
+import ./proofs/layout { Object }
 import ./links { Links }
 import ./marks { Marks }
 import ./packed { Packed }
 import ./partition { Edge }
 import ./space { Header, Space }
-import ./terms { Imported, Plain, Term, World }
+import ./proofs/terms { Imported, Plain, Term, World }
 import ./twins { Twins }
 import ./word { Address, Word }
 import ./writer { TooLarge, Writer }

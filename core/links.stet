@@ -2,7 +2,7 @@
 // order of first use, so the slots that this session happens to use don't affect the bytes.
 import splitmix
 import ./format { Field, Link, first_uses }
-import ./probing { is_on_the_way }
+import ./proofs/probing { is_on_the_way }
 import ./word { Word }
 
 pub type Links {

@@ -1,7 +1,7 @@
 // The commonest objects take at most 16 bytes in an image, so sealing keeps them in two registers.
 import splitmix
 import ./format { Field }
-import ./items { Item }
+import ./proofs/items { Item }
 
 // The bits beyond the object's size are 0.
 pub data Packed { low: u64, high: u64, size: Int where 4 <= it <= 16, item: ProofOnly<Item> }

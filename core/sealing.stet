@@ -5,9 +5,9 @@ import ./cycles
 import ./draft { Copied, Draft }
 import ./format { Export, Import }
 import ./links
-import ./parts { NamedTerm }
+import ./proofs/parts { NamedTerm }
 import ./space { Space }
-import ./terms { World }
+import ./proofs/terms { World }
 import ./word { Word }
 
 pub data NamedWord { name: Str, word: Word }

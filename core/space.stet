@@ -1,6 +1,6 @@
 // The working heap. Objects lie end to end in one list of bytes, and an address is an offset in it.
 // Each has a 64-bit header, then a Word for each field, then its bytes, padded with zeros to 8.
-import ./layout { Object }
+import ./proofs/layout { Object }
 import ./word { Address, Word }
 
 // These limits are the widths of the header's counts.

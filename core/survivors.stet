@@ -1,7 +1,7 @@
 // Copies the objects that survive a collection, and notes which images they point into.
-import ./layout { Object }
+import ./proofs/layout { Object }
 import ./space { Header, Space }
-import ./tracing { Trace }
+import ./proofs/tracing { Trace }
 import ./word { Word }
 
 const small_fields = 3

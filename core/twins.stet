@@ -6,8 +6,8 @@
 // the hash table.
 import xxh
 import ./format { Field }
-import ./items { Item }
-import ./probing { is_on_the_way }
+import ./proofs/items { Item }
+import ./proofs/probing { is_on_the_way }
 import ./packed { Packed }
 import ./writer { TooLarge, Writer }
 

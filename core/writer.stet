@@ -2,9 +2,9 @@
 import cursor
 import ./contents { Contents }
 import ./format { Export, Field, Import, Link }
-import ./items { Item }
+import ./proofs/items { Item }
 import ./packed { Packed }
-import ./parts { Parts }
+import ./proofs/parts { Parts }
 import ./space
 
 // The image would have more than `max_size` bytes.

@@ -1,5 +1,5 @@
 // All that an image says, and where FORMAT.md puts it. Nothing here is compiled.
-import ./format { Export, Field, Import, Link }
+import ../format { Export, Field, Import, Link }
 import ./items { Item }
 import ./terms { Imported, Term }
 

@@ -2,7 +2,7 @@
 //
 // They're called items, to tell them from working objects. Like a layout, a list of them has a cell
 // for each byte of the image, up to the end of its objects.
-import ./format { Field }
+import ../format { Field }
 
 pub spec data Item { kind: u8, fields: [Field], bytes: [u8] }
 

@@ -2,8 +2,8 @@
 //
 // A layout has an item for each byte of the heap, which is the object that starts there, or none.
 // So the heap below an address is just a prefix of the list.
-import ./space { Header }
-import ./word { Word }
+import ../space { Header }
+import ../word { Word }
 
 pub spec data Object { kind: u8, fields: [Word], bytes: [u8] }
 
