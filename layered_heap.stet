@@ -13,15 +13,15 @@ import ./core/attachments { Attachment, Attachments }
 import ./core/audit
 import ./core/collector { Collector }
 import ./core/contents { Contents }
+import ./core/dependencies
 import ./core/format { Field, Import }
-import ./core/proofs/layout { Object }
-import ./core/loading
 import ./core/old_library
+import ./core/proofs/layout { Object }
 import ./core/proofs/parts { NamedTerm }
+import ./core/proofs/terms { Term, World }
 import ./core/sealing { NamedWord }
 import ./core/space { Space }
 import ./core/stepping { Progress }
-import ./core/proofs/terms { Term, World }
 import ./core/updating { Outcome }
 import ./core/word { Address, Word }
 import ./core/writer

@@ -47,8 +47,8 @@ pub fn Session.attach_with_imports<E>(
     }
   }
 
-  absent = loading.absent_imports(@attached, image.contents, name => (try find(name)).contents)
-  loading.attach_all(edit @attached, absent)
+  absent = dependencies.absent_imports(@attached, image.contents, name => (try find(name)).contents)
+  dependencies.attach_all(edit @attached, absent)
   @attach(image)
 }
 

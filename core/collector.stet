@@ -5,9 +5,9 @@
 // or one in a lower tier does, all of it is alive, and a collection can leave it where it is. So
 // unlike a generational collector's, every collection frees all of the garbage.
 import ./proofs/layout { Object }
+import ./proofs/tracing
 import ./space { Space }
 import ./survivors { Survivors }
-import ./proofs/tracing
 import ./word { Address, Word }
 
 // These are totals for a tier and all those below it.

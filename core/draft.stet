@@ -4,14 +4,14 @@ part proofs/draft
 
 import ./contents
 import ./format { Field }
-import ./proofs/items { Item }
-import ./proofs/layout { Object }
 import ./links { Links }
 import ./marks { Marks }
 import ./packed { Packed }
 import ./partition { Edge }
-import ./space { Header, Space }
+import ./proofs/items { Item }
+import ./proofs/layout { Object }
 import ./proofs/terms { Imported, Plain, Term, World }
+import ./space { Header, Space }
 import ./twins { Twins }
 import ./word { Address, Word }
 import ./writer { TooLarge, Writer }

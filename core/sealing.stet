@@ -6,8 +6,8 @@ import ./draft { Copied, Draft }
 import ./format { Export, Import }
 import ./links
 import ./proofs/parts { NamedTerm }
-import ./space { Space }
 import ./proofs/terms { World }
+import ./space { Space }
 import ./word { Word }
 
 pub data NamedWord { name: Str, word: Word }

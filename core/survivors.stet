@@ -1,7 +1,7 @@
 // Copies the objects that survive a collection, and notes which images they point into.
 import ./proofs/layout { Object }
-import ./space { Header, Space }
 import ./proofs/tracing { Trace }
+import ./space { Header, Space }
 import ./word { Word }
 
 const small_fields = 3

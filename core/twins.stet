@@ -6,9 +6,9 @@
 // the hash table.
 import xxh
 import ./format { Field }
+import ./packed { Packed }
 import ./proofs/items { Item }
 import ./proofs/probing { is_on_the_way }
-import ./packed { Packed }
 import ./writer { TooLarge, Writer }
 
 type Entry { hash: u32, offset: u32 }

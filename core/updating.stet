@@ -5,7 +5,7 @@
 // old imports, so a new one that points anywhere else can't be its match.
 import ./attachments { AttachError, Attachments }
 import ./contents { Contents }
-import ./loading
+import ./dependencies
 import ./old_library { OldLibrary, Status, is_relinked }
 
 pub type UpdateError =
@@ -183,8 +183,8 @@ fn attach_together(images: ImagesByName) -> Attachments fails AttachError {
       }
     }
 
-    absent = loading.absent_imports(attached, image, name => images.get(name))
-    loading.attach_all(edit attached, absent)
+    absent = dependencies.absent_imports(attached, image, name => images.get(name))
+    dependencies.attach_all(edit attached, absent)
     _ = attached.attach(image)
   }
 

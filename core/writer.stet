@@ -2,8 +2,8 @@
 import cursor
 import ./contents { Contents }
 import ./format { Export, Field, Import, Link }
-import ./proofs/items { Item }
 import ./packed { Packed }
+import ./proofs/items { Item }
 import ./proofs/parts { Parts }
 import ./space
 

@@ -1,10 +1,10 @@
 // What it means for exports without a cycle to be equal, and a plain sealer for them, written from
 // FORMAT.md. Nothing here is compiled.
 import ../format { Field, Import }
-import ./items { Item }
-import ./layout { Object }
 import ../space { Space }
 import ../word { Word }
+import ./items { Item }
+import ./layout { Object }
 
 // An object of an imported image, named in a way that doesn't depend on the session.
 pub spec data Imported { source: Import, offset: u32 }

@@ -1,6 +1,6 @@
 // A collection as claims see it, in objects and not in bytes. Nothing here is compiled.
-import ./layout { Object, Target }
 import ../word { Word }
+import ./layout { Object, Target }
 
 // A field of the copy that's at this offset.
 pub spec data Spot { offset: Int, index: Int }

@@ -1,4 +1,4 @@
-// Works out which images have to be attached for one that's wanted.
+// Works out which images have to be attached before one that's wanted, and attaches them.
 import ./attachments { AttachError, Attachments }
 import ./contents { Contents }
 import ./format { Digest, Import }
