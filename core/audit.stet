@@ -38,14 +38,14 @@ pub fn audit(attached: Attachments) fails Malformed {
 // Returns none unless the objects exactly fill their part of the image.
 fn find_starts(image: Contents) -> Starts? {
   var bits = List.filled(image.links_start / 256 + 1, u64(0))
-  var offset = format.objects_start, count = 0
-  while offset < image.links_start {
+  var end = format.objects_start, count = 0
+  for (offset, shape) in image.objects() {
     bits[offset / 256] |= u64(1) << (offset / 4 % 64)
-    offset = image.shape(u32(offset)).end()
+    end = shape.end()
     count += 1
   }
 
-  if offset == image.links_start and count == image.object_count { Starts { bits } } else { none }
+  if end == image.links_start and count == image.object_count { Starts { bits } } else { none }
 }
 
 fn links_are_sound(attachment: Attachment, starts_by_slot: [Starts]) -> Bool {
@@ -59,14 +59,10 @@ fn links_are_sound(attachment: Attachment, starts_by_slot: [Starts]) -> Bool {
 }
 
 fn fields_are_sound(image: Contents, starts: Starts) -> Bool {
-  var offset = format.objects_start
-  while offset < image.links_start {
-    shape = image.shape(u32(offset))
+  for (_, shape) in image.objects() {
     for index in 0..shape.field_count {
       if not is_sound_field(image, starts, image.field(shape, index)) { return false }
     }
-
-    offset = shape.end()
   }
 
   for index in 0..image.export_count() {

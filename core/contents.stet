@@ -223,6 +223,21 @@ pub inline fn Contents.field(self, shape: Shape, index: Int) -> Field { shape.fi
 
 pub inline fn Contents.object_bytes(self, shape: Shape) -> [u8] { shape.bytes(@bytes) }
 
+// Gives the offset and the shape of each object in turn. In a forgery, the last may run past `end`.
+pub type Objects { bytes: [u8], end: Offset, offset: Int = format.objects_start }
+
+pub Objects is Iterator {
+  inline fn next(edit self) -> (u32, Shape)? {
+    if @offset >= @end { return none }
+    start = u32(@offset)
+    shape = shape_at(@bytes, start)
+    @offset = shape.end()
+    (start, shape)
+  }
+}
+
+pub fn Contents.objects(self) -> Objects { Objects { bytes: @bytes, end: @links_start } }
+
 pub fn Contents.before_manifest(self) -> [u8] { @bytes[..@bytes.load_le32(24)] }
 
 pub fn Contents.link_count(self) -> Size { @link_total }

@@ -23,6 +23,13 @@ test "an image reads back as it was written" {
   expect image.find_export(each("", "lea", "leafy", "z")) is none
 }
 
+test "a walk meets each object once, and finds none in an empty image" {
+  image = Contents.load(sample())
+  expect image.objects().map(((offset, shape)) => (offset, shape.kind)) == [(28, 1), (40, 2)]
+  empty = Contents.load(Writer(1000).finish("Empty", [], [], []))
+  expect empty.objects().count() == 0
+}
+
 test "a relinked image is the one that would have been written with those links" {
   edited = Import { name: "Base", digest: [8; 32] }
   relinked = writer.relink(Contents.load(sample()), [edited], [Link { from: 0, offset: 52 }])

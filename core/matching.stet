@@ -60,15 +60,7 @@ pub fn Matches.get(self, offset: u32) -> u32? {
 }
 
 // Returns the offset of each object.
-fn starts_of(image: Contents) -> List<u32> {
-  var starts = List<u32>(), offset = format.objects_start
-  while offset < image.links_start {
-    starts.push(u32(offset))
-    offset = image.shape(u32(offset)).end()
-  }
-
-  starts
-}
+fn starts_of(image: Contents) -> List<u32> { image.objects().map(((offset, _)) => offset) }
 
 // An object's outline is its bytes in the image, with 0 in each field that has become an edge. Two
 // nodes have the same label if they have the same outline.
