@@ -74,7 +74,7 @@ pub fn Contents.load(take bytes: List<u8>) -> Contents fails LoadError {
   }
 
   if not bytes.starts_with(format.magic) { fail :not_an_image }
-  version = bytes.get(7) else fail :damaged
+  version = bytes.get(format.version_at) else fail :damaged
   if version != format.version { fail :unknown_version(version) }
 
   body_size = bytes.size - format.digest_size
@@ -99,11 +99,11 @@ pub fn Contents.of_hashed(take bytes: List<u8>) -> Contents fails LoadError {
   body_size = bytes.size - format.digest_size
   var digest: Digest = [0; format.digest_size]
   digest.copy_from(bytes[body_size..])
-  object_count = bytes.load_le32(8)
-  links_start = bytes.load_le32(12)
-  exports_start = bytes.load_le32(16)
-  names_start = bytes.load_le32(20)
-  manifest_start = bytes.load_le32(24)
+  object_count = bytes.load_le32(format.object_count_at)
+  links_start = bytes.load_le32(format.links_start_at)
+  exports_start = bytes.load_le32(format.exports_start_at)
+  names_start = bytes.load_le32(format.names_start_at)
+  manifest_start = bytes.load_le32(format.manifest_start_at)
   if not format.objects_start <= links_start <= exports_start <= names_start <= manifest_start {
     fail :damaged
   }
@@ -238,7 +238,9 @@ pub Objects is Iterator {
 
 pub fn Contents.objects(self) -> Objects { Objects { bytes: @bytes, end: @links_start } }
 
-pub fn Contents.before_manifest(self) -> [u8] { @bytes[..@bytes.load_le32(24)] }
+pub fn Contents.before_manifest(self) -> [u8] {
+  @bytes[..@bytes.load_le32(format.manifest_start_at)]
+}
 
 pub fn Contents.link_count(self) -> Size { @link_total }
 

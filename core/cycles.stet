@@ -6,7 +6,7 @@ import ./draft { Copied, Draft }
 import ./format { Field }
 import ./partition
 import ./word { Word }
-import ./writer { TooLarge, Writer }
+import ./writer { TooLarge, Writer, slack }
 
 pub fn copy_all(take first: Draft) -> Copied fails TooLarge {
   fill_holes(edit first)
@@ -53,7 +53,7 @@ type Reordering {
 fn in_breadth_first_order(take copied: Copied) -> Copied {
   size = copied.out.size
   var order = Reordering {
-    objects: List.filled(size + 16, u8(0)),
+    objects: List.filled(size + slack, u8(0)),
     moved: List.filled(size / 4 + copied.targets.size, u32(0)),
   }
 
@@ -86,8 +86,11 @@ inline fn Reordering.move(edit self, from: Copied, field: Field) -> Field {
   } else {
     start = Int(field.offset())
     size = contents.shape_at(from.out.buffer, field.offset()).end() - start
-    if size <= 16 {
-      @objects[@end..@end + 16].copy_from(from.out.bytes_at(start, 16))
+
+    // Most objects are small, and a copy of a fixed size is faster. What it takes beyond the object
+    // is overwritten by the next ones, or else falls in the slack after the last.
+    if size <= slack {
+      @objects[@end..@end + slack].copy_from(from.out.bytes_at(start, slack))
     } else {
       @objects[@end..@end + size].copy_from(from.out.bytes_at(start, size))
     }

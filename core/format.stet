@@ -6,6 +6,14 @@ import sha256
 pub const magic = "LHEAPIM"
 pub const version: u8 = 1
 
+// Where the header has its version, its count of objects, and the offset of each later part.
+pub const version_at = 7
+pub const object_count_at = 8
+pub const links_start_at = 12
+pub const exports_start_at = 16
+pub const names_start_at = 20
+pub const manifest_start_at = 24
+
 // The objects come straight after the header, so no object has the offset 0.
 pub const objects_start = 28
 pub const link_size = 8

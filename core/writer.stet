@@ -7,6 +7,10 @@ import ./proofs/items { Item }
 import ./proofs/parts { Parts }
 import ./space
 
+// The buffer has this many bytes to spare after its objects, so that `Packed.is_at` and
+// `Reordering.move` can read that many at once, wherever an object starts.
+pub const slack = 16
+
 // The image would have more than `max_size` bytes.
 pub data TooLarge { max_size: Size }
 
@@ -120,9 +124,8 @@ pub inline fn Writer.keep(edit self, size: Size) -> u32 fails TooLarge {
   u32(offset)
 }
 
-// It leaves 16 bytes more, so that `Packed.is_at` can read that many wherever an object starts.
 inline fn Writer.make_room(edit self, size: Size) {
-  if @size + size + 16 > @buffer.size { space.grow(edit @buffer, @size + size + 16) }
+  if @size + size + slack > @buffer.size { space.grow(edit @buffer, @size + size + slack) }
 }
 
 pub inline fn Writer.bytes_at(self, offset: Size, size: Size) -> [u8] {
@@ -229,9 +232,11 @@ fn write_header(edit header: [u8], numbers: [Size; 5]) {
   claim format.has_signature(header)
     and every index, n in numbers { header.load_le32(8 + 4 * index) == n }
 
-  header[..7].copy_from(format.magic)
-  header[7] = format.version
-  for index, n in numbers { header.store_le32(8 + 4 * index, u32(n)) }
+  header[..format.version_at].copy_from(format.magic)
+  header[format.version_at] = format.version
+  for index, n in numbers {
+    header.store_le32(format.object_count_at + 4 * index, u32(n))
+  }
 }
 
 fn write_links(edit table: [u8], links: [Link]) {
