@@ -2,6 +2,7 @@
 // panics if a verdict is wrong or the steps are too slow.
 import layered_heap { Image, Session, Update, Value }
 import random { Rng }
+import ./timing { expect_in_time, timed }
 
 // Module number i is named Mi, and links to these earlier ones.
 type Imports = List<List<Int>>
@@ -40,23 +41,6 @@ fn build(imports: Imports, mark: Str) -> List<Image> {
   images
 }
 
-fn timed<E>(what: Str, job: fn() fails E) -> Duration {
-  start = Clock.monotonic()
-  job()
-  taken = Clock.monotonic() - start
-  Console.print("{what.pad_end(32)}{"{taken.ms()}".pad_start(7)} ms")
-  taken
-}
-
-// A busy machine can slow any one run, so this has three tries.
-fn expect_in_time<E>(is_in_time: fn() -> Bool fails E) {
-  for _ in 0..3 {
-    if is_in_time() { return }
-  }
-
-  panic("the steps took too long")
-}
-
 // Opens an update with the new M0, and hands in the rest in order. From module `first_awaited` on,
 // each step but the last has to return just that the next module needs rechecking.
 fn recheck_in_order(what: Str, imports: Imports, first_awaited: Size, limit: Duration) {
@@ -74,7 +58,7 @@ fn recheck_in_order(what: Str, imports: Imports, first_awaited: Size, limit: Dur
 
         if not is_right { panic("a step returned the wrong verdicts") }
       }
-    }) < limit
+    }).taken < limit
   )
 }
 
@@ -86,7 +70,8 @@ fn recheck_in_any_order(what: Str, imports: Imports, edit rng: Rng) {
   by_name = Map.of(rebuilt, image => (Text(image.name()), image))
   expect_in_time(() => {
     at_once = timed("{what}, at once", () => { _ = layered_heap.update(library, rebuilt) })
-    timed("{what}, in steps", () => hand_in_when_due(library, by_name, edit rng)) < at_once * 25
+    in_steps = timed("{what}, in steps", () => hand_in_when_due(library, by_name, edit rng))
+    in_steps.taken < at_once.taken * 25
   })
 }
 

@@ -6,7 +6,7 @@ import io
 import layered_heap { Image, Module, Root, Session, Update, Value }
 import random { Rng }
 import sha256
-import unix { Stderr }
+import ./timing { Stopwatch, expect_in_time, timed }
 
 // The kinds of term.
 const constant: u8 = 0
@@ -54,15 +54,6 @@ fn dependencies_of(module: Int) -> List<Int> {
   }
 
   needed.keys()
-}
-
-// Charges the time since the last lap to a job.
-type Stopwatch { last: MonotonicTime, totals: Map<Text, Duration> = Map() }
-
-fn Stopwatch.lap(edit self, job: Str) {
-  now = Clock.monotonic()
-  @totals.get_or_insert(job, 0s) += now - @last
-  @last = now
 }
 
 // What a module's terms are made from. `recent` has subterms that later ones may share.
@@ -251,11 +242,10 @@ fn Run.check(edit self, number: Int, saved: Map<Text, Image>) {
 }
 
 fn run(module_count: Size, check_count: Size) {
-  start = Clock.monotonic()
-  var state = Run { watch: Stopwatch { last: start } }
+  var state = Run { watch: Stopwatch() }, whole_run = Stopwatch()
   saved = state.build(module_count)
   for turn in 0..check_count { state.check(module_count - 1 - turn, saved) }
-  state.watch.totals["total"] = Clock.monotonic() - start
+  whole_run.lap("total")
 
   var objects = 0, size = 0, digests = sha256.Sha256.new()
   for _, image in saved {
@@ -266,34 +256,30 @@ fn run(module_count: Size, check_count: Size) {
 
   Console.print("{objects.with_commas()} sealed objects in {size.with_commas()} bytes")
   Console.print("checksum {state.checksum}, images {codec.hex(digests.digest()[..8])}")
-  for job, total in state.watch.totals { report_time(job, total) }
+  state.watch.report()
+  whole_run.report()
 }
 
 // Adds a lemma to the lowest module, and expects an update to give what building it all again does.
 fn run_update(module_count: Size) {
-  var first = Run { watch: Stopwatch { last: Clock.monotonic() } }
+  var first = Run { watch: Stopwatch() }
   library = first.build(module_count)
-  var second = Run { watch: Stopwatch { last: Clock.monotonic() }, has_new_lemma: true }
+  var second = Run { watch: Stopwatch(), has_new_lemma: true }
   rebuilt = second.build(module_count)
+  first.watch.report(prefix: "seal")
 
-  start = Clock.monotonic()
-  verdicts = layered_heap.update(library.values(), [rebuilt[module_name(0)]])
-  elapsed = Clock.monotonic() - start
+  edited = rebuilt[module_name(0)]
+  verdicts = timed("update", () => layered_heap.update(library.values(), [edited])).answer
   same = verdicts.count((name, verdict) => {
     verdict is :relinked(image) and image.bytes() == rebuilt[name].bytes()
   })
 
   Console.print("{same} of {verdicts.size} modules relinked to the bytes of a rebuild")
-  for job, total in first.watch.totals {
-    if job.starts_with("seal") { report_time(job, total) }
-  }
-
-  report_time("update", elapsed)
 }
 
 // Replaces every module, once after a lemma is added and once after the lowest theorems change.
 fn run_steps(module_count: Size) {
-  watch = Stopwatch { last: Clock.monotonic() }
+  watch = Stopwatch()
   var first = Run { watch }
   library = first.build(module_count).values()
   var second = Run { watch, has_new_lemma: true }, third = Run { watch, has_other_theorems: true }
@@ -302,22 +288,17 @@ fn run_steps(module_count: Size) {
 }
 
 // Hands in the new versions one by one, and expects that to take at most twice as long as a single
-// update. A busy machine can slow just one of the two, so it has three tries.
+// update.
 fn compare_steps(what: Str, library: [Image], new_versions: [Image]) {
-  for _ in 0..3 {
-    start = Clock.monotonic()
-    _ = layered_heap.update(library, new_versions)
-    middle = Clock.monotonic()
-    rechecks = hand_in_all(library, new_versions)
-    (at_once, in_steps) = (middle - start, Clock.monotonic() - middle)
-    report_time("{what}, at once", at_once)
-    report_time("{what}, in steps", in_steps)
-    if in_steps <= at_once * 2 {
-      return Console.print("{what}: {rechecks} of {new_versions.size} modules needed rechecking")
-    }
-  }
+  var rechecks = 0
+  expect_in_time(() => {
+    at_once = timed("{what}, at once", () => { _ = layered_heap.update(library, new_versions) })
+    in_steps = timed("{what}, in steps", () => hand_in_all(library, new_versions))
+    rechecks = in_steps.answer
+    in_steps.taken <= at_once.taken * 2
+  })
 
-  panic("the steps took over twice as long as a single update")
+  Console.print("{what}: {rechecks} of {new_versions.size} modules needed rechecking")
 }
 
 // Returns how many of the modules needed rechecking.
@@ -329,11 +310,6 @@ fn hand_in_all(library: [Image], new_versions: [Image]) -> Int {
 
   if not update.verdicts().is_empty() { panic("a module that was handed in still has a verdict") }
   rechecks
-}
-
-fn report_time(job: Str, total: Duration) {
-  milliseconds = (total.float_seconds() * 1000.0).to_fixed(1)
-  _ = Stderr.write("{job.pad_end(24)}{milliseconds.pad_start(9)} ms\n")
 }
 
 fn main() -> u8 {

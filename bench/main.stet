@@ -3,6 +3,7 @@
 import io
 import layered_heap { Image, Module, Session, Value }
 import random { Rng }
+import ./timing { Stopwatch }
 
 // A theorem is a tree of this depth, and has about 47 objects.
 const depth = 5
@@ -39,15 +40,6 @@ fn checksum(session: Session, term: Value, level: Int) -> Int {
   sum
 }
 
-type Timings { totals: Map<Text, Duration> = Map() }
-
-fn Timings.time<T: Owned, E>(edit self, job: Str, work: fn() -> T fails E) -> T fails E {
-  start = Clock.monotonic()
-  answer = work()
-  @totals.get_or_insert(job, 0s) += Clock.monotonic() - start
-  answer
-}
-
 fn theorems_of(session: Session, module: Module) -> List<Value> {
   list = session.lookup(module, "theorems") else panic("every module exports its theorems")
   List.filled_by(session.field_count(list), at => session.field(list, at))
@@ -56,53 +48,53 @@ fn theorems_of(session: Session, module: Module) -> List<Value> {
 fn exports_of(list: Value) -> Map<Text, Value> { Map.of_pairs([("theorems", list)]) }
 
 // Returns the new module's image, and its checksum.
-fn build_module(library: Map<Text, Image>, theorems: Size, edit timings: Timings) -> (Image, Int) {
+fn build_module(library: Map<Text, Image>, theorems: Size, edit watch: Stopwatch) -> (Image, Int) {
   var session = Session(), rng = random.new(library.size), imported = List<Value>()
   if library.get("M{library.size - 1}") is some(previous) {
     module = session.attach_with_imports(previous, name => library.get(name))
     imported = theorems_of(session, module)
   }
 
-  terms = timings.time("allocate", () => {
+  terms = watch.time("allocate", () => {
     List.filled_by(theorems, _ => random_term(edit session, edit rng, imported, depth))
   })
 
-  sum = timings.time("read, working", () => terms.sum(term => checksum(session, term, depth)))
+  sum = watch.time("read, working", () => terms.sum(term => checksum(session, term, depth)))
   root = session.root(session.allocate(8, terms))
   name = "M{library.size}"
-  image = timings.time("seal", () => session.seal(name, exports_of(session.get(root))))
-  _ = timings.time("collect, all live", () => session.collect())
+  image = watch.time("seal", () => session.seal(name, exports_of(session.get(root))))
+  _ = watch.time("collect, all live", () => session.collect())
   again =
-    timings.time("seal, after collecting", () => session.seal(name, exports_of(session.get(root))))
+    watch.time("seal, after collecting", () => session.seal(name, exports_of(session.get(root))))
   if again.digest() != image.digest() { panic("a collection changed the image") }
 
   knot = session.allocate(7, [session.get(root), Value.of_int(0)])
   session.set_field(knot, 1, knot)
-  cyclic = timings.time("seal, with one cycle", () => session.seal(name, exports_of(knot)))
+  cyclic = watch.time("seal, with one cycle", () => session.seal(name, exports_of(knot)))
   if cyclic.object_count() != image.object_count() + 1 { panic("the two sealers disagree") }
   (image, sum)
 }
 
 // Seals theorems in which an eighth of the leaves are a recursive definition, so that about a
 // quarter of the objects reach a cycle.
-fn seal_recursive(theorems: Size, edit timings: Timings) {
+fn seal_recursive(theorems: Size, edit watch: Stopwatch) {
   var session = Session(), rng = random.new(0)
   knot = session.allocate(7, [Value.of_int(0)])
   session.set_field(knot, 0, knot)
   terms = List.filled_by(theorems, _ => random_term(edit session, edit rng, [knot], depth))
   list = session.allocate(8, terms)
-  _ = timings.time("seal, a quarter cyclic", () => session.seal("Recursive", exports_of(list)))
+  _ = watch.time("seal, a quarter cyclic", () => session.seal("Recursive", exports_of(list)))
 }
 
 // Makes a gigabyte of garbage that points into the library, and keeps one term at a time.
-fn churn(edit session: Session, imported: [Value], edit timings: Timings) {
+fn churn(edit session: Session, imported: [Value], edit watch: Stopwatch) {
   var rng = random.new(1), freed = 0
   root = session.root(Value.of_int(0))
   while freed < 1 << 30 {
     term = random_term(edit session, edit rng, imported, depth)
     session.set(root, term)
     if session.is_collection_due() {
-      freed += timings.time("collect 1 GiB of scratch", () => session.collect()).bytes_freed
+      freed += watch.time("collect 1 GiB of scratch", () => session.collect()).bytes_freed
     }
   }
 
@@ -110,34 +102,32 @@ fn churn(edit session: Session, imported: [Value], edit timings: Timings) {
 }
 
 fn run(module_count: Size, theorems: Size) {
-  var timings = Timings {}, built = Map<Text, Image>(), expected = 0
+  var watch = Stopwatch(), built = Map<Text, Image>(), expected = 0
   for _ in 0..module_count {
-    (image, sum) = build_module(built, theorems, edit timings)
+    (image, sum) = build_module(built, theorems, edit watch)
     built[image.name()] = image
     expected += sum
-    seal_recursive(theorems, edit timings)
+    seal_recursive(theorems, edit watch)
   }
 
   files = built.map((_, image) => copy image.bytes())
   size = files.sum(file => file.size)
   var images = List<Image>(), session = Session()
-  for file in take files { images.push(timings.time("load", () => Image.load(file))) }
-  modules = timings.time("attach", () => images.map(image => session.attach(image)))
+  for file in take files { images.push(watch.time("load", () => Image.load(file))) }
+  modules = watch.time("attach", () => images.map(image => session.attach(image)))
   terms = modules.flat_map(module => theorems_of(session, module))
-  sum = timings.time("read, sealed", () => terms.sum(term => checksum(session, term, depth)))
+  sum = watch.time("read, sealed", () => terms.sum(term => checksum(session, term, depth)))
   if sum != expected { panic("the images don't hold what was exported") }
 
-  timings.time("audit", () => session.audit())
-  churn(edit session, terms, edit timings)
+  watch.time("audit", () => session.audit())
+  churn(edit session, terms, edit watch)
   for module in take modules { session.close(module) }
-  report = timings.time("detach", () => session.collect())
+  report = watch.time("detach", () => session.collect())
   if report.detached.size != module_count { panic("an image wasn't detached") }
 
   objects = images.sum(image => image.object_count())
   Console.print("{objects.with_commas()} sealed objects in {size.with_commas()} bytes")
-  for job, total in timings.totals {
-    Console.print("{job.pad_end(26)}{(F64(total.micros()) / 1000.0).to_fixed(2).pad_start(10)} ms")
-  }
+  watch.report()
 }
 
 fn main() -> u8 {

@@ -1,12 +1,6 @@
 // Times loads that are unlike a proof library's, so that tuning for that doesn't slow the rest.
 import layered_heap { Session, Value }
-
-fn time(job: Str, work: fn() -> Int) {
-  start = Clock.monotonic()
-  answer = work()
-  milliseconds = ((Clock.monotonic() - start).float_seconds() * 1000.0).to_fixed(1)
-  Console.print("{"{job}: {answer}".pad_end(40)}{milliseconds.pad_start(9)} ms")
-}
+import ./timing { timed }
 
 fn image_size(session: Session, value: Value) -> Int {
   image = session.seal("M", Map.of_pairs([("it", value)])) catch e { panic("{e}") }
@@ -57,8 +51,12 @@ fn large_objects() -> Int {
 }
 
 fn main() {
-  time("tiny sessions", tiny_sessions)
-  time("one growing list", one_growing_list)
-  time("changing roots", changing_roots)
-  time("large objects", large_objects)
+  checksums = [
+    timed("tiny sessions", tiny_sessions).answer,
+    timed("one growing list", one_growing_list).answer,
+    timed("changing roots", changing_roots).answer,
+    timed("large objects", large_objects).answer,
+  ]
+
+  Console.print("checksums {checksums}")
 }

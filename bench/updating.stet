@@ -2,6 +2,7 @@
 // of objects, prints how long each update took, and panics if any verdict is wrong.
 import io
 import layered_heap { Image, Session, Update, Value, Verdict }
+import ./timing { timed }
 
 // How the changed module's objects are joined. Unless they're numbered, all but the first look
 // alike.
@@ -45,15 +46,7 @@ fn users_of(base: Image, count: Size, user_count: Size) -> List<Image> {
 }
 
 fn timed_update(what: Str, library: [Image], new_versions: [Image]) -> Map<Text, Verdict> {
-  start = Clock.monotonic()
-  verdicts = layered_heap.update(library, new_versions)
-  report_time(what, start)
-  verdicts
-}
-
-fn report_time(what: Str, start: MonotonicTime) {
-  milliseconds = ((Clock.monotonic() - start).float_seconds() * 1000.0).to_fixed(1)
-  Console.print("{what.pad_end(24)}{milliseconds.pad_start(9)} ms")
+  timed(what, () => layered_heap.update(library, new_versions)).answer
 }
 
 fn expect_relinked(verdicts: Map<Text, Verdict>, rebuilt: [Image]) {
@@ -113,16 +106,15 @@ fn update_tall_stack(height: Size) {
 fn recheck_tall_stack(height: Size) {
   library = stack_on([base_of(:chain, 1, "old", false)], height)
   rebuilt = stack_on([base_of(:chain, 1, "new", false)], height)
-  start = Clock.monotonic()
-  var update = Update(library, rebuilt[..1])
-  for at in 1..height {
-    changed = update.hand_in(rebuilt[at])
-    if changed.size != 1 or changed[rebuilt[at + 1].name()] is not :recheck(_) {
-      panic("a step didn't make just the next module need rechecking")
+  timed("tall stack, in steps", () => {
+    var update = Update(library, rebuilt[..1])
+    for at in 1..height {
+      changed = update.hand_in(rebuilt[at])
+      if changed.size != 1 or changed[rebuilt[at + 1].name()] is not :recheck(_) {
+        panic("a step didn't make just the next module need rechecking")
+      }
     }
-  }
-
-  report_time("tall stack, in steps", start)
+  })
 }
 
 // One step relinks every other module, and the next puts them all back. The last module imports all
@@ -130,14 +122,13 @@ fn recheck_tall_stack(height: Size) {
 fn step_under_tall_stack(height: Size) {
   library = with_roof(stack_on([base_of(:chain, 1, "old", false)], height))
   rebuilt = with_roof(stack_on([base_of(:chain, 1, "old", true)], height))
-  start = Clock.monotonic()
-  var update = Update(library, [])
-  expect_relinked(update.hand_in(rebuilt[0]), rebuilt[1..])
-  if update.hand_in(library[0]).count((_, verdict) => verdict is :unchanged) != height + 1 {
-    panic("putting the old version back didn't leave every module unchanged")
-  }
-
-  report_time("tall stack, and back", start)
+  timed("tall stack, and back", () => {
+    var update = Update(library, [])
+    expect_relinked(update.hand_in(rebuilt[0]), rebuilt[1..])
+    if update.hand_in(library[0]).count((_, verdict) => verdict is :unchanged) != height + 1 {
+      panic("putting the old version back didn't leave every module unchanged")
+    }
+  })
 }
 
 fn with_roof(images: [Image]) -> List<Image> {
@@ -155,13 +146,12 @@ fn with_roof(images: [Image]) -> List<Image> {
 fn recheck_many_users(count: Size) {
   (base, changed) = (base_of(:chain, count, "old", false), base_of(:chain, count, "new", false))
   (library, rebuilt) = ([base] + users_of(base, count, count), users_of(changed, count, count))
-  start = Clock.monotonic()
-  var update = Update(library, [changed])
-  for image in rebuilt {
-    if not update.hand_in(image).is_empty() { panic("a step changed an unrelated verdict") }
-  }
-
-  report_time("many users, in steps", start)
+  timed("many users, in steps", () => {
+    var update = Update(library, [changed])
+    for image in rebuilt {
+      if not update.hand_in(image).is_empty() { panic("a step changed an unrelated verdict") }
+    }
+  })
 }
 
 fn main() -> u8 {
