@@ -2,6 +2,7 @@
 // panics if a verdict is wrong or the steps are too slow.
 import layered_heap { Image, Session, Update, Value }
 import random { Rng }
+import ./checks { export_of, recheck_in_order }
 import ./timing { expect_in_time, timed }
 
 // Module number i is named Mi, and links to these earlier ones.
@@ -34,38 +35,23 @@ fn build(imports: Imports, mark: Str) -> List<Image> {
     fields = numbers.map(number => exports[number])
     top = if at == 0 { session.allocate(0, bytes: mark) } else { session.allocate(1, fields) }
     images.push(session.seal("M{at}", Map.of_pairs([("it", top)])))
-    module = session.attach(images[at])
-    exports.push(session.lookup(module, "it") else panic("the export is missing"))
+    exports.push(export_of(edit session, images[at]))
   }
 
   images
 }
 
-// Opens an update with the new M0, and hands in the rest in order. From module `first_awaited` on,
-// each step but the last has to return just that the next module needs rechecking.
-fn recheck_in_order(what: Str, imports: Imports, first_awaited: Size, limit: Duration) {
+fn time_in_order(what: Str, imports: Imports, first_awaited: Size, limit: Duration) {
   (library, rebuilt) = (build(imports, "a"), build(imports, "b"))
-  expect_in_time(
-    () => timed(what, () => {
-      var update = Update(library, rebuilt[..1])
-      for at in 1..rebuilt.size {
-        changed = update.hand_in(rebuilt[at])
-        is_right = if first_awaited <= at < rebuilt.size - 1 {
-          changed.size == 1 and changed.get("M{at + 1}") is some(:recheck(_))
-        } else {
-          changed.is_empty()
-        }
-
-        if not is_right { panic("a step returned the wrong verdicts") }
-      }
-    }).taken < limit
-  )
+  expect_in_time(() => {
+    timed(what, () => recheck_in_order(library, rebuilt, first_awaited)).taken < limit
+  })
 }
 
 // Hands in M0, and then the modules that need rechecking, in a random order. A single update that
 // replaces them all looks at each import a fixed number of times, so its time stands for the size.
 // Steps that do so too take under 10 times as long, and the limit leaves room for a busy machine.
-fn recheck_in_any_order(what: Str, imports: Imports, edit rng: Rng) {
+fn time_in_any_order(what: Str, imports: Imports, edit rng: Rng) {
   (library, rebuilt) = (build(imports, "a"), build(imports, "b"))
   by_name = Map.of(rebuilt, image => (Text(image.name()), image))
   expect_in_time(() => {
@@ -89,12 +75,12 @@ fn hand_in_when_due(library: [Image], rebuilt: Map<Text, Image>, edit rng: Rng) 
 
 fn main() {
   var rng = random.new(1)
-  recheck_in_any_order("a band", band(2000, 500), edit rng)
-  recheck_in_any_order("a roof", roof(50_000), edit rng)
+  time_in_any_order("a band", band(2000, 500), edit rng)
+  time_in_any_order("a roof", roof(50_000), edit rng)
   for layer_size in [1, 30, 750] {
-    recheck_in_any_order("layers of {layer_size}", layers(edit rng, 1500, layer_size), edit rng)
+    time_in_any_order("layers of {layer_size}", layers(edit rng, 1500, layer_size), edit rng)
   }
 
-  recheck_in_order("5,000 with 400 imports each", band(5000, 400), 1, 5s)
-  recheck_in_order("one with 20,000 imports", roof(20_001), 19_999, 2s)
+  time_in_order("5,000 with 400 imports each", band(5000, 400), 1, 5s)
+  time_in_order("one with 20,000 imports", roof(20_001), 19_999, 2s)
 }

@@ -2,6 +2,7 @@
 // of objects, prints how long each update took, and panics if any verdict is wrong.
 import io
 import layered_heap { Image, Session, Update, Value, Verdict }
+import ./checks { export_of, recheck_in_order }
 import ./timing { timed }
 
 // How the changed module's objects are joined. Unless they're numbered, all but the first look
@@ -33,8 +34,7 @@ fn base_of(shape: Shape, count: Size, mark: Str, extra: Bool) -> Image {
 // Each of these modules links to its own share of the base's objects.
 fn users_of(base: Image, count: Size, user_count: Size) -> List<Image> {
   var session = Session()
-  module = session.attach(base)
-  var objects: List<Value> = [session.lookup(module, "it") else panic("the export is missing")]
+  var objects: List<Value> = [export_of(edit session, base)]
   for at in 1..count { objects.push(session.field(objects[at - 1], 0)) }
   List.filled_by(user_count, number => {
     top = session.allocate(
@@ -87,8 +87,7 @@ fn stack_on(take images: List<Image>, height: Size) -> List<Image> {
   var session = Session()
   for image in images { _ = session.attach(image) }
   for at in 0..height {
-    module = session.attach(images[images.size - 1])
-    below = session.lookup(module, "it") else panic("the export is missing")
+    below = export_of(edit session, images[images.size - 1])
     top = session.allocate(3, [below])
     images.push(session.seal("M{(height - at).zero_pad(9)}", Map.of_pairs([("it", top)])))
   }
@@ -106,15 +105,7 @@ fn update_tall_stack(height: Size) {
 fn recheck_tall_stack(height: Size) {
   library = stack_on([base_of(:chain, 1, "old", false)], height)
   rebuilt = stack_on([base_of(:chain, 1, "new", false)], height)
-  timed("tall stack, in steps", () => {
-    var update = Update(library, rebuilt[..1])
-    for at in 1..height {
-      changed = update.hand_in(rebuilt[at])
-      if changed.size != 1 or changed[rebuilt[at + 1].name()] is not :recheck(_) {
-        panic("a step didn't make just the next module need rechecking")
-      }
-    }
-  })
+  timed("tall stack, in steps", () => recheck_in_order(library, rebuilt, 1))
 }
 
 // One step relinks every other module, and the next puts them all back. The last module imports all
@@ -133,11 +124,7 @@ fn step_under_tall_stack(height: Size) {
 
 fn with_roof(images: [Image]) -> List<Image> {
   var session = Session()
-  tops = images.map(image => {
-    module = session.attach(image)
-    session.lookup(module, "it") else panic("the export is missing")
-  })
-
+  tops = images.map(image => export_of(edit session, image))
   roof = session.allocate(3, tops)
   images + [session.seal("Roof", Map.of_pairs([("it", roof)]))]
 }

@@ -1,18 +1,9 @@
 // Tries the largest objects and images, and very deep or wide modules. It needs about 12 GB of
 // memory, so it's run by hand, in an optimized build.
 import layered_heap { Image, Session, Value }
-
-fn verify(what: Str, holds: Bool) {
-  if not holds { panic("wrong: {what}") }
-  Console.print("{what}")
-}
+import ../bench/checks { export_of, verify }
 
 fn exports_of(value: Value) -> Map<Text, Value> { Map.of_pairs([("it", value)]) }
-
-fn export_of(edit session: Session, image: Image) -> Value {
-  module = session.attach(image)
-  session.lookup(module, "it") else panic("the export is missing")
-}
 
 fn largest_image() {
   var session = Session(), list = Value.of_int(0)

@@ -1,20 +1,12 @@
 // An image of 64 MiB or more is finished in its draft's buffer, and a smaller one in a copy. This
 // seals terms on both sides of that size, and checks every part of each image.
 import layered_heap { Image, Session, Value }
+import ../bench/checks { export_of, verify }
 
 const threshold = 1 << 26
 
 // The header, the leaf's header, the pair, a link, an export and its name, a manifest and a digest.
 const overhead = 28 + 12 + 16 + 8 + 8 + 2 + 42 + 32
-
-fn verify(what: Str, holds: Bool) {
-  if not holds { panic("wrong: {what}") }
-}
-
-fn export_of(edit session: Session, image: Image) -> Value {
-  module = session.attach(image)
-  session.lookup(module, "it") else panic("the export is missing")
-}
 
 fn round_trip(leaf_size: Size, has_cycle: Bool) {
   var first = Session()
