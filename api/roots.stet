@@ -97,6 +97,11 @@ pub fn Session.collect(edit self) -> ignorable Collection {
     (@held_by(root) is none) == ((old self).held_by(root) is none)
   }
 
+  // The working objects may have moved, so every reference to one expires.
+  claim every value: Value {
+    if value.word.is_working() and (old self).is_live(value) { @has_expired(value) }
+  }
+
   // All the rest is freed, and an image only counts as pointed into if it really is.
   claim if (old self).is_sound() {
     layout.has_no_garbage(@space.objects, @collector.last_trace().slots, @collector.words())
