@@ -27,7 +27,8 @@
   its objects.
 - Sealing is refused if the image would depend, however indirectly, on one with its own name, since
   no session could attach it.
-- Sealing merges equal objects, so two working objects that `==` tells apart may be one in the image.
+- Sealing merges equal objects, so two working objects that `==` tells apart may be one in the
+  image.
 - Sealing doesn't change the session. To use the sealed copy, attach the image.
 - A module's or an export's name can be any text, so a caller that makes paths from names has to
   check them. The module's name is part of its image, so the same exports under two names give

@@ -1,11 +1,15 @@
 # layered_heap
-A garbage-collected heap for programs that keep reloading the same unchanging data, such as the
-terms of a proof library. It **seals** what a module's exports reach into a compact, read-only
-image. Later sessions **attach** that image and read it in place, point into it from new images
-without copying it, and collect only their own working heap.
+This package is a garbage-collected heap for programs that keep reloading the same unchanging data,
+such as the terms of a proof library. You build objects in a **session**, which **seals** what a
+module's exports reach into a compact, read-only **image**. Later sessions **attach** that image and
+read it in place, link to it from new images without copying it, and collect only their own working
+heap. When a module changes, an **update** gives each of the others a **verdict**, such as that it
+needs checking again, or that it has only been **relinked** to the new version.
 
-Add it with `stet add PATH/TO/THIS/FOLDER local/layered_heap`, and write `may use Random.below`
-under its entry in your package.stet.
+## A first example
+In your own project, run `stet add PATH/TO/THIS/FOLDER local/layered_heap`, and write
+`may use Random.below` under its entry in package.stet. Then save this program as first.stet. It
+seals a module in one session, and builds on that module in another.
 
 ```stet
 import local/layered_heap { Image, Session, Value }
@@ -34,8 +38,91 @@ fn main() {
 }
 ```
 
+`stet run first.stet` prints:
+
+```text
+1 object, with a link into Numbers
+detached Numbers
+```
+
 demo/main.stet is a longer example, with a folder of images and a dependency that's updated. Build
 it with `stet build demo/main.stet -o tmp/demo`, and run `tmp/demo tmp/library`.
+
+## What's proved, and what's only tested
+Only `Image.load` is proved never to panic. The other proofs say what's true when a call returns.
+They assume that a session is only given its own values and roots, and that different bytes have
+different SHA-256 digests. The claims are on the calls in layered_heap.stet and api/.
+
+**This is proved of the working heap.**
+- An object reads back as it was allocated or last changed, and a root holds what it was last given.
+  No call makes or changes any other object or root, except that `collect` moves them.
+- No call returns an expired reference. Only a collection makes one expire, and it then stays so.
+- A collection keeps all that the roots reach, with the same contents, sharing and cycles, and frees
+  every other object.
+
+**This is proved of sealing.**
+- If no export reaches a cycle, the image is byte for byte the one that FORMAT.md describes. So
+  equal exports give the same bytes, the imports are just the images that are pointed into, and no
+  sealed object is copied.
+- If no export reaches a cycle, what you read is what you exported, and no other name is found. What
+  pointed into an import still leads to the same place, in the same version of that import.
+- Cycles or not, `Image.load` accepts what `seal` made, and gives the same image again.
+- No image points into the working heap, whatever its bytes, and no call changes an attached one.
+
+**This is proved of loading and attaching.**
+- `Image.load` accepts only bytes that start with the signature and end in the digest of the rest.
+  It accepts all such bytes that follow FORMAT.md, with the name and the imports that they give.
+- An attached image's imports are always attached too, in the versions that it was sealed against.
+  `attach` succeeds exactly when they are, and no other version of the image is. A refusal changes
+  nothing.
+- `attach_with_imports` attaches the image and all that it depends on, or else changes nothing. It
+  succeeds if the images fit together. This is proved for the `find` functions in this project, and
+  not for yours. That it succeeds is only proved for those that do no input or output.
+- Only a collection detaches an image. It does so exactly if no `Module` holds the image, no root or
+  surviving object points into it, and no image that stays imports it.
+
+**Of updating, just the bookkeeping is proved.** A step hands one more new version to an open
+update.
+- Each old module has a verdict until it's replaced, and no other module has one. Verdicts come in
+  byte order.
+- Relinking an image that `seal` made keeps its name, objects and exports, byte for byte, and the
+  names of its imports. `Image.load` accepts the result.
+- A step only accepts an image that was sealed against the current versions of its imports. The
+  image becomes current, and other modules' new versions stay current. The step returns exactly the
+  other verdicts that it changed, less those of modules that were waiting and still are.
+- A refused step changes nothing, and if the loop below fails, your library is as it was.
+
+**The following is only tested,** mostly by comparing random cases with slow, plain models. The
+scripts in test/ also try images of over 64 MiB, and libraries of ten million objects.
+- If an export reaches a cycle, the module's exports still read back, equal ones give the same
+  bytes, and the right imports are recorded.
+- A correct call doesn't panic or hang, and `seal` refuses just the images that are too large or
+  would import their own name.
+- Each module gets the right verdict, with the right names in it, and doesn't count as current while
+  it's waiting or needs rechecking. An update is refused just when it should be, and the order of
+  its lists doesn't matter.
+- A relinked image reads as the old one did, and has the bytes that sealing would give.
+- Steps in any order give the verdicts and images of a repeated update, and are refused just when
+  that would be.
+- The loop below leaves all of a good library up to date, and with the checker below, it ends with
+  the bytes of a full rebuild. A test keeps this page's examples the same as those in examples/.
+- Attaching, collecting and linking visit no sealed object.
+- `audit` refuses forgeries that are unsafe to read, and accepts what `seal` made.
+- Regular series of objects or links, such as aligned ranges, don't crowd sealing's hash tables.
+- A `Collection` has the right counts and names, a refusal gives the right error, and `imports`,
+  `export_names` and `attached_names` list the right names.
+
+**Some mistakes are checked on every call,** which panics if a reference has expired, if a
+reference, root or module is another session's, if a field doesn't exist, or if you change a sealed
+object. It's proved that no call leaves out the check of a reference, root or module. That the check
+tells sessions apart is only tested. It relies on their ids of 62 bits being far apart, which is all
+but certain. But if you give two sessions the same number, one's reference may read the wrong object
+in the other, with no panic.
+
+**Every update and every step checks** that the current versions can all be attached together, which
+is how a stale new version is refused. It's proved that none leaves that out, for images that `seal`
+made. Each match that's found in a changed module is also checked, and a wrong one is a panic. That
+check trusts the matches that were found in the module's imports.
 
 ## The calls
 | To | Call on a Session |
@@ -52,9 +139,11 @@ it with `stet build demo/main.stet -o tmp/demo`, and run `tmp/demo tmp/library`.
   panics.
 - **A Value, Root or Module belongs to its session,** and passing it to another panics. Only an
   integer or an `Image` can go from one to the next. A session can't be copied.
-- **An image is detached** by the first collection at which no `Module` holds it, nothing live points
-  into it, and no image that stays imports it. `is_collection_due` only looks at the working heap,
-  so to get a closed image's memory back, call `collect` yourself.
+- **An image is detached** by the first collection at which no `Module` holds it, nothing live
+  points into it, and no image that stays imports it. `is_collection_due` only looks at the working
+  heap, so to get a closed image's memory back, call `collect` yourself.
+- **A `Module` that's never closed keeps its image attached** until the session ends, so no other
+  version can be attached.
 - **An attached version is used ahead of any that you offer, even once it's closed.** A session has
   one version of each module, and `attach_with_imports` only asks `find` for those that it lacks. So
   "User was sealed against another version of Nat" may mean that either one is out of date. To
@@ -65,8 +154,8 @@ it with `stet build demo/main.stet -o tmp/demo`, and run `tmp/demo tmp/library`.
 - **`Image.load` hashes the bytes,** so damage is refused. A hash can't show who made an image, and
   reading a forged one may panic unless `audit` has passed. An `Image` can be attached to any number
   of sessions, which share its memory.
-- **Limits.** An integer in a field has 31 bits. An object has under 2^27 fields and 2^28 bytes, and
-  an image has under 4 GiB.
+- **Sizes have limits.** An integer in a field has 31 bits. An object has under 2^27 fields and 2^28
+  bytes, and an image has under 4 GiB.
 
 The package does no input or output. `Session()` draws one random number, only to tell itself from
 other sessions. `Session.numbered(n)` takes your number instead, so it needs no grant and works in
@@ -76,18 +165,6 @@ a parallel loop. Give each session a different one.
 When a module changes, attaching refuses every image that depends on it. `update(library,
 new_versions)` takes two lists of images, and finds which of those modules really need checking
 again. It changes no image and needs no session. New versions may include wholly new modules.
-
-```stet
-var unsaved: List<Image> = [new_numbers]
-for name, verdict in layered_heap.update(library, [new_numbers]) {
-  match verdict {
-    :waiting(imports) => Console.print("{name} is waiting for {imports.join(", ")}")
-    :unchanged => {}
-    :recheck(imports) => Console.print("check {name} again, against {imports.join(", ")}")
-    :relinked(image) => unsaved.push(image)
-  }
-}
-```
 
 A module's **current version** is the new one that you gave, or else its unchanged or relinked
 image. Each old module that you didn't replace gets the first verdict that applies. Verdicts, and
@@ -173,8 +250,9 @@ fn main() {
 }
 ```
 
-If every module is checked like that, and its checker reads only what it looks up and finds, the
-loop below ends with the bytes of a full rebuild. Reading all that those objects lead to is fine.
+That program prints `check User again, against Nat`. If every module is checked like that, and its
+checker reads only what it looks up and finds, the loop below ends with the bytes of a full rebuild.
+Reading all that those objects lead to is fine.
 
 **This still misses** whatever else the answer depended on, so decide for yourself when to check
 such a module again:
@@ -273,98 +351,6 @@ fn Work.next_to_check(edit self) -> Text? {
   module off until those are all current. If modules remain and none can be checked, it fails with
   `PutOff`, which names those that it put off, in byte order.
 
-## What's proved, and what's tested
-Only `Image.load` is proved never to panic. The other proofs say what's true when a call returns.
-They assume that a session is only given its own values and roots, which is checked at run time.
-That different bytes have different digests is taken on trust from SHA-256. The claims are on the
-calls in layered_heap.stet and api/, and the words that they use are in proofs/.
-
-**Proved, of the working heap**
-- An object reads back as it was allocated, or as `set_field` last left it. A root holds what it was
-  last given. No call makes or changes any other object or root, except that `collect` moves them.
-- No call returns an expired reference. Only a collection makes one expire, and then it stays
-  expired.
-- After a collection, whichever fields you follow from a root lead to the same kinds, bytes,
-  integers and sealed objects as before, even around cycles. A shared object is still shared, and
-  separate objects are still separate.
-- A collection frees every object that no root reaches.
-
-**Proved, of sealing**
-- If no export reaches a cycle, the image is byte for byte the one that FORMAT.md describes,
-  at any size. So equal exports give the same bytes, the imports are just the images that are
-  pointed into, and no sealed object is copied.
-- If no export reaches a cycle, what you read is what you exported. `lookup` finds each export and
-  no other name, and `kind`, `field_count`, `field` and `bytes` give what was there. What pointed
-  into an import still leads to the same place, in the same version of that import.
-- Cycles or not, `Image.load` accepts what `seal` made, and gives the same image again.
-- No export, and no field of a sealed object, is ever a working object, whatever bytes the image
-  has. No call changes or replaces an attached image.
-
-**Proved, of loading and attaching**
-- `Image.load` doesn't panic, whatever bytes it's given. It accepts only bytes that start with the
-  signature and end in the digest of the rest. It accepts all such bytes whose header and manifest
-  follow FORMAT.md, with the name and the imports that are written there.
-- An attached image's imports are always attached too, with the digests that it recorded, and so are
-  theirs. `attach` succeeds exactly when the image's imports are attached in those versions, and no
-  other version of the image itself is. A refusal changes nothing.
-- `attach_with_imports` attaches the image and all that it depends on, with those digests, or else
-  changes nothing. It succeeds if the images that are attached and those that `find` gives fit
-  together. This is proved for the `find` functions in this project, and not for yours. That it
-  succeeds is only proved for those that do no input or output.
-- Only a collection detaches an image. It does so exactly if no `Module` holds the image, no root or
-  surviving object points into it, and no image that stays imports it.
-
-**Proved, of updating**
-
-These proofs cover the bookkeeping. It's only tested that a verdict and the names in it are right,
-that a relinked image's links lead to the right objects, and that a good update or step is accepted.
-- Each old module has a verdict until it's replaced, and no other module has one. Verdicts come in
-  byte order.
-- Relinking an image that `seal` made keeps its name, objects and exports, byte for byte, and the
-  names of its imports. `Image.load` accepts the result.
-- A step returns exactly the other modules' verdicts that it changed, less those of modules that
-  were waiting and still are. That it changes all those that it should is only tested.
-- A refused step changes nothing.
-- A step only accepts an image that was sealed against the current versions of its imports. The
-  image becomes current, and other modules' new versions stay current. That a module doesn't count
-  as current while it's waiting or needs rechecking is only tested.
-- If the loop above fails, the shelf is as it was.
-
-**Only tested**
-- Sealing a module in which even one export reaches a cycle: that its exports read back, that equal
-  ones give the same bytes, and that the right imports are recorded. Random graphs are built in
-  scrambled ways, and their images are compared with a plain sealer's, for small and large objects.
-- That a correct call doesn't panic or hang, and that `seal` refuses just the images that are too
-  large or would import their own name. Random sessions are compared with a model that never moves
-  or frees anything. Scripts in test/ seal images on both sides of 64 MiB, and compare much larger
-  runs with the answers that the package gave before it was tuned.
-- Which verdict a module gets, when an update is refused, that the lists' order doesn't matter, and
-  that a relinked image reads as the old one did and has the bytes that sealing would give. Random
-  libraries are compared with a model that builds each module again. Scripts in test/ compare 999
-  relinked modules with rebuilt ones, and update chains and cycles of a million objects.
-- That a step gives the verdicts and images of a repeated update, in whichever order, and is refused
-  just when that would be. Random steps are compared with both `update` and the model.
-- That the loop above gets through a good library and leaves all of it up to date, and that with the
-  checker above it ends with the bytes of a full rebuild. Random sources are edited, rechecked and
-  compared with a rebuild. Both examples are in examples/, and a test compares them with this page.
-- Attaching, collecting and linking visit no sealed object.
-- `audit` refuses forgeries that are unsafe to read, and accepts what `seal` made.
-- Regular series of objects or links, such as aligned ranges, don't crowd sealing's hash tables.
-- What's only reported: a `Collection`'s counts and names, the lists of names that `imports`,
-  `export_names` and `attached_names` give, and which error a refusal gives.
-
-**Checked on every call:** that a reference hasn't expired, that a reference, root or module is this
-session's, that a field exists, and that an object being changed isn't sealed. Each of those
-mistakes is a panic. It's proved that no call leaves out the check of a reference, root or module.
-That the check tells sessions apart is only tested. It relies on their ids of 62 bits being far
-apart, which is all but certain. But if you give two sessions the same number, one's reference may
-read the wrong object in the other, with no panic.
-
-**Checked on every update and every step:** that the current versions can all be attached together,
-which is how a stale new version is refused. It's proved that no update or step leaves that out, for
-images that `seal` made. Each match that's found in a changed module is also checked, and a wrong
-one is a panic. That check trusts the matches that were found in the module's imports.
-
 ## Speed
 BENCHMARKS.md has the measurements, and says how to repeat them.
 - **Load images side by side if you know which you need,** by calling `Image.load` inside
@@ -372,9 +358,10 @@ BENCHMARKS.md has the measurements, and says how to repeat them.
 - **Roots that you leave alone cost almost nothing.** A collection doesn't trace earlier survivors
   again until you change or release one of their roots, or set a field in one of them. It still
   frees all of the garbage.
-- **Call `audit` once, after attaching all the images,** since it checks every one of them each time.
-- **An update's time is about in step with the library's size,** but replacing a module of many small
-  objects can take about ten times its image's size in memory.
+- **Call `audit` once, after attaching all the images,** since it checks every one of them each
+  time.
+- **An update's time is about in step with the library's size,** but replacing a module of many
+  small objects can take about ten times its image's size in memory.
 - **Don't call `verdicts()` after each step in a large library,** since it lists all that every
   module is waiting for.
 - **If you've edited many modules, give them all on opening.** A step that replaces a current

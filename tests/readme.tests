@@ -1,4 +1,5 @@
 const readme: [u8] = embed "../README.md"
+const first: [u8] = embed "../examples/first.stet"
 const recheck: [u8] = embed "../examples/recheck.stet"
 const checker: [u8] = embed "../examples/checker.stet"
 
@@ -8,6 +9,7 @@ fn is_in_readme(example: [u8]) -> Bool {
 }
 
 test "README.md shows the very code that's tested" {
+  expect is_in_readme(first)
   expect is_in_readme(recheck)
   expect is_in_readme(checker)
 }
